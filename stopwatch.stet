@@ -1,0 +1,60 @@
+// Takes the pauses out of live time. What's left is called played time, which starts at 0s.
+
+// A pause that has ended. `total` is its length plus that of all the pauses before it.
+type Pause { played: Duration, total: Duration }
+
+pub type Stopwatch {
+  pub readonly start: MonotonicTime,
+  pub readonly now: MonotonicTime,
+  pub readonly played: Duration = 0s,
+  pub readonly is_paused: Bool = false,
+  pauses: List<Pause> = [],
+}
+  claim 0s <= @played <= @now - @start
+  claim every pause in @pauses {
+    0s <= pause.played <= @played and 0s <= pause.total <= @now - @start - @played
+  }
+  claim every i, pause in @pauses {
+    every earlier in @pauses[..i] {
+      earlier.played <= pause.played and earlier.total <= pause.total
+    }
+  }
+
+pub fn Stopwatch.new(start: MonotonicTime) -> Stopwatch { Stopwatch { start, now: start } }
+
+// Returns how much will have been played by `now`, unless there's a pause or a resume first.
+// A time that has already passed counts as the present.
+pub fn Stopwatch.played_at(self, now: MonotonicTime) -> Duration {
+  claim result >= @played
+
+  if @is_paused or now < @now { @played } else { @played + (now - @now) }
+}
+
+pub fn Stopwatch.advance(edit self, now: MonotonicTime) {
+  @played = @played_at(now)
+  @now = max(@now, now)
+}
+
+pub fn Stopwatch.pause(edit self) { @is_paused = true }
+
+pub fn Stopwatch.resume(edit self) {
+  if not @is_paused { return }
+  @pauses.push(Pause { played: @played, total: @now - @start - @played })
+  @is_paused = false
+}
+
+// Returns the first live time at which this much had been played, or will have been. It's none if
+// that lies beyond a pause that hasn't ended.
+pub fn Stopwatch.live_time(self, played: Duration) -> MonotonicTime? {
+  if @is_paused and played > @played { return none }
+  count = @pauses.partition_point(pause => pause.played < played)
+  @start + played + if count == 0 { 0s } else { @pauses[count - 1].total }
+}
+
+pub proof fn live_time_never_runs_backward(watch: Stopwatch, earlier: Duration, later: Duration) {
+  require earlier <= later
+
+  claim if watch.live_time(later) is some(second) {
+    watch.live_time(earlier) is some(first) and first <= second
+  }
+}
