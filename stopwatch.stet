@@ -31,13 +31,21 @@ pub fn Stopwatch.played_at(self, now: MonotonicTime) -> Duration {
 }
 
 pub fn Stopwatch.advance(edit self, now: MonotonicTime) {
+  claim keeps_the_past(old self, self)
+
   @played = @played_at(now)
   @now = max(@now, now)
 }
 
-pub fn Stopwatch.pause(edit self) { @is_paused = true }
+pub fn Stopwatch.pause(edit self) {
+  claim keeps_the_past(old self, self)
+
+  @is_paused = true
+}
 
 pub fn Stopwatch.resume(edit self) {
+  claim keeps_the_past(old self, self)
+
   if not @is_paused { return }
   @pauses.push(Pause { played: @played, total: @now - @start - @played })
   @is_paused = false
@@ -49,6 +57,12 @@ pub fn Stopwatch.live_time(self, played: Duration) -> MonotonicTime? {
   if @is_paused and played > @played { return none }
   count = @pauses.partition_point(pause => pause.played < played)
   @start + played + if count == 0 { 0s } else { @pauses[count - 1].total }
+}
+
+spec fn keeps_the_past(before: Stopwatch, after: Stopwatch) -> Bool {
+  after.played >= before.played and every played: Duration {
+    if played <= before.played { after.live_time(played) == before.live_time(played) }
+  }
 }
 
 pub proof fn live_time_never_runs_backward(watch: Stopwatch, earlier: Duration, later: Duration) {
