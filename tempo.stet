@@ -1,0 +1,88 @@
+// Maps positions in the plan to played time and back, through every change of speed.
+
+// How many times as fast as it was recorded a replay runs, such as 0.5 or 60.
+pub type Speed = Decimal(6) where it > 0
+
+// A distance into the plan, in millionths of a recorded microsecond. A microsecond at any Speed
+// covers a whole number of those, so changes of speed add up without rounding.
+pub type Position = i128
+
+pub fn position_of(recorded: Duration) -> Position { i128(recorded.micros()) * 1_000_000 }
+
+// The longest Duration, about 36,000 years, at which the language's own sums of time stop.
+pub const end_of_time = (1 << 60) * 1us
+
+// A stretch that's played at one speed, until the next leg begins.
+type Leg { played: Duration, position: Position, speed: Speed }
+
+fn Leg.position_at(self, played: Duration) -> Position {
+  @position + i128((played - @played).micros()) * @speed.units
+}
+
+// This rounds up, so that nothing is early.
+fn Leg.time_of(self, position: Position) -> Duration {
+  if position <= @position { return @played }
+  micros = (position - @position - 1) / @speed.units + 1
+  if micros >= end_of_time.micros() { end_of_time } else { @played + Int(micros) * 1us }
+}
+
+pub type Tempo { legs: List<Leg> } where legs.size > 0
+  claim @legs[0].played == 0s and @legs[0].position == 0
+  claim every i, leg in @legs {
+    every earlier in @legs[..i] {
+      earlier.played <= leg.played and earlier.position <= leg.position
+    }
+  }
+  claim every i in 1..@legs.size { is_reached(@legs[i - 1], @legs[i].played, @legs[i].position) }
+
+spec fn is_reached(leg: Leg, played: Duration, position: Int) -> Bool {
+  position == leg.position + (played.micros() - leg.played.micros()) * leg.speed.units
+}
+
+pub fn Tempo.new(speed: Speed) -> Tempo { Tempo { legs: [Leg { played: 0s, position: 0, speed }] } }
+
+pub fn Tempo.speed(self) -> Speed { @current().speed }
+
+pub fn Tempo.changed_at(self) -> Duration { @current().played }
+
+fn Tempo.current(self) -> Leg { @legs[@legs.size - 1] }
+
+pub fn Tempo.set_speed(edit self, speed: Speed, played: Duration) {
+  require played >= @changed_at()
+
+  claim @speed() == speed and @changed_at() == played
+  claim @position_at(played) == (old self).position_at(played)
+
+  // What has already been played doesn't move.
+  claim every position: Position {
+    if position <= @position_at(played) { @time_of(position) == (old self).time_of(position) }
+  }
+
+  @legs.push(Leg { played, position: @position_at(played), speed })
+}
+
+// Returns how far the replay has got by a time.
+pub fn Tempo.position_at(self, played: Duration) -> Position {
+  require played >= @changed_at()
+
+  @current().position_at(played)
+}
+
+// Returns when a position was first reached, or when it will be at the current speed.
+pub fn Tempo.time_of(self, position: Position) -> Duration {
+  count = @legs.partition_point(leg => leg.position < position)
+  if count == 0 { 0s } else { @legs[count - 1].time_of(position) }
+}
+
+pub proof fn time_never_runs_backward(tempo: Tempo, earlier: Position, later: Position) {
+  require earlier <= later
+
+  claim 0s <= tempo.time_of(earlier) <= tempo.time_of(later)
+}
+
+// The two directions of the mapping agree.
+pub proof fn reached_once_its_time_comes(tempo: Tempo, position: Position, played: Duration) {
+  require tempo.changed_at() <= played < end_of_time
+
+  claim (tempo.time_of(position) <= played) == (position <= tempo.position_at(played))
+}
