@@ -1,0 +1,7 @@
+import ./plan { Event }
+
+pub fn recorded(since_start: Duration) -> Moment {
+  Moment.from_seconds(1_700_000_000) + since_start
+}
+
+pub fn event(at: Duration, name: Str) -> Event<Text> { Event { at: recorded(at), payload: name } }
