@@ -5,3 +5,7 @@ pub fn recorded(since_start: Duration) -> Moment {
 }
 
 pub fn event(at: Duration, name: Str) -> Event<Text> { Event { at: recorded(at), payload: name } }
+
+pub fn live(since_start: Duration) -> MonotonicTime {
+  MonotonicTime.distant_past() + 1000h + since_start
+}

@@ -1,4 +1,137 @@
 // Releases recorded events on a live clock at any speed, shortening idle gaps and keeping replies
 // and think times in a believable order.
+//
+// Make a Plan from the recording, start a Replay of it, and ask that for what's due. A Replay never
+// reads a clock or waits, so each call takes the time.
 
 pub module
+
+import ./plan as planning
+import ./session { Session, Turn }
+import ./stopwatch { Stopwatch }
+import ./tempo { Position, Tempo, position_of }
+
+pub type Gap = planning.Gap
+
+pub type Event<T: Owned> = planning.Event<T>
+pub type Options = planning.Options
+pub type Plan<T: Owned> = planning.Plan<T>
+pub type Problem = planning.Problem
+pub type Speed = tempo.Speed
+
+// Names an event by its session, and its place in that session.
+pub data EventId { session: Size, index: Size }
+
+// How late an event is against the original plan, and against its session's slipped one. The second
+// is the caller's own doing, by asking late. Neither counts time spent paused.
+pub data Lateness { original: Duration, slipped: Duration }
+
+pub data Release<T: Owned> { id: EventId, payload: T, lateness: Lateness }
+
+// What a replay needs next.
+// - `due`: the next event can be released at this time.
+// - `paused`: nothing happens until `resume`.
+// - `finished`: every event has been released.
+pub type Status = due(MonotonicTime) | paused | finished
+
+// A session whose next event has a known turn.
+type Entry { due: Position, at: Moment, session: Size }
+
+// Shortening can put different recorded times on one position, and `at` keeps those in order.
+fn comes_first(a: Entry, b: Entry) -> Bool {
+  if a.due != b.due { return a.due < b.due }
+  if a.at != b.at { a.at < b.at } else { a.session < b.session }
+}
+
+// A replay's clock only goes forward. If a call's `now` is older than an earlier call's, `next`
+// releases nothing, and the others act at the newer time.
+pub type Replay<T: Owned> {
+  plan: Plan<T>,
+  sessions: List<Session>,
+  watch: Stopwatch,
+  tempo: Tempo,
+  queue: Heap<Entry> = Heap(),
+}
+
+// The recording's first event is due at `start`.
+pub fn Replay.new(take plan: Plan<T>, start: MonotonicTime, speed: Speed = 1) -> Replay<T> {
+  var replay = Replay {
+    sessions: plan.steps.map(steps => Session.new(steps)),
+    plan,
+    watch: Stopwatch.new(start),
+    tempo: Tempo.new(speed),
+  }
+
+  for number in 0..replay.sessions.size {
+    enqueue(edit replay.queue, replay.sessions[number], number)
+  }
+
+  replay
+}
+
+// Releases the event that's most overdue, or returns none if nothing is due.
+pub fn Replay.next<T: Owned + Copy>(edit self, now: MonotonicTime) -> Release<T>? {
+  @watch.advance(now)
+  if @watch.is_paused or now < @watch.now { return none }
+  entry = try @queue.peek()
+  if entry.due > @reached() { return none }
+
+  number = entry.session
+  @queue.pop(comes_first)
+  id = EventId { session: number, index: @sessions[number].index }
+  turn = @sessions[number].release()
+  enqueue(edit @queue, @sessions[number], number)
+  Release { id, payload: @plan.events[number][id.index].payload, lateness: @lateness(turn) }
+}
+
+pub fn Replay.status(self) -> Status {
+  entry = @queue.peek() else return :finished
+  if @watch.is_paused { return :paused }
+  time = @live_time_of(entry.due) else panic("only a pause hides the future")
+  :due(max(time, @watch.now))
+}
+
+pub fn Replay.speed(self) -> Speed { @tempo.speed() }
+
+// A paused replay stays paused, and resumes at this speed.
+pub fn Replay.set_speed(edit self, speed: Speed, now: MonotonicTime) {
+  @watch.advance(now)
+  @tempo.set_speed(speed, @watch.played)
+}
+
+pub fn Replay.pause(edit self, now: MonotonicTime) {
+  @watch.advance(now)
+  @watch.pause()
+}
+
+pub fn Replay.resume(edit self, now: MonotonicTime) {
+  @watch.advance(now)
+  @watch.resume()
+}
+
+// Maps a recorded time to live time by the original plan. For a time that's still to come, it
+// supposes that the speed stays as it is, and returns none if the replay is paused.
+pub fn Replay.live_time(self, recorded: Moment) -> MonotonicTime? {
+  @live_time_of(position_of(@plan.timeline.offset(recorded)))
+}
+
+fn Replay.live_time_of(self, position: Position) -> MonotonicTime? {
+  @watch.live_time(@tempo.time_of(position))
+}
+
+fn Replay.reached(self) -> Position { @tempo.position_at(@watch.played) }
+
+fn Replay.lateness(self, turn: Turn) -> Lateness {
+  Lateness {
+    original: @watch.played - @tempo.time_of(turn.planned),
+    slipped: @watch.played - @tempo.time_of(turn.due),
+  }
+}
+
+fn enqueue(edit queue: Heap<Entry>, session: Session, number: Size) {
+  turn = session.turn() else return
+  queue.push(
+    Entry { due: turn.due, at: session.steps[session.index].at, session: number },
+    comes_first,
+  )
+}

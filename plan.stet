@@ -30,13 +30,14 @@ Problem is Shown {
 pub data Step { at: Moment, offset: Duration }
 
 pub type Plan<T: Owned> {
-  internal readonly steps: List<List<Step>>,
-  internal readonly payloads: List<List<T>>,
+  internal readonly events: List<List<Event<T>>>,
+  internal readonly steps: List<Frozen<List<Step>>>,
   internal readonly timeline: Timeline,
 }
 
 // Each session is a list of events in the order in which they happened.
-pub fn Plan.new(take sessions: List<List<Event<T>>>, options: Options = Options {}) -> Plan<T> {
+pub fn Plan.new(take sessions: List<List<Event<T>>>, options: Options = Options {}) -> Plan<T>
+    fails Problem {
   var busy = List<Span>()
   for session, events in sessions {
     for index, event in events {
@@ -47,22 +48,13 @@ pub fn Plan.new(take sessions: List<List<Event<T>>>, options: Options = Options 
   }
 
   timeline = Timeline.new(busy, options.max_silence else end_of_time)
-  steps = sessions.map(events => events.map(event => Step {
-    at: event.at,
-    offset: timeline.offset(event.at),
-  }))
-
-  var payloads = List<List<T>>()
-  for events in take sessions { payloads.push(payloads_of(events)) }
-  Plan { steps, payloads, timeline }
+  steps = sessions.map(events => Frozen.of(events.map(event => step_for(event, timeline))))
+  Plan { events: sessions, steps, timeline }
 }
 
 // Returns the time from the first event to the last, at a speed of 1.
 pub fn Plan.length(self) -> Duration { @timeline.length() }
 
-fn payloads_of<T: Owned>(take events: List<Event<T>>) -> List<T> {
-  var payloads = List<T>()
-  payloads.reserve(events.size)
-  for event in take events { payloads.push(take event.payload) }
-  payloads
+fn step_for<T: Owned>(event: Event<T>, timeline: Timeline) -> Step {
+  Step { at: event.at, offset: timeline.offset(event.at) }
 }
