@@ -18,9 +18,19 @@ pub type Options = planning.Options
 pub type Plan<T: Owned> = planning.Plan<T>
 pub type Problem = planning.Problem
 pub type Speed = tempo.Speed
+pub type Wait = planning.Wait
 
 // Names an event by its session, and its place in that session.
 pub data EventId { session: Size, index: Size }
+
+// A response was reported for an event that this replay hasn't released.
+pub data NotReleased { id: EventId }
+
+NotReleased is Shown {
+  fn text(self) -> Text {
+    "event {@id.index} of session {@id.session} hasn't been released"
+  }
+}
 
 // How late an event is against the original plan, and against its session's slipped one. The second
 // is the caller's own doing, by asking late. Neither counts time spent paused.
@@ -30,9 +40,10 @@ pub data Release<T: Owned> { id: EventId, payload: T, lateness: Lateness }
 
 // What a replay needs next.
 // - `due`: the next event can be released at this time.
+// - `waiting`: every session that isn't finished is waiting for a response.
 // - `paused`: nothing happens until `resume`.
 // - `finished`: every event has been released.
-pub type Status = due(MonotonicTime) | paused | finished
+pub type Status = due(MonotonicTime) | waiting | paused | finished
 
 // A session whose next event has a known turn.
 type Entry { due: Position, at: Moment, session: Size }
@@ -51,11 +62,13 @@ pub type Replay<T: Owned> {
   watch: Stopwatch,
   tempo: Tempo,
   queue: Heap<Entry> = Heap(),
+  unfinished: Size,
 }
 
 // The recording's first event is due at `start`.
 pub fn Replay.new(take plan: Plan<T>, start: MonotonicTime, speed: Speed = 1) -> Replay<T> {
   var replay = Replay {
+    unfinished: plan.steps.count(steps => not steps.is_empty()),
     sessions: plan.steps.map(steps => Session.new(steps)),
     plan,
     watch: Stopwatch.new(start),
@@ -78,15 +91,32 @@ pub fn Replay.next<T: Owned + Copy>(edit self, now: MonotonicTime) -> Release<T>
 
   number = entry.session
   @queue.pop(comes_first)
-  id = EventId { session: number, index: @sessions[number].index }
+  id = EventId { session: number, index: @sessions[number].index() }
   turn = @sessions[number].release()
+  if @sessions[number].is_finished() { @unfinished -= 1 }
   enqueue(edit @queue, @sessions[number], number)
   Release { id, payload: @plan.events[number][id.index].payload, lateness: @lateness(turn) }
 }
 
+// Reports that an event's response has come. Call it too for a request that failed or timed out, or
+// its session may wait forever. It does no harm if nothing waits for this response, or if it has
+// already been reported.
+pub fn Replay.respond(edit self, id: EventId, now: MonotonicTime) fails NotReleased {
+  if id.session >= @sessions.size or id.index >= @sessions[id.session].index() {
+    fail NotReleased { id }
+  }
+
+  @watch.advance(now)
+  was_waiting = @sessions[id.session].turn() is none
+  @sessions[id.session].respond(id.index, @reached())
+  if was_waiting { enqueue(edit @queue, @sessions[id.session], id.session) }
+}
+
+// Ask again after any call that edits the replay, since a response can make an event due sooner.
 pub fn Replay.status(self) -> Status {
-  entry = @queue.peek() else return :finished
+  if @unfinished == 0 { return :finished }
   if @watch.is_paused { return :paused }
+  entry = @queue.peek() else return :waiting
   time = @live_time_of(entry.due) else panic("only a pause hides the future")
   :due(max(time, @watch.now))
 }
@@ -131,7 +161,7 @@ fn Replay.lateness(self, turn: Turn) -> Lateness {
 fn enqueue(edit queue: Heap<Entry>, session: Session, number: Size) {
   turn = session.turn() else return
   queue.push(
-    Entry { due: turn.due, at: session.steps[session.index].at, session: number },
+    Entry { due: turn.due, at: session.steps[session.index()].at, session: number },
     comes_first,
   )
 }

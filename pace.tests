@@ -1,4 +1,4 @@
-import ./helpers { event, live, recorded }
+import ./helpers { dependent, event, live, recorded }
 
 fn start(
   take sessions: List<List<Event<Text>>>,
@@ -71,4 +71,71 @@ test "asking late shows as lateness, but a pause doesn't" {
   replay.resume(live(100s))
   expect replay.release(101s).lateness == Lateness { original: 3s, slipped: 3s }
   expect play_on(edit replay) == "b 103s"
+}
+
+const opening = EventId { session: 0, index: 0 }
+
+// The response to "open" was recorded at 2s.
+fn shopper() -> List<Event<Text>> {
+  [event(0s, "open"), dependent(6s, "buy", think: 4s), event(8s, "leave")]
+}
+
+test "a slow response delays the rest of its session, and no other" {
+  var replay = start([shopper(), [event(4s, "x"), event(12s, "y")]], 2)
+  expect play_on(edit replay) == "open 0s, x 2s, y 6s"
+  expect replay.status() == :waiting
+
+  replay.respond(opening, live(10s))
+  expect replay.status() == :due(live(12s))
+  expect replay.release(12.5s).lateness == Lateness { original: 9.5s, slipped: 0.5s }
+  expect play_on(edit replay) == "leave 13s"
+}
+
+test "a quick response doesn't put a session ahead of the plan" {
+  var replay = start([shopper()])
+  _ = replay.release(0s)
+  replay.respond(opening, live(1ms))
+  expect play_on(edit replay) == "buy 6s, leave 8s"
+}
+
+test "a quick response makes up for an earlier slip" {
+  var replay = start([[event(0s, "a"), dependent(4s, "b", 1s), dependent(8s, "c", 1s)]])
+  replay.respond(replay.release(0s).id, live(5s))
+  second = replay.release(6s)
+  replay.respond(second.id, live(6.5s))
+  expect second.lateness.original == 2s and play_on(edit replay) == "c 8s"
+}
+
+test "a think time stops for a pause, and follows a change of speed" {
+  var replay = start([shopper()])
+  _ = replay.release(0s)
+  replay.pause(live(10s))
+  replay.respond(opening, live(15s))
+  replay.resume(live(20s))
+  replay.set_speed(3, live(21s))
+  expect play_on(edit replay) == "buy 22s, leave 22.666667s"
+}
+
+test "an event waits for the response that it names, even one that came early" {
+  var replay =
+    start([[event(0s, "page"), event(1s, "ping"), dependent(3s, "click", 2.5s, request: 0)]])
+  page = replay.release(0s)
+  if each(true, false) {
+    replay.respond(page.id, live(0.9s))
+    expect play_on(edit replay) == "ping 1s, click 3.4s"
+  } else {
+    replay.respond(replay.release(1s).id, live(1s))
+    expect replay.status() == :waiting
+  }
+}
+
+test "only the first response counts, and only for an event that was released" {
+  var replay = start([shopper()])
+  expect replay.respond(opening, live(0s)) fails NotReleased { .. }
+  expect replay.respond(EventId { ..opening, session: 1 }, live(0s)) fails NotReleased { .. }
+
+  _ = replay.release(0s)
+  replay.respond(opening, live(3s))
+  replay.respond(opening, live(5s))
+  expect play_on(edit replay) == "buy 7s, leave 9s"
 }

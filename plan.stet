@@ -4,30 +4,53 @@ import ./tempo { end_of_time }
 import ./timeline { Span, Timeline }
 
 // One thing that happened in a session. The payload is the caller's own, such as a request to send.
-pub data Event<T: Owned> { at: Moment, payload: T }
+pub data Event<T: Owned> { at: Moment, payload: T, wait: Wait? = none }
+
+// Marks an event that had to wait for a response.
+pub data Wait {
+  // The recorded time from that response to the event.
+  think: Duration,
+
+  // The index of the earlier event in the session that was being answered. By default it's the one
+  // just before.
+  request: Size? = none,
+}
 
 pub type Gap = Duration where it >= 0s
 
 // The times here are recorded time, so a replay scales them by its speed.
 pub data Options {
-  // A silence in all sessions at once is cut down to this length.
+  // A silence in all sessions at once is cut down to this length. A session that's waiting for a
+  // response isn't silent.
   max_silence: Gap? = none,
+
+  // Whether a session that's thinking counts as silent.
+  shortens_think_times: Bool = false,
 }
 
 // Sessions, and the events in each, are numbered from 0.
-pub type Problem = out_of_order(session: Size, index: Size)
+pub type Problem =
+  | out_of_order(session: Size, index: Size)
+  | no_request(session: Size, index: Size)
+  | bad_think_time(session: Size, index: Size)
 
 Problem is Shown {
   fn text(self) -> Text {
     match self {
       :out_of_order(session, index) =>
         "event {index} of session {session} is earlier than the one before it"
+      :no_request(session, index) =>
+        "event {index} of session {session} waits for a request that doesn't come before it"
+      :bad_think_time(session, index) => "event {index} of session {session} has a think time that's negative or begins before its request"
     }
   }
 }
 
 // An event's place in the plan, as an offset from the plan's start.
-pub data Step { at: Moment, offset: Duration }
+pub data Step { at: Moment, offset: Duration, dependency: Dependency? }
+
+// A Wait whose request is settled, and whose think time is what's left after any shortening.
+pub data Dependency { request: Size, think: Duration }
 
 pub type Plan<T: Owned> {
   internal readonly events: List<List<Event<T>>>,
@@ -40,21 +63,67 @@ pub fn Plan.new(take sessions: List<List<Event<T>>>, options: Options = Options 
     fails Problem {
   var busy = List<Span>()
   for session, events in sessions {
-    for index, event in events {
-      // Sorting would hide a broken log, and might put a request after its own follow-up.
-      if index > 0 and event.at < events[index - 1].at { fail Problem.out_of_order(session, index) }
-      busy.push(Span { from: event.at, to: event.at })
+    for index in 0..events.size {
+      check_event(events, session, index)
+      add_busy_spans(edit busy, events, index, options)
     }
   }
 
   timeline = Timeline.new(busy, options.max_silence else end_of_time)
-  steps = sessions.map(events => Frozen.of(events.map(event => step_for(event, timeline))))
+  steps = sessions.map(
+    events => Frozen.of(
+      List.filled_by(events.size, index => step_for(events[index], index, timeline))
+    )
+  )
   Plan { events: sessions, steps, timeline }
 }
 
 // Returns the time from the first event to the last, at a speed of 1.
 pub fn Plan.length(self) -> Duration { @timeline.length() }
 
-fn step_for<T: Owned>(event: Event<T>, timeline: Timeline) -> Step {
-  Step { at: event.at, offset: timeline.offset(event.at) }
+fn Wait.request_for(self, index: Size) -> Int { @request else (index - 1) }
+
+fn check_event<T: Owned>(events: [Event<T>], session: Size, index: Size) {
+  event = events[index]
+
+  // Sorting would hide a broken log, and might put a request after its own follow-up.
+  if index > 0 and event.at < events[index - 1].at { fail Problem.out_of_order(session, index) }
+  wait = event.wait else return
+
+  // The session would wait forever.
+  request = wait.request_for(index)
+  if not (0 <= request < index) { fail Problem.no_request(session, index) }
+
+  // With too long a think time, even an instant response would be reported as a slip.
+  if not (0s <= wait.think <= event.at - events[request].at) {
+    fail Problem.bad_think_time(session, index)
+  }
+}
+
+// The recorded wait for a response is always kept, so that a server that's as quick as the recorded
+// one causes no slip.
+fn add_busy_spans<T: Owned>(
+  edit busy: List<Span>,
+  events: [Event<T>],
+  index: Size,
+  options: Options,
+) {
+  event = events[index]
+  if event.wait is some(wait) {
+    to = if options.shortens_think_times { event.at - wait.think } else { event.at }
+    busy.push(Span { from: events[wait.request_for(index)].at, to })
+    if to == event.at { return }
+  }
+
+  busy.push(Span { from: event.at, to: event.at })
+}
+
+fn step_for<T: Owned>(event: Event<T>, index: Size, timeline: Timeline) -> Step {
+  offset = timeline.offset(event.at)
+  dependency = event.wait.map(wait => Dependency {
+    request: wait.request_for(index),
+    think: offset - timeline.offset(event.at - wait.think),
+  })
+
+  Step { at: event.at, offset, dependency }
 }
