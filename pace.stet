@@ -6,10 +6,13 @@
 
 pub module
 
+import ./laps
 import ./plan as planning
 import ./session { Session, Turn }
 import ./stopwatch { Stopwatch }
-import ./tempo { Position, Tempo, position_of }
+import ./tempo { Position, Tempo }
+
+pub type LapCount = laps.LapCount
 
 pub type Gap = planning.Gap
 
@@ -17,18 +20,19 @@ pub type Event<T: Owned> = planning.Event<T>
 pub type Options = planning.Options
 pub type Plan<T: Owned> = planning.Plan<T>
 pub type Problem = planning.Problem
+pub type Repeat = laps.Repeat
 pub type Speed = tempo.Speed
 pub type Wait = planning.Wait
 
-// Names an event by its session, and its place in that session.
-pub data EventId { session: Size, index: Size }
+// Names an event by its session, its place in that session and its lap, which all count from 0.
+pub data EventId { session: Size, index: Size, lap: Size = 0 }
 
 // A response was reported for an event that this replay hasn't released.
 pub data NotReleased { id: EventId }
 
 NotReleased is Shown {
   fn text(self) -> Text {
-    "event {@id.index} of session {@id.session} hasn't been released"
+    "event {@id.index} of session {@id.session} hasn't been released in lap {@id.lap}"
   }
 }
 
@@ -46,11 +50,12 @@ pub data Release<T: Owned> { id: EventId, payload: T, lateness: Lateness }
 pub type Status = due(MonotonicTime) | waiting | paused | finished
 
 // A session whose next event has a known turn.
-type Entry { due: Position, at: Moment, session: Size }
+type Entry { due: Position, lap: Size, at: Moment, session: Size }
 
-// Shortening can put different recorded times on one position, and `at` keeps those in order.
+// Shortening and looping can put different times on one position, and ties keep those in order.
 fn comes_first(a: Entry, b: Entry) -> Bool {
   if a.due != b.due { return a.due < b.due }
+  if a.lap != b.lap { return a.lap < b.lap }
   if a.at != b.at { a.at < b.at } else { a.session < b.session }
 }
 
@@ -69,7 +74,7 @@ pub type Replay<T: Owned> {
 pub fn Replay.new(take plan: Plan<T>, start: MonotonicTime, speed: Speed = 1) -> Replay<T> {
   var replay = Replay {
     unfinished: plan.steps.count(steps => not steps.is_empty()),
-    sessions: plan.steps.map(steps => Session.new(steps)),
+    sessions: plan.steps.map(steps => Session.new(steps, plan.laps)),
     plan,
     watch: Stopwatch.new(start),
     tempo: Tempo.new(speed),
@@ -91,10 +96,11 @@ pub fn Replay.next<T: Owned + Copy>(edit self, now: MonotonicTime) -> Release<T>
 
   number = entry.session
   @queue.pop(comes_first)
-  id = EventId { session: number, index: @sessions[number].index() }
-  turn = @sessions[number].release()
-  if @sessions[number].is_finished() { @unfinished -= 1 }
-  enqueue(edit @queue, @sessions[number], number)
+  edit session = @sessions[number]
+  id = EventId { session: number, index: session.index(), lap: session.lap }
+  turn = session.release()
+  if session.is_finished() { @unfinished -= 1 }
+  enqueue(edit @queue, session, number)
   Release { id, payload: @plan.events[number][id.index].payload, lateness: @lateness(turn) }
 }
 
@@ -102,13 +108,13 @@ pub fn Replay.next<T: Owned + Copy>(edit self, now: MonotonicTime) -> Release<T>
 // its session may wait forever. It does no harm if nothing waits for this response, or if it has
 // already been reported.
 pub fn Replay.respond(edit self, id: EventId, now: MonotonicTime) fails NotReleased {
-  if id.session >= @sessions.size or id.index >= @sessions[id.session].index() {
+  if id.session >= @sessions.size or not @sessions[id.session].has_released(id.lap, id.index) {
     fail NotReleased { id }
   }
 
   @watch.advance(now)
   was_waiting = @sessions[id.session].turn() is none
-  @sessions[id.session].respond(id.index, @reached())
+  @sessions[id.session].respond(id.lap, id.index, @reached())
   if was_waiting { enqueue(edit @queue, @sessions[id.session], id.session) }
 }
 
@@ -141,8 +147,8 @@ pub fn Replay.resume(edit self, now: MonotonicTime) {
 
 // Maps a recorded time to live time by the original plan. For a time that's still to come, it
 // supposes that the speed stays as it is, and returns none if the replay is paused.
-pub fn Replay.live_time(self, recorded: Moment) -> MonotonicTime? {
-  @live_time_of(position_of(@plan.timeline.offset(recorded)))
+pub fn Replay.live_time(self, recorded: Moment, lap: Size = 0) -> MonotonicTime? {
+  @live_time_of(@plan.laps.position(lap, @plan.timeline.offset(recorded)))
 }
 
 fn Replay.live_time_of(self, position: Position) -> MonotonicTime? {
@@ -160,8 +166,6 @@ fn Replay.lateness(self, turn: Turn) -> Lateness {
 
 fn enqueue(edit queue: Heap<Entry>, session: Session, number: Size) {
   turn = session.turn() else return
-  queue.push(
-    Entry { due: turn.due, at: session.steps[session.index()].at, session: number },
-    comes_first,
-  )
+  at = session.steps[session.index()].at
+  queue.push(Entry { due: turn.due, lap: session.lap, at, session: number }, comes_first)
 }

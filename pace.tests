@@ -139,3 +139,46 @@ test "only the first response counts, and only for an event that was released" {
   replay.respond(opening, live(5s))
   expect play_on(edit replay) == "buy 7s, leave 9s"
 }
+
+test "laps follow one another, with the gap between them" {
+  options = Options { repeat: :times(2), lap_gap: 2s }
+  var replay = start([[event(0s, "a")], [event(4s, "x")]], 2, options)
+  expect replay.live_time(recorded(4s), lap: 1) == live(5s)
+  expect play_on(edit replay) == "a 0s, x 2s, a 3s, x 5s" and replay.status() == :finished
+}
+
+test "with no gap, a lap still ends before the next begins" {
+  var replay = start([[event(0s, "a")], [event(4s, "x")]], options: Options { repeat: :times(2) })
+  expect play_on(edit replay) == "a 0s, x 4s, a 4s, x 8s"
+}
+
+test "a session that slipped starts its next lap on plan if it can" {
+  options = Options { repeat: :times(2), lap_gap: 1s }
+  var replay = start([shopper(), [event(20s, "x")]], options: options)
+  (response, expected) = each(
+    (5s, "buy 9s, leave 11s, x 20s, open 21s, x 41s"),
+    (17s, "x 20s, buy 21s, leave 23s, open 24s, x 41s"),
+  )
+
+  replay.respond(replay.release(0s).id, live(response))
+  expect play_on(edit replay) == expected
+}
+
+test "a response from an earlier lap doesn't stand in for this lap's" {
+  var replay = start([shopper()], options: Options { repeat: :endless })
+  replay.respond(replay.release(0s).id, live(2s))
+  expect play_on(edit replay) == "buy 6s, leave 8s, open 8s"
+
+  replay.respond(opening, live(9s))
+  expect replay.status() == :waiting
+  expect replay.respond(EventId { ..opening, lap: 2 }, live(9s)) fails NotReleased { .. }
+
+  replay.respond(EventId { ..opening, lap: 1 }, live(11s))
+  expect play_on(edit replay) == "buy 15s, leave 17s, open 17s"
+}
+
+test "a lap that no clock could reach is in the distant future" {
+  options = Options { repeat: :endless, lap_gap: forever }
+  replay = start([shopper()], each(1, Speed.units(Int.max_value())), options)
+  expect replay.live_time(recorded(0s), Size.largest()) == MonotonicTime.distant_future()
+}

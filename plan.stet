@@ -1,5 +1,6 @@
 // Checks a recording, and works out where each of its events belongs before any speed is applied.
 
+import ./laps { Laps, Repeat }
 import ./tempo { end_of_time }
 import ./timeline { Span, Timeline }
 
@@ -26,6 +27,12 @@ pub data Options {
 
   // Whether a session that's thinking counts as silent.
   shortens_think_times: Bool = false,
+
+  // How many laps to play.
+  repeat: Repeat = :times(1),
+
+  // The time from the last event of one lap to the first of the next.
+  lap_gap: Gap = 0s,
 }
 
 // Sessions, and the events in each, are numbered from 0.
@@ -33,6 +40,7 @@ pub type Problem =
   | out_of_order(session: Size, index: Size)
   | no_request(session: Size, index: Size)
   | bad_think_time(session: Size, index: Size)
+  | endless_instant
 
 Problem is Shown {
   fn text(self) -> Text {
@@ -42,11 +50,12 @@ Problem is Shown {
       :no_request(session, index) =>
         "event {index} of session {session} waits for a request that doesn't come before it"
       :bad_think_time(session, index) => "event {index} of session {session} has a think time that's negative or begins before its request"
+      :endless_instant => "an endless loop of a recording that takes no time needs a lap_gap"
     }
   }
 }
 
-// An event's place in the plan, as an offset from the plan's start.
+// An event's place in the plan, as an offset from the start of its lap.
 pub data Step { at: Moment, offset: Duration, dependency: Dependency? }
 
 // A Wait whose request is settled, and whose think time is what's left after any shortening.
@@ -56,6 +65,7 @@ pub type Plan<T: Owned> {
   internal readonly events: List<List<Event<T>>>,
   internal readonly steps: List<Frozen<List<Step>>>,
   internal readonly timeline: Timeline,
+  internal readonly laps: Laps,
 }
 
 // Each session is a list of events in the order in which they happened.
@@ -70,15 +80,25 @@ pub fn Plan.new(take sessions: List<List<Event<T>>>, options: Options = Options 
   }
 
   timeline = Timeline.new(busy, options.max_silence else end_of_time)
+  gap = options.lap_gap
+  laps = Laps { repeat: options.repeat, period: timeline.length() + gap, gap }
+
+  // Every lap would be due at once, so a loop that releases what's due would never end.
+  if laps.repeat is :endless
+      and laps.period == 0s
+      and sessions.any(events => not events.is_empty()) {
+    fail Problem.endless_instant
+  }
+
   steps = sessions.map(
     events => Frozen.of(
       List.filled_by(events.size, index => step_for(events[index], index, timeline))
     )
   )
-  Plan { events: sessions, steps, timeline }
+  Plan { events: sessions, steps, timeline, laps }
 }
 
-// Returns the time from the first event to the last, at a speed of 1.
+// Returns the time from a lap's first event to its last, at a speed of 1.
 pub fn Plan.length(self) -> Duration { @timeline.length() }
 
 fn Wait.request_for(self, index: Size) -> Int { @request else (index - 1) }

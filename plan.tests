@@ -40,3 +40,10 @@ test "a think time has to fit between its request and its event" {
     [event(0s, "a"), dependent(1s, "b", each(-1us, 1s + 1us))],
   ]) fails :bad_think_time(0, 1)
 }
+
+test "an endless loop has to take some time" {
+  endless = Options { repeat: :endless }
+  expect Plan.new([[event(0s, "a")]], endless) fails :endless_instant
+  expect Plan.new([[event(0s, "a")]], Options { ..endless, lap_gap: 1us }).length() == 0s
+  expect Plan<Text>.new([[]], endless).length() == 0s
+}

@@ -1,5 +1,6 @@
 // One session's progress through its events. It knows nothing of the other sessions, or of speed.
 
+import ./laps { Laps }
 import ./plan { Step }
 import ./tempo { Position, position_of }
 
@@ -8,28 +9,38 @@ pub data Turn { planned: Position, due: Position } where planned <= due
 
 pub type Session {
   pub readonly steps: Frozen<List<Step>>,
+  pub readonly laps: Laps,
+  pub readonly lap: Size = 0,
 
-  // For each event that has been released, how far the replay had got when its response came.
+  // For each event that this lap has released, how far the replay had got when its response came.
   pub readonly responses: List<Position?> = [],
 
   // The turn of the event that was released last.
   pub readonly last: Turn? = none,
 }
 
-pub fn Session.new(take steps: Frozen<List<Step>>) -> Session { Session { steps } }
+pub fn Session.new(take steps: Frozen<List<Step>>, laps: Laps) -> Session {
+  Session { steps, laps }
+}
 
 // Returns the index of the next event.
 pub fn Session.index(self) -> Size { @responses.size }
 
-pub fn Session.is_finished(self) -> Bool { @index() >= @steps.size }
+pub fn Session.is_finished(self) -> Bool { @steps.is_empty() or not @laps.has(@lap) }
+
+pub fn Session.has_released(self, lap: Size, index: Size) -> Bool {
+  index < @steps.size and (lap < @lap or (lap == @lap and index < @index()))
+}
 
 // Returns the next event's turn, or none if the session is finished or waiting for a response.
 pub fn Session.turn(self) -> Turn? {
-  step = try @steps.get(@index())
-  planned = position_of(step.offset)
+  if @is_finished() { return none }
+  step = @steps[@index()]
+  planned = @laps.position(@lap, step.offset)
   last = @last else return Turn { planned, due: planned }
   earliest = match step.dependency {
     some(on) => max(last.due, (try @responses[on.request]) + position_of(on.think))
+    none if @index() == 0 => last.due + position_of(@laps.gap)
     none => last.due + (planned - last.planned)
   }
 
@@ -43,12 +54,17 @@ pub fn Session.release(edit self) -> Turn {
   turn = @turn() else never
   @last = turn
   @responses.push(none)
+  if @index() == @steps.size {
+    @lap += 1
+    @responses.clear()
+  }
+
   turn
 }
 
-// Only an event's first response counts.
-pub fn Session.respond(edit self, index: Size, reached: Position) {
-  require index < @index()
+// Only an event's first response counts, and nothing waits for one from an earlier lap.
+pub fn Session.respond(edit self, lap: Size, index: Size, reached: Position) {
+  require @has_released(lap, index)
 
-  if @responses[index] is none { @responses[index] = reached }
+  if lap == @lap and @responses[index] is none { @responses[index] = reached }
 }
