@@ -40,6 +40,9 @@ NotReleased is Shown {
 // is the caller's own doing, by asking late. Neither counts time spent paused.
 pub data Lateness { original: Duration, slipped: Duration }
 
+// How far the session had slipped at this event.
+pub fn Lateness.slip(self) -> Duration { @original - @slipped }
+
 pub data Release<T: Owned> { id: EventId, payload: T, lateness: Lateness }
 
 // What a replay needs next.
@@ -48,6 +51,22 @@ pub data Release<T: Owned> { id: EventId, payload: T, lateness: Lateness }
 // - `paused`: nothing happens until `resume`.
 // - `finished`: every event has been released.
 pub type Status = due(MonotonicTime) | waiting | paused | finished
+
+pub type SessionState = scheduled | waiting | finished
+
+pub data SessionReport {
+  state: SessionState,
+
+  // How many events it has released, in all laps.
+  released: Int,
+
+  // How far behind the original plan its next event is due, in live time. While it waits, this is
+  // what the slip would be if the response came now. Once it's finished, it's the last event's.
+  slip: Duration,
+
+  // The most that any of its events was late against each plan.
+  worst: Lateness,
+}
 
 // A session whose next event has a known turn.
 type Entry { due: Position, lap: Size, at: Moment, session: Size }
@@ -64,6 +83,7 @@ fn comes_first(a: Entry, b: Entry) -> Bool {
 pub type Replay<T: Owned> {
   plan: Plan<T>,
   sessions: List<Session>,
+  worst: List<Lateness>,
   watch: Stopwatch,
   tempo: Tempo,
   queue: Heap<Entry> = Heap(),
@@ -75,6 +95,7 @@ pub fn Replay.new(take plan: Plan<T>, start: MonotonicTime, speed: Speed = 1) ->
   var replay = Replay {
     unfinished: plan.steps.count(steps => not steps.is_empty()),
     sessions: plan.steps.map(steps => Session.new(steps, plan.laps)),
+    worst: List.filled(plan.steps.size, Lateness { original: 0s, slipped: 0s }),
     plan,
     watch: Stopwatch.new(start),
     tempo: Tempo.new(speed),
@@ -101,7 +122,12 @@ pub fn Replay.next<T: Owned + Copy>(edit self, now: MonotonicTime) -> Release<T>
   turn = session.release()
   if session.is_finished() { @unfinished -= 1 }
   enqueue(edit @queue, session, number)
-  Release { id, payload: @plan.events[number][id.index].payload, lateness: @lateness(turn) }
+
+  lateness = @lateness(turn)
+  edit worst = @worst[number]
+  worst.original = max(worst.original, lateness.original)
+  worst.slipped = max(worst.slipped, lateness.slipped)
+  Release { id, payload: @plan.events[number][id.index].payload, lateness }
 }
 
 // Reports that an event's response has come. Call it too for a request that failed or timed out, or
@@ -125,6 +151,21 @@ pub fn Replay.status(self) -> Status {
   entry = @queue.peek() else return :waiting
   time = @live_time_of(entry.due) else panic("only a pause hides the future")
   :due(max(time, @watch.now))
+}
+
+// Returns a report for each session, in the order in which the plan was given them.
+pub fn Replay.report(self, now: MonotonicTime) -> List<SessionReport> {
+  reached = @tempo.position_at(@watch.played_at(now))
+  List.filled_by(@sessions.size, number => {
+    session = @sessions[number]
+    turn = session.turn_supposing(reached) else session.last
+    SessionReport {
+      state: state_of(session),
+      released: session.released(),
+      slip: turn.map(known => @slip(known)) else 0s,
+      worst: @worst[number],
+    }
+  })
 }
 
 pub fn Replay.speed(self) -> Speed { @tempo.speed() }
@@ -161,6 +202,20 @@ fn Replay.lateness(self, turn: Turn) -> Lateness {
   Lateness {
     original: @watch.played - @tempo.time_of(turn.planned),
     slipped: @watch.played - @tempo.time_of(turn.due),
+  }
+}
+
+fn Replay.slip(self, turn: Turn) -> Duration {
+  @tempo.time_of(turn.due) - @tempo.time_of(turn.planned)
+}
+
+fn state_of(session: Session) -> SessionState {
+  if session.is_finished() {
+    :finished
+  } else if session.turn() is none {
+    :waiting
+  } else {
+    :scheduled
   }
 }
 

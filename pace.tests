@@ -182,3 +182,24 @@ test "a lap that no clock could reach is in the distant future" {
   replay = start([shopper()], each(1, Speed.units(Int.max_value())), options)
   expect replay.live_time(recorded(0s), Size.largest()) == MonotonicTime.distant_future()
 }
+
+test "a stalled session's slip grows while it waits, but not while the replay is paused" {
+  var replay = start([shopper(), [event(60s, "x")], []], 2)
+  _ = replay.release(0s)
+  expect replay.report(live(0s)).map(row => row.state) == [:waiting, :scheduled, :finished]
+  expect replay.report(live(1s)).map(row => row.slip) == [0s, 0s, 0s]
+  expect replay.report(live(4s)).map(row => row.slip) == [3s, 0s, 0s]
+
+  replay.pause(live(5s))
+  expect replay.report(live(1h))[0].slip == 4s
+}
+
+test "a finished session keeps its last slip and its worst lateness against each plan" {
+  var replay = start([shopper()])
+  replay.respond(replay.release(1s).id, live(5s))
+  expect replay.release(9.5s).lateness.slip() == 3s
+  _ = replay.release(11s)
+  worst = Lateness { original: 3.5s, slipped: 1s }
+  expect replay.report(live(1h))
+    == [SessionReport { state: :finished, released: 3, slip: 3s, worst }]
+}

@@ -26,6 +26,9 @@ pub fn Session.new(take steps: Frozen<List<Step>>, laps: Laps) -> Session {
 // Returns the index of the next event.
 pub fn Session.index(self) -> Size { @responses.size }
 
+// Returns how many events have been released, in all laps.
+pub fn Session.released(self) -> Int { @lap * @steps.size + @index() }
+
 pub fn Session.is_finished(self) -> Bool { @steps.is_empty() or not @laps.has(@lap) }
 
 pub fn Session.has_released(self, lap: Size, index: Size) -> Bool {
@@ -33,13 +36,19 @@ pub fn Session.has_released(self, lap: Size, index: Size) -> Bool {
 }
 
 // Returns the next event's turn, or none if the session is finished or waiting for a response.
-pub fn Session.turn(self) -> Turn? {
+pub fn Session.turn(self) -> Turn? { @turn_supposing(none) }
+
+// The same, but a response that's still missing is supposed to come at `supposed`.
+pub fn Session.turn_supposing(self, supposed: Position?) -> Turn? {
   if @is_finished() { return none }
   step = @steps[@index()]
   planned = @laps.position(@lap, step.offset)
   last = @last else return Turn { planned, due: planned }
   earliest = match step.dependency {
-    some(on) => max(last.due, (try @responses[on.request]) + position_of(on.think))
+    some(on) => {
+      response = try (@responses[on.request] else supposed)
+      max(last.due, response + position_of(on.think))
+    }
     none if @index() == 0 => last.due + position_of(@laps.gap)
     none => last.due + (planned - last.planned)
   }
