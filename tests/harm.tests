@@ -1,0 +1,90 @@
+// What must never happen, judged only by what comes out of a replay and when.
+
+import pace { Event, EventId, Lateness, Plan, Replay }
+import ./recordings { DrawnSessions, Few, Settings, Tenths, recording, speed_of, start }
+
+data Seen { id: EventId, at: MonotonicTime, answered: MonotonicTime, lateness: Lateness }
+
+// Plays to the end, against a server that answers each event after `latency`.
+fn play(take replay: Replay<(Int, Int)>, latency: fn(EventId) -> Duration) -> List<Seen> {
+  var seen = List<Seen>(), pending = List<Seen>()
+  loop {
+    response = pending.find_min_by(each => (each.answered - start).micros())
+    if replay.status() is :due(at)
+        and (response is none or pending.all(each => each.answered > at)) {
+      release = replay.next(at) else panic("the status said that an event was due")
+      seen.push(Seen {
+        id: release.id,
+        at,
+        answered: at + latency(release.id),
+        lateness: release.lateness,
+      })
+
+      pending.push(seen[seen.size - 1])
+    } else {
+      answered = pending.swap_remove(response else break)
+      replay.respond(answered.id, answered.answered)
+    }
+  }
+
+  expect replay.status() == :finished
+  seen
+}
+
+test "no event is lost, repeated, out of order or early" (
+  drawn: DrawnSessions,
+  settings: Settings,
+  tenths: Tenths,
+  latencies: [u8; 6],
+) {
+  sessions = recording(drawn)
+  replay = Replay.new(Plan.new(sessions, settings.options()), start, speed_of(tenths))
+  all = play(replay, id => Int(latencies[id.index]) * 1us)
+  for number, events in sessions {
+    seen = all.filter(each => each.id.session == number)
+    expect seen.size == events.size * (1 + settings.more_laps)
+    for count, each in seen {
+      expect each.id.lap * events.size + each.id.index == count
+      event = events[each.id.index]
+      expect each.lateness.original >= 0s
+      expect replay.live_time(event.at, each.id.lap) == each.at - each.lateness.original
+
+      wait = event.wait else continue
+      thought = each.at - seen[count - each.id.index + (wait.request else never)].answered
+      expect thought >= 0s
+      if not settings.shortens_think_times { expect thought * tenths >= wait.think * 10 }
+    }
+  }
+}
+
+test "a slow session changes nothing for the others" (
+  drawn: DrawnSessions,
+  settings: Settings,
+  tenths: Tenths,
+  usual: Few,
+) {
+  replay = Replay.new(Plan.new(recording(drawn), settings.options()), start, speed_of(tenths))
+  quick = play(replay, _ => usual * 1us)
+  slow = play(replay, id => if id.session == 0 { 1h } else { usual * 1us })
+  expect slow.filter(each => each.id.session > 0) == quick.filter(each => each.id.session > 0)
+}
+
+// How long the response to an event took in the recording, as far as its marks say.
+fn recorded_latency(events: [Event<(Int, Int)>], index: Size) -> Duration {
+  latencies = events.filter_map(event => {
+    wait = try event.wait
+    if wait.request == index { event.at - wait.think - events[index].at } else { none }
+  })
+
+  latencies.min() else 1h
+}
+
+test "a server that's as quick as the recorded one is blamed for no slip" (
+  drawn: DrawnSessions,
+  settings: Settings,
+) {
+  sessions = recording(drawn)
+  replay = Replay.new(Plan.new(sessions, settings.options()), start, 0.5)
+  seen = play(replay, id => recorded_latency(sessions[id.session], id.index) * 2)
+  expect seen.all(each => each.lateness.original == 0s)
+}

@@ -1,0 +1,212 @@
+// Compares a replay with a slow model that counts every microsecond, and keeps no queue. The
+// model's distances are in tenths of a recorded microsecond.
+
+import pace { Event, EventId, Lateness, Plan, Replay, SessionReport, SessionState, Status }
+import ./recordings { DrawnSessions, Few, Settings, Tenths, recording, speed_of, start }
+
+data Sent { id: EventId, planned: Int, due: Int, lateness: Lateness, response: Int? = none }
+
+type Model {
+  sessions: List<List<Event<(Int, Int)>>>,
+  settings: Settings,
+  tenths: Int,
+  is_paused: Bool = false,
+  now: Int = 0,
+
+  // The live time and the distance covered, after each microsecond that wasn't paused.
+  history: List<(Int, Int)> = [(0, 0)],
+  sent: List<Sent> = [],
+}
+
+fn Model.reached(self) -> Int { @history[@history.size - 1].1 }
+
+fn Model.tick(edit self) {
+  @now += 1
+  if not @is_paused { @history.push((@now, @reached() + @tenths)) }
+}
+
+// Counts the unpaused microseconds that it took, or will take, to cover a distance.
+fn Model.ticks_to(self, distance: Int) -> Int {
+  if @history.find_where(((_, covered)) => covered >= distance) is some(ticks) { return ticks }
+  var ticks = @history.size - 1, covered = @reached()
+  while covered < distance { (ticks, covered) = (ticks + 1, covered + @tenths) }
+  ticks
+}
+
+fn Model.live_time(self, distance: Int) -> MonotonicTime? {
+  ticks = @ticks_to(distance)
+  if @history.get(ticks) is some((time, _)) { return start + time * 1us }
+  if @is_paused { none } else { start + (@now + ticks - @history.size + 1) * 1us }
+}
+
+// Whether a session was waiting, or thinking, all through the microsecond that begins at `at`.
+fn Model.is_busy(self, at: Moment) -> Bool {
+  @sessions.any(events => events.any(event => {
+    wait = event.wait else return false
+    until = if @settings.shortens_think_times { event.at - wait.think } else { event.at }
+    events[wait.request else never].at <= at < until
+  }))
+}
+
+fn Model.times(self) -> List<Moment> { @sessions.flat_map(events => events.map(event => event.at)) }
+
+fn Model.distance_to(self, target: Moment) -> Int {
+  times = @times()
+  var at = times.min() else target, distance = 0, silent = 0
+  while at < target {
+    if times.has(at) { silent = 0 }
+    silent = if @is_busy(at) { 0 } else { silent + 1 }
+    if silent <= (@settings.max_silence else silent) { distance += 10 }
+    at += 1us
+  }
+
+  distance
+}
+
+fn Model.planned(self, at: Moment, lap: Int) -> Int {
+  lap * (@distance_to(@times().max() else at) + @settings.lap_gap * 10) + @distance_to(at)
+}
+
+fn Model.sent_by(self, session: Int) -> List<Sent> {
+  @sent.filter(sent => sent.id.session == session)
+}
+
+data Upcoming { id: EventId, at: Moment, planned: Int, due: Int, is_waiting: Bool }
+
+// A response that's missing is supposed to come now.
+fn Model.upcoming(self, session: Size) -> Upcoming? {
+  (events, sent) = (@sessions[session], @sent_by(session))
+  if sent.size == events.size * (1 + @settings.more_laps) { return none }
+  id = EventId { session, index: sent.size % events.size, lap: sent.size / events.size }
+  event = events[id.index]
+  planned = @planned(event.at, id.lap)
+  var due = planned, is_waiting = false
+  if sent.last() is some(last) {
+    if event.wait is some(wait) {
+      response = sent[id.lap * events.size + (wait.request else never)].response
+      think = @distance_to(event.at) - @distance_to(event.at - wait.think)
+      due = max(due, max(last.due, (response else @reached()) + think))
+      is_waiting = response is none
+    } else if id.index == 0 {
+      due = max(due, last.due + @settings.lap_gap * 10)
+    } else {
+      due += last.due - last.planned
+    }
+  }
+
+  Upcoming { id, at: event.at, planned, due, is_waiting }
+}
+
+fn Model.all_upcoming(self) -> List<Upcoming> {
+  List.filled_by(@sessions.size, session => @upcoming(session)).filter_map(next => next)
+}
+
+fn Model.soonest(self) -> Upcoming? {
+  ready = @all_upcoming().filter(next => not next.is_waiting)
+  ready.min_by(next => (next.due, next.id.lap, next.at.micros(), next.id.session))
+}
+
+fn Model.next(edit self) -> Sent? {
+  next = try @soonest()
+  if @is_paused or next.due > @reached() { return none }
+  ticks = @history.size - 1
+  lateness = Lateness {
+    original: (ticks - @ticks_to(next.planned)) * 1us,
+    slipped: (ticks - @ticks_to(next.due)) * 1us,
+  }
+
+  @sent.push(Sent { id: next.id, planned: next.planned, due: next.due, lateness })
+  @sent.last()
+}
+
+fn Model.status(self) -> Status {
+  if @all_upcoming().is_empty() { return :finished }
+  if @is_paused { return :paused }
+  next = @soonest() else return :waiting
+  :due(max(@live_time(next.due) else never, start + @now * 1us))
+}
+
+fn Model.report(self, session: Size) -> SessionReport {
+  sent = @sent_by(session)
+  var state: SessionState = :finished, slip = 0s
+  if @upcoming(session) is some(next) {
+    state = if next.is_waiting { :waiting } else { :scheduled }
+    slip = (@ticks_to(next.due) - @ticks_to(next.planned)) * 1us
+  } else if sent.last() is some(last) {
+    slip = last.lateness.original - last.lateness.slipped
+  }
+
+  worst = Lateness {
+    original: sent.map(each => each.lateness.original).max() else 0s,
+    slipped: sent.map(each => each.lateness.slipped).max() else 0s,
+  }
+
+  SessionReport { state, released: sent.size, slip, worst }
+}
+
+// `answer` picks an event, counting back from the last that was released.
+type Action = release(Few) | answer(u8) | answer_all | set_speed(Tenths) | pause | resume
+
+fn take_action(edit replay: Replay<(Int, Int)>, edit model: Model, action: Action) {
+  now = start + model.now * 1us
+  match action {
+    :release(more) => for _ in 0..=more {
+      (actual, expected) = (replay.next(now), model.next())
+      expect actual?.id == expected?.id and actual?.lateness == expected?.lateness
+      if actual is some(release) {
+        expect release.payload == (release.id.session, release.id.index)
+      }
+    }
+    :answer(back) => if not model.sent.is_empty() {
+      answer(edit replay, edit model, model.sent.size - 1 - Int(back) % model.sent.size)
+    }
+    :answer_all => for number in 0..model.sent.size { answer(edit replay, edit model, number) }
+    :set_speed(tenths) => {
+      replay.set_speed(speed_of(tenths), now)
+      model.tenths = tenths
+    }
+    :pause => {
+      replay.pause(now)
+      model.is_paused = true
+    }
+    :resume => {
+      replay.resume(now)
+      model.is_paused = false
+    }
+  }
+}
+
+fn answer(edit replay: Replay<(Int, Int)>, edit model: Model, number: Int) {
+  replay.respond(model.sent[number].id, start + model.now * 1us)
+  model.sent[number].response = model.sent[number].response else model.reached()
+}
+
+test "a replay agrees with the model, whatever is done to it" (
+  drawn: DrawnSessions,
+  settings: Settings,
+  tenths: Tenths,
+  actions: List<(Few, Action)>,
+) {
+  var model = Model { sessions: recording(drawn), settings, tenths }
+  var replay = Replay.new(Plan.new(model.sessions, settings.options()), start, speed_of(tenths))
+
+  // The ending takes even a short list of actions some laps into the recording.
+  round: List<(Few, Action)> = [(0, :resume), (5, :release(6)), (3, :answer_all)]
+  for (delay, action) in actions + round + round + round + round + round + round {
+    for _ in 0..delay { model.tick() }
+    now = start + model.now * 1us
+    expect replay.report(now) == List.filled_by(drawn.size, session => model.report(session))
+    take_action(edit replay, edit model, action)
+    if replay.status() is :due(time) {
+      expect model.status() == :due(max(time, now))
+    } else {
+      expect model.status() == replay.status()
+    }
+  }
+
+  for at in model.times() {
+    for lap in 0..=settings.more_laps {
+      expect replay.live_time(at, lap) == model.live_time(model.planned(at, lap))
+    }
+  }
+}
