@@ -1,0 +1,106 @@
+import sim
+import ./helpers { dependent, event }
+import ./pace { Event, Options }
+
+shared port Show = Player<Text>
+
+// Notes when each call of `send` began and ended.
+shared port Calls = Diary { note, time_of, text }
+
+type Diary { start: MonotonicTime, entries: List<(Text, Duration)> = [] }
+
+fn Diary.new() -> Diary { Diary { start: Clock.monotonic() } }
+
+fn Diary.note(edit self, what: Str) { @entries.push((what, Clock.monotonic() - @start)) }
+
+fn Diary.time_of(self, what: Str) -> Duration {
+  entry = @entries.first_where(((name, _)) => name == what) else panic("{what} never happened")
+  entry.1
+}
+
+fn Diary.text(self) -> Text { @entries.map(((name, at)) => "{name} {at}").join(", ") }
+
+fn two_shoppers() -> Plan<Text> {
+  Plan.new([
+    [event(0s, "slow"), dependent(6s, "buy", think: 4s), event(6s, "leave")],
+    [event(2s, "quick"), dependent(8s, "pay", think: 4s)],
+  ]) catch e {
+    panic("{e}")
+  }
+}
+
+fn serve(release: Release<Text>) {
+  Calls.note(release.payload)
+  _ = tasks.sleep(if release.payload == "slow" { 10s } else { 500ms })
+}
+
+test "a slow call holds up only its own session" with Calls = Diary() {
+  with Show = Player.new(two_shoppers(), 2) {
+    play(Show, serve)
+    expect Calls.text() == "slow 0s, quick 1s, pay 4s, buy 12s, leave 12s"
+    expect Show.report().map(row => row.slip) == [9s, 0s]
+  }
+}
+
+test "another task can pause a replay and change its speed" with Calls = Diary() {
+  with Show = Player.new(Plan.new([[event(0s, "a"), event(100s, "b"), event(200s, "c")]])) {
+    _ = tasks.all(
+      () => play(Show, serve),
+      () => {
+        _ = tasks.sleep(10s)
+        Show.set_speed(10)
+        _ = tasks.sleep(10s)
+        Show.pause()
+        _ = tasks.sleep(100s)
+        Show.resume()
+      },
+    )
+
+    expect Calls.text() == "a 0s, b 19s, c 129s"
+  }
+}
+
+test "an endless replay ends when it's canceled" with Calls = Diary() {
+  plan = Plan.new([[event(0s, "a")]], Options { repeat: :endless, lap_gap: 2s })
+  with Show = Player.new(plan) {
+    expect tasks.within(5s, () => play(Show, serve)) is :cut_short(_)
+    expect Calls.text() == "a 0s, a 2s, a 4s"
+  }
+}
+
+test "a call that panics ends the replay, and doesn't leave it waiting" {
+  sim.allow_panics(1)
+  with Show = Player.new(two_shoppers()) {
+    expect play(Show, release => if release.payload == "quick" {
+      panic("a bug in the caller")
+    }) fails SendPanicked { id: EventId { session: 1, index: 0, lap: 0 } }
+
+    expect Show.report().map(row => row.released) == [1, 1]
+
+    play(Show, _ => {})
+    expect Show.status() == :finished
+  }
+}
+
+test "order and think times hold however the tasks interleave" {
+  simulate(() => with Calls = Diary(), Show = Player.new(two_shoppers(), 2) {
+    _ = tasks.all(
+      () => play(Show, release => {
+        serve(release)
+        Calls.note("{release.payload} answered")
+      }),
+      () => for _ in 0..3 {
+        _ = tasks.sleep(Sim.below(5) * 1s)
+        Show.pause()
+        Show.set_speed(sim.one_of([0.5, 2]))
+        _ = tasks.sleep(Sim.below(2) * 1s)
+        Show.resume()
+      },
+    )
+
+    expect Show.report().map(row => row.released) == [3, 2]
+    expect Calls.time_of("buy") - Calls.time_of("slow answered") >= 2s
+    expect Calls.time_of("pay") - Calls.time_of("quick answered") >= 2s
+    expect Calls.text().cut_text("leave").0.contains("buy")
+  })
+}
