@@ -1,0 +1,72 @@
+// Plays a large recording by hand, and a smaller one on the real clock, and checks that each
+// session's events all come out in order.
+
+import pace { Event, EventId, Options, Plan, Replay, Wait }
+import tasks
+import pace/live
+
+shared port Show = live.Player<Int>
+shared port Seen = Counts { add, verify }
+
+// How many events each session has released.
+type Counts { counts: List<Int>, per_lap: Int }
+
+fn Counts.add(edit self, id: EventId) {
+  if id.lap * @per_lap + id.index != @counts[id.session] { panic("an event is out of order") }
+  @counts[id.session] += 1
+}
+
+fn Counts.verify(self, laps: Int) {
+  if @counts.any(count => count != laps * @per_lap) { panic("an event was lost") }
+}
+
+// The events come in pairs that share a time, and the first of each waits for the pair before.
+fn recording(sessions: Size, events: Size) -> List<List<Event<Int>>> {
+  List.filled_by(sessions, session => List.filled_by(events, index => Event {
+    at: Moment.epoch() + session * 7919 % 10_007 * 1ms + index / 2 * 1m,
+    payload: index,
+    wait: if index > 0 and index % 2 == 0 { Wait { think: 59s } } else { none },
+  }))
+}
+
+fn play_by_hand(sessions: Size, events: Size) {
+  began = Clock.monotonic()
+  options = Options { max_silence: 1s, shortens_think_times: true, repeat: :times(2) }
+  var replay = Replay.new(Plan.new(recording(sessions, events), options), began)
+  var seen = Counts { counts: List.filled(sessions, 0), per_lap: events }, released = 0
+  planned = Clock.monotonic()
+  while replay.status() is :due(now) {
+    release = replay.next(now) else panic("the status said that an event was due")
+    seen.add(release.id)
+    replay.respond(release.id, now)
+    released += 1
+    if released % 100 == 0 {
+      replay.set_speed(if released % 200 == 0 { 3 } else { 0.7 }, now)
+    }
+  }
+
+  seen.verify(2)
+  Console.print(
+    "planned in {planned - began}, and released {released} in {Clock.monotonic() - planned}"
+  )
+}
+
+fn play_live(sessions: Size, events: Size) {
+  began = Clock.monotonic()
+  with Show = live.Player.new(Plan.new(recording(sessions, events)), speed: 200),
+      Seen = Counts { counts: List.filled(sessions, 0), per_lap: events } {
+    live.play(Show, release => {
+      Seen.add(release.id)
+      _ = tasks.sleep(20ms)
+    })
+
+    Seen.verify(1)
+    worst = Show.report().map(report => report.worst.slipped).max() else 0s
+    Console.print("played {sessions * events} in {Clock.monotonic() - began}, at most {worst} late")
+  }
+}
+
+fn main() {
+  play_by_hand(10_000, 100)
+  play_live(2000, 10)
+}
