@@ -22,3 +22,16 @@ pub fn Laps.has(self, lap: Size) -> Bool {
 pub fn Laps.position(self, lap: Size, offset: Duration) -> Position {
   min(i128(lap) * @period.micros() + offset.micros(), out_of_reach) * position_of(1us)
 }
+
+pub proof fn positions_never_run_backward(
+  laps: Laps,
+  lap: Size,
+  offset: Duration,
+  later_lap: Size,
+  later_offset: Duration,
+) {
+  require 0s <= offset <= laps.period, 0s <= later_offset
+  require lap < later_lap or (lap == later_lap and offset <= later_offset)
+
+  claim laps.position(lap, offset) <= laps.position(later_lap, later_offset)
+}

@@ -61,9 +61,15 @@ pub data Step { at: Moment, offset: Duration, dependency: Dependency? }
 // A Wait whose request is settled, and whose think time is what's left after any shortening.
 pub data Dependency { request: Size, think: Duration }
 
+// One session's steps. Each waits only for an earlier one.
+pub type Steps = List<Step>
+  where every index, step in it {
+    if step.dependency is some(on) { on.request < index }
+  }
+
 pub type Plan<T: Owned> {
   internal readonly events: List<List<Event<T>>>,
-  internal readonly steps: List<Frozen<List<Step>>>,
+  internal readonly steps: List<Frozen<Steps>>,
   internal readonly timeline: Timeline,
   internal readonly laps: Laps,
 }
@@ -90,11 +96,7 @@ pub fn Plan.new(take sessions: List<List<Event<T>>>, options: Options = Options 
     fail Problem.endless_instant
   }
 
-  steps = sessions.map(
-    events => Frozen.of(
-      List.filled_by(events.size, index => step_for(events[index], index, timeline))
-    )
-  )
+  steps = sessions.map(events => Frozen.of(steps_for(events, timeline)))
   Plan { events: sessions, steps, timeline, laps }
 }
 
@@ -136,6 +138,10 @@ fn add_busy_spans<T: Owned>(
   }
 
   busy.push(Span { from: event.at, to: event.at })
+}
+
+fn steps_for<T: Owned>(events: [Event<T>], timeline: Timeline) -> Steps {
+  List.filled_by(events.size, index => step_for(events[index], index, timeline))
 }
 
 fn step_for<T: Owned>(event: Event<T>, index: Size, timeline: Timeline) -> Step {

@@ -1,14 +1,14 @@
 // One session's progress through its events. It knows nothing of the other sessions, or of speed.
 
 import ./laps { Laps }
-import ./plan { Step }
+import ./plan { Steps }
 import ./tempo { Position, position_of }
 
 // Where an event belongs in the original plan, and where it's due in the slipped one.
 pub data Turn { planned: Position, due: Position } where planned <= due
 
 pub type Session {
-  pub readonly steps: Frozen<List<Step>>,
+  pub readonly steps: Frozen<Steps>,
   pub readonly laps: Laps,
   pub readonly lap: Size = 0,
 
@@ -18,10 +18,9 @@ pub type Session {
   // The turn of the event that was released last.
   pub readonly last: Turn? = none,
 }
+  claim @steps.is_empty() or @responses.size < @steps.size
 
-pub fn Session.new(take steps: Frozen<List<Step>>, laps: Laps) -> Session {
-  Session { steps, laps }
-}
+pub fn Session.new(take steps: Frozen<Steps>, laps: Laps) -> Session { Session { steps, laps } }
 
 // Returns the index of the next event.
 pub fn Session.index(self) -> Size { @responses.size }
@@ -36,34 +35,51 @@ pub fn Session.has_released(self, lap: Size, index: Size) -> Bool {
 }
 
 // Returns the next event's turn, or none if the session is finished or waiting for a response.
-pub fn Session.turn(self) -> Turn? { @turn_supposing(none) }
+pub fn Session.turn(self) -> Turn? {
+  claim (result is none) == (@is_finished() or @lacks_response())
+  claim if result is some(turn) { @allows(turn.due) }
+
+  @turn_supposing(none)
+}
 
 // The same, but a response that's still missing is supposed to come at `supposed`.
 pub fn Session.turn_supposing(self, supposed: Position?) -> Turn? {
   if @is_finished() { return none }
   step = @steps[@index()]
   planned = @laps.position(@lap, step.offset)
-  last = @last else return Turn { planned, due: planned }
-  earliest = match step.dependency {
-    some(on) => {
-      response = try (@responses[on.request] else supposed)
-      max(last.due, response + position_of(on.think))
+  var due = planned
+  if @last is some(last) {
+    // A response is what spaces out a dependent event. Any other keeps its distance from the last.
+    spacing = if step.dependency is not none {
+      0
+    } else if @index() == 0 {
+      position_of(@laps.gap)
+    } else {
+      planned - last.planned
     }
-    none if @index() == 0 => last.due + position_of(@laps.gap)
-    none => last.due + (planned - last.planned)
+
+    due = max(due, last.due + spacing)
   }
 
-  Turn { planned, due: max(planned, earliest) }
+  if step.dependency is some(on) {
+    response = try (@responses[on.request] else supposed)
+    due = max(due, response + position_of(on.think))
+  }
+
+  Turn { planned, due }
 }
 
 // Moves past the next event, and returns its turn.
 pub fn Session.release(edit self) -> Turn {
   require @turn() is not none
 
+  claim result == (old self).turn() and @last == result
+  claim @follows(old self)
+
   turn = @turn() else never
   @last = turn
   @responses.push(none)
-  if @index() == @steps.size {
+  if @responses.size == @steps.size {
     @lap += 1
     @responses.clear()
   }
@@ -75,5 +91,43 @@ pub fn Session.release(edit self) -> Turn {
 pub fn Session.respond(edit self, lap: Size, index: Size, reached: Position) {
   require @has_released(lap, index)
 
+  claim identical(self, Session { ..old self, responses: @responses })
+    and @index() == (old self).index()
+  claim every i, response in old @responses {
+    @responses[i]
+      == if i == index and lap == @lap and response is none { some(reached) } else { response }
+  }
+
+  claim if (old self).turn() is not none { @turn() == (old self).turn() }
+
   if lap == @lap and @responses[index] is none { @responses[index] = reached }
+}
+
+// The rest is only for claims.
+
+spec fn Session.lacks_response(self) -> Bool {
+  @steps.get(@responses.size) is some(step)
+    and step.dependency is some(on)
+    and not (@responses.get(on.request) is some(some(_)))
+}
+
+// Whether the next event may go at a position: the original plan has reached it, and if it waits
+// for a response, then that came at least its think time ago.
+pub spec fn Session.allows(self, position: Position) -> Bool {
+  step = @steps.get(@responses.size) else return false
+  on = step.dependency else return @laps.position(@lap, step.offset) <= position
+  @laps.position(@lap, step.offset) <= position
+    and @responses.get(on.request) is some(some(response))
+    and response + on.think.micros() * 1_000_000 <= position
+}
+
+// Whether this session is exactly one event on from `before`, and has no response to that event.
+pub spec fn Session.follows(self, before: Session) -> Bool {
+  identical(@steps, before.steps)
+    and @laps == before.laps
+    and if before.responses.size + 1 < @steps.size {
+      @lap == before.lap and @responses == before.responses + [none]
+    } else {
+      @lap == before.lap + 1 and @responses.size == 0
+    }
 }
