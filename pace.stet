@@ -7,6 +7,7 @@
 pub module
 
 import ./laps
+import ./lineup { Lineup }
 import ./plan as planning
 import ./session { Session, Turn }
 import ./stopwatch { Stopwatch }
@@ -17,15 +18,13 @@ pub type LapCount = laps.LapCount
 pub type Gap = planning.Gap
 
 pub type Event<T: Owned> = planning.Event<T>
+pub type EventId = lineup.EventId
 pub type Options = planning.Options
 pub type Plan<T: Owned> = planning.Plan<T>
 pub type Problem = planning.Problem
 pub type Repeat = laps.Repeat
 pub type Speed = tempo.Speed
 pub type Wait = planning.Wait
-
-// Names an event by its session, its place in that session and its lap, which all count from 0.
-pub data EventId { session: Size, index: Size, lap: Size = 0 }
 
 // A response was reported for an event that this replay hasn't released.
 pub data NotReleased { id: EventId }
@@ -68,96 +67,62 @@ pub data SessionReport {
   worst: Lateness,
 }
 
-// A session whose next event has a known turn.
-type Entry { due: Position, lap: Size, at: Moment, session: Size }
-
-// Shortening and looping can put different times on one position, and ties keep those in order.
-fn comes_first(a: Entry, b: Entry) -> Bool {
-  if a.due != b.due { return a.due < b.due }
-  if a.lap != b.lap { return a.lap < b.lap }
-  if a.at != b.at { a.at < b.at } else { a.session < b.session }
-}
-
 // A replay's clock only goes forward. If a call's `now` is older than an earlier call's, `next`
 // releases nothing, and the others act at the newer time.
 pub type Replay<T: Owned> {
   plan: Plan<T>,
-  sessions: List<Session>,
+  lineup: Lineup,
   worst: List<Lateness>,
   watch: Stopwatch,
   tempo: Tempo,
-  queue: Heap<Entry> = Heap(),
-  unfinished: Size,
 }
 
 // The recording's first event is due at `start`.
 pub fn Replay.new(take plan: Plan<T>, start: MonotonicTime, speed: Speed = 1) -> Replay<T> {
-  var replay = Replay {
-    unfinished: plan.steps.count(steps => not steps.is_empty()),
-    sessions: plan.steps.map(steps => Session.new(steps, plan.laps)),
+  Replay {
+    lineup: Lineup.new(plan.steps.map(steps => Session.new(steps, plan.laps))),
     worst: List.filled(plan.steps.size, Lateness { original: 0s, slipped: 0s }),
     plan,
     watch: Stopwatch.new(start),
     tempo: Tempo.new(speed),
   }
-
-  for number in 0..replay.sessions.size {
-    enqueue(edit replay.queue, replay.sessions[number], number)
-  }
-
-  replay
 }
 
 // Releases the event that's most overdue, or returns none if nothing is due.
 pub fn Replay.next<T: Owned + Copy>(edit self, now: MonotonicTime) -> Release<T>? {
   @watch.advance(now)
   if @watch.is_paused or now < @watch.now { return none }
-  entry = try @queue.peek()
-  if entry.due > @reached() { return none }
-
-  number = entry.session
-  @queue.pop(comes_first)
-  edit session = @sessions[number]
-  id = EventId { session: number, index: session.index(), lap: session.lap }
-  turn = session.release()
-  if session.is_finished() { @unfinished -= 1 }
-  enqueue(edit @queue, session, number)
-
+  (id, turn) = try @lineup.release(@reached())
   lateness = @lateness(turn)
-  edit worst = @worst[number]
+  edit worst = @worst[id.session]
   worst.original = max(worst.original, lateness.original)
   worst.slipped = max(worst.slipped, lateness.slipped)
-  Release { id, payload: @plan.events[number][id.index].payload, lateness }
+  Release { id, payload: @plan.events[id.session][id.index].payload, lateness }
 }
 
 // Reports that an event's response has come. Call it too for a request that failed or timed out, or
 // its session may wait forever. It does no harm if nothing waits for this response, or if it has
 // already been reported.
 pub fn Replay.respond(edit self, id: EventId, now: MonotonicTime) fails NotReleased {
-  if id.session >= @sessions.size or not @sessions[id.session].has_released(id.lap, id.index) {
-    fail NotReleased { id }
-  }
-
+  if not @lineup.has_released(id) { fail NotReleased { id } }
   @watch.advance(now)
-  was_waiting = @sessions[id.session].turn() is none
-  @sessions[id.session].respond(id.lap, id.index, @reached())
-  if was_waiting { enqueue(edit @queue, @sessions[id.session], id.session) }
+  @lineup.respond(id, @reached())
 }
 
 // Ask again after any call that edits the replay, since a response can make an event due sooner.
 pub fn Replay.status(self) -> Status {
-  if @unfinished == 0 { return :finished }
+  if @lineup.is_finished() { return :finished }
   if @watch.is_paused { return :paused }
-  entry = @queue.peek() else return :waiting
-  time = @live_time_of(entry.due) else panic("only a pause hides the future")
+  due = @lineup.soonest() else return :waiting
+  time = @live_time_of(due) else panic("only a pause hides the future")
   :due(max(time, @watch.now))
 }
 
 // Returns a report for each session, in the order in which the plan was given them.
 pub fn Replay.report(self, now: MonotonicTime) -> List<SessionReport> {
   reached = @tempo.position_at(@watch.played_at(now))
-  List.filled_by(@sessions.size, number => {
-    session = @sessions[number]
+  List.filled_by(@lineup.sessions.size, number => {
+    session = @lineup.sessions[number]
     turn = session.turn_supposing(reached) else session.last
     SessionReport {
       state: state_of(session),
@@ -217,10 +182,4 @@ fn state_of(session: Session) -> SessionState {
   } else {
     :scheduled
   }
-}
-
-fn enqueue(edit queue: Heap<Entry>, session: Session, number: Size) {
-  turn = session.turn() else return
-  at = session.steps[session.index()].at
-  queue.push(Entry { due: turn.due, lap: session.lap, at, session: number }, comes_first)
 }

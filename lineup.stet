@@ -1,0 +1,141 @@
+// All the sessions of a replay, and which of them goes next.
+
+import ./session { Session, Turn }
+import ./tempo { Position }
+
+// Names an event by its session, its place in that session and its lap, which all count from 0.
+pub data EventId { session: Size, index: Size, lap: Size = 0 }
+
+// A session whose next event has a known turn. It holds no live time, so a change of speed or a
+// pause leaves the queue as it is.
+type Entry { due: Position, lap: Size, at: Moment, session: Size }
+
+// Shortening and looping can put different times on one position, and ties keep those in order.
+fn comes_first(a: Entry, b: Entry) -> Bool {
+  if a.due != b.due { return a.due < b.due }
+  if a.lap != b.lap { return a.lap < b.lap }
+  if a.at != b.at { a.at < b.at } else { a.session < b.session }
+}
+
+pub type Lineup { pub readonly sessions: List<Session>, queue: Heap<Entry>, unfinished: Size }
+  claim @unfinished == @sessions.count(session => not session.is_finished())
+  claim is_heap(@queue.items(), comes_first)
+  claim lists_each_turn(@queue.items(), @sessions)
+
+// Each session that has a turn is in the queue once, at that turn, and no other is.
+spec fn lists_each_turn(entries: [Entry], sessions: [Session]) -> Bool {
+  (every entry in entries {
+    entry.session < sessions.size and sessions[entry.session].turn()?.due == entry.due
+  })
+    and every number, session in sessions {
+      entries.count(entry => entry.session == number) == if session.turn() is none { 0 } else { 1 }
+    }
+}
+
+pub fn Lineup.new(take sessions: List<Session>) -> Lineup {
+  claim identical(result.sessions, old sessions)
+
+  var queue = Heap<Entry>()
+  for number, session in sessions {
+    invariant is_heap(queue.items(), comes_first)
+    invariant lists_each_turn(queue.items(), sessions[..number])
+
+    enqueue(edit queue, session, number)
+  }
+
+  Lineup { unfinished: sessions.count(session => not session.is_finished()), sessions, queue }
+}
+
+pub fn Lineup.is_finished(self) -> Bool {
+  claim result == @sessions.all(session => session.is_finished())
+
+  @unfinished == 0
+}
+
+// Returns where the next event is due, or none if every session is finished or waiting.
+pub fn Lineup.soonest(self) -> Position? {
+  claim every session in @sessions {
+    if session.turn() is some(turn) { result is some(due) and due <= turn.due }
+  }
+
+  @queue.peek()?.due
+}
+
+// Releases the event that's most overdue, if any is due.
+pub fn Lineup.release(edit self, reached: Position) -> (EventId, Turn)? {
+  claim @sessions.size == old @sessions.size
+  claim (result is not none) == ((old self).soonest() is some(due) and due <= reached)
+  claim if result is some((id, turn)) {
+    id.session < @sessions.size
+      and turn == (old @sessions)[id.session].turn()
+      and turn.due <= reached
+      and id.index == (old @sessions)[id.session].index()
+      and id.lap == (old @sessions)[id.session].lap
+      and @sessions[id.session].follows((old @sessions)[id.session])
+  }
+
+  claim every number, session in @sessions {
+    (result is some((id, _)) and id.session == number)
+      or identical(session, (old @sessions)[number])
+  }
+
+  if (try @soonest()) > reached { return none }
+  entry = @queue.pop(comes_first) else never
+
+  // The queue now lists every session but this one.
+  prove @queue.items().count(other => other.session == entry.session) == 0
+  prove every other in @queue.items() {
+    other.session != entry.session
+      and other.session < @sessions.size
+      and @sessions[other.session].turn()?.due == other.due
+  }
+
+  prove every number, session in @sessions {
+    number == entry.session
+      or @queue.items().count(other => other.session == number)
+        == if session.turn() is none { 0 } else { 1 }
+  }
+
+  edit session = @sessions[entry.session]
+  id = EventId { session: entry.session, index: session.index(), lap: session.lap }
+  turn = session.release()
+  if session.is_finished() { @unfinished -= 1 }
+  enqueue(edit @queue, session, id.session)
+  prove @queue.items().count(other => other.session == id.session)
+    == if session.turn() is none { 0 } else { 1 }
+  prove every number, other in @sessions {
+    number == id.session or identical(other, (old @sessions)[number])
+  }
+
+  (id, turn)
+}
+
+pub fn Lineup.has_released(self, id: EventId) -> Bool {
+  id.session < @sessions.size and @sessions[id.session].has_released(id.lap, id.index)
+}
+
+pub fn Lineup.respond(edit self, id: EventId, reached: Position) {
+  require @has_released(id)
+
+  claim @sessions.size == old @sessions.size
+  claim every number, session in @sessions {
+    number == id.session or identical(session, (old @sessions)[number])
+  }
+
+  edit session = @sessions[id.session]
+  was_queued = session.turn() is not none
+  session.respond(id.lap, id.index, reached)
+  if not was_queued { enqueue(edit @queue, session, id.session) }
+}
+
+fn enqueue(edit queue: Heap<Entry>, session: Session, number: Size) {
+  claim every other: Int {
+    queue.items().count(entry => entry.session == other)
+      == (old queue).items().count(entry => entry.session == other)
+        + if other == number and session.turn() is not none { 1 } else { 0 }
+  }
+
+  turn = session.turn() else return
+  at = session.steps[session.index()].at
+  queue.push(Entry { due: turn.due, lap: session.lap, at, session: number }, comes_first)
+}
