@@ -12,6 +12,7 @@ import ./plan as planning
 import ./session { Session, Turn }
 import ./stopwatch { Stopwatch }
 import ./tempo { Position, Tempo }
+import ./timeline
 
 pub type LapCount = laps.LapCount
 
@@ -76,6 +77,16 @@ pub type Replay<T: Owned> {
   watch: Stopwatch,
   tempo: Tempo,
 }
+  claim @tempo.changed_at() <= @watch.played
+
+  // Whatever is done to a replay, what has been played keeps its live time.
+  claim every pub method {
+    every position: Position {
+      if position <= (old self).reached() {
+        @live_time_of(position) == (old self).live_time_of(position)
+      }
+    }
+  }
 
 // The recording's first event is due at `start`.
 pub fn Replay.new(take plan: Plan<T>, start: MonotonicTime, speed: Speed = 1) -> Replay<T> {
@@ -90,6 +101,37 @@ pub fn Replay.new(take plan: Plan<T>, start: MonotonicTime, speed: Speed = 1) ->
 
 // Releases the event that's most overdue, or returns none if nothing is due.
 pub fn Replay.next<T: Owned + Copy>(edit self, now: MonotonicTime) -> Release<T>? {
+  spec before = old @lineup.sessions
+
+  // It's a session's next event, and neither the original plan nor a think time is cut short.
+  claim if result is some(release) {
+    release.id.session < before.size
+      and not @watch.is_paused
+      and now == @watch.now
+      and release.id.index == before[release.id.session].index()
+      and release.id.lap == before[release.id.session].lap
+      and before[release.id.session].allows(@reached())
+      and @lineup.sessions[release.id.session].follows(before[release.id.session])
+  }
+
+  claim if result is some(release) {
+    before[release.id.session].turn() is some(turn)
+      and release.lateness.original == @watch.played - @tempo.time_of(turn.planned)
+      and release.lateness.slipped == @watch.played - @tempo.time_of(turn.due)
+      and 0s <= release.lateness.slipped <= release.lateness.original
+  }
+
+  // No session is held up or changed by another.
+  claim if result is none and not @watch.is_paused and now >= old @watch.now {
+    every session in before {
+      if session.turn() is some(turn) { turn.due > @reached() }
+    }
+  }
+
+  claim every number, session in before {
+    result?.id.session == number or identical(@lineup.sessions[number], session)
+  }
+
   @watch.advance(now)
   if @watch.is_paused or now < @watch.now { return none }
   (id, turn) = try @lineup.release(@reached())
@@ -104,6 +146,20 @@ pub fn Replay.next<T: Owned + Copy>(edit self, now: MonotonicTime) -> Release<T>
 // its session may wait forever. It does no harm if nothing waits for this response, or if it has
 // already been reported.
 pub fn Replay.respond(edit self, id: EventId, now: MonotonicTime) fails NotReleased {
+  claim fails == not (old @lineup).has_released(id)
+  claim if fails { identical(self, old self) }
+  claim identical(@tempo, old @tempo) and @watch.is_paused == old @watch.is_paused
+  claim every number, session in old @lineup.sessions {
+    number == id.session or identical(@lineup.sessions[number], session)
+  }
+
+  // The think time is counted from now.
+  claim if succeeds and (old @lineup.sessions)[id.session].lap == id.lap {
+    @watch.now >= now
+      and @lineup.sessions[id.session].responses[id.index]
+        == ((old @lineup.sessions)[id.session].responses[id.index] else @reached())
+  }
+
   if not @lineup.has_released(id) { fail NotReleased { id } }
   @watch.advance(now)
   @lineup.respond(id, @reached())
@@ -164,6 +220,15 @@ fn Replay.live_time_of(self, position: Position) -> MonotonicTime? {
 fn Replay.reached(self) -> Position { @tempo.position_at(@watch.played) }
 
 fn Replay.lateness(self, turn: Turn) -> Lateness {
+  claim if turn.due <= @reached() { 0s <= result.slipped <= result.original }
+
+  proof tempo.time_never_runs_backward(@tempo, turn.planned, turn.due)
+  prove if turn.due <= @reached() { @tempo.time_of(turn.due) <= @watch.played } by {
+    if @watch.played < tempo.end_of_time {
+      tempo.reached_once_its_time_comes(@tempo, turn.due, @watch.played)
+    }
+  }
+
   Lateness {
     original: @watch.played - @tempo.time_of(turn.planned),
     slipped: @watch.played - @tempo.time_of(turn.due),
@@ -182,4 +247,32 @@ fn state_of(session: Session) -> SessionState {
   } else {
     :scheduled
   }
+}
+
+pub proof fn live_time_never_runs_backward(
+  replay: Replay<Int>,
+  earlier: (Size, Moment),
+  later: (Size, Moment),
+) {
+  require earlier.0 < later.0 or (earlier.0 == later.0 and earlier.1 <= later.1)
+
+  claim if replay.live_time(later.1, later.0) is some(second) {
+    replay.live_time(earlier.1, earlier.0) is some(first) and first <= second
+  }
+
+  spec from = replay.plan.timeline.offset(earlier.1)
+  spec to = replay.plan.timeline.offset(later.1)
+  if earlier.0 == later.0 {
+    timeline.offsets_never_run_backward(replay.plan.timeline, earlier.1, later.1)
+  }
+
+  laps.positions_never_run_backward(replay.plan.laps, earlier.0, from, later.0, to)
+  spec start = replay.plan.laps.position(earlier.0, from)
+  spec end = replay.plan.laps.position(later.0, to)
+  tempo.time_never_runs_backward(replay.tempo, start, end)
+  stopwatch.live_time_never_runs_backward(
+    replay.watch,
+    replay.tempo.time_of(start),
+    replay.tempo.time_of(end),
+  )
 }

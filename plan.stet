@@ -73,6 +73,7 @@ pub type Plan<T: Owned> {
   internal readonly timeline: Timeline,
   internal readonly laps: Laps,
 }
+  claim @timeline.length() <= @laps.period
 
 // Each session is a list of events in the order in which they happened.
 pub fn Plan.new(take sessions: List<List<Event<T>>>, options: Options = Options {}) -> Plan<T>
