@@ -12,3 +12,16 @@
 4. Nothing comes out ahead of the original plan, or during a pause.
 5. The mapping from recorded to live time never runs backward, and a speed change or a pause never moves what has already been played.
 6. Lateness is always given against both the original plan and the slipped one, and the two differ by the session's slip.
+
+## Other rules that a user would notice
+- Events that are due together come out by lap, then by recorded time, then by session number.
+- A slip is kept in recorded time, so a later change of speed scales it as it does any other gap.
+- A response that comes during a pause starts its think time at the resume.
+- A repeated response is ignored, as is one from a lap that its session has left. One for an event that hasn't been released fails.
+- A `now` that's older than an earlier call's releases nothing, and otherwise counts as that newer time.
+- Asking late doesn't slip a session by itself. The overdue events come out at once, in order.
+- While a session waits, its reported slip is what it would be if the response came now.
+- A replay is finished once every event has been released, even if responses are still to come. `live.play` waits for those too.
+- An endless loop that takes no time is refused.
+- A time beyond the clock's range is given as the distant future.
+- If a `send` panics, `live.play` begins no more, and fails once the others have returned.
