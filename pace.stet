@@ -79,9 +79,11 @@ pub type Replay<T: Owned> {
 }
   claim @tempo.changed_at() <= @watch.played
 
+  claim every pub method except [pause, resume] { @watch.is_paused == old @watch.is_paused }
+
   // Whatever is done to a replay, what has been played keeps its live time.
   claim every pub method {
-    every position: Position {
+    identical(@plan, old @plan) and every position: Position {
       if position <= (old self).reached() {
         @live_time_of(position) == (old self).live_time_of(position)
       }
@@ -148,7 +150,7 @@ pub fn Replay.next<T: Owned + Copy>(edit self, now: MonotonicTime) -> Release<T>
 pub fn Replay.respond(edit self, id: EventId, now: MonotonicTime) fails NotReleased {
   claim fails == not (old @lineup).has_released(id)
   claim if fails { identical(self, old self) }
-  claim identical(@tempo, old @tempo) and @watch.is_paused == old @watch.is_paused
+  claim identical(@tempo, old @tempo)
   claim every number, session in old @lineup.sessions {
     number == id.session or identical(@lineup.sessions[number], session)
   }
@@ -193,16 +195,22 @@ pub fn Replay.speed(self) -> Speed { @tempo.speed() }
 
 // A paused replay stays paused, and resumes at this speed.
 pub fn Replay.set_speed(edit self, speed: Speed, now: MonotonicTime) {
+  claim @speed() == speed
+
   @watch.advance(now)
   @tempo.set_speed(speed, @watch.played)
 }
 
 pub fn Replay.pause(edit self, now: MonotonicTime) {
+  claim @watch.is_paused
+
   @watch.advance(now)
   @watch.pause()
 }
 
 pub fn Replay.resume(edit self, now: MonotonicTime) {
+  claim not @watch.is_paused
+
   @watch.advance(now)
   @watch.resume()
 }
@@ -260,12 +268,15 @@ pub proof fn live_time_never_runs_backward(
     replay.live_time(earlier.1, earlier.0) is some(first) and first <= second
   }
 
+  // Each of the four mappings keeps the order: silences, laps, speed and pauses.
   spec from = replay.plan.timeline.offset(earlier.1)
   spec to = replay.plan.timeline.offset(later.1)
   if earlier.0 == later.0 {
+    // Across laps, it's enough that an offset fits in its lap.
     timeline.offsets_never_run_backward(replay.plan.timeline, earlier.1, later.1)
   }
 
+  // A later lap begins after this one ends.
   laps.positions_never_run_backward(replay.plan.laps, earlier.0, from, later.0, to)
   spec start = replay.plan.laps.position(earlier.0, from)
   spec end = replay.plan.laps.position(later.0, to)
@@ -275,4 +286,15 @@ pub proof fn live_time_never_runs_backward(
     replay.tempo.time_of(start),
     replay.tempo.time_of(end),
   )
+}
+
+// `next` goes by positions. This says that one that it has reached isn't ahead of the live clock.
+pub proof fn reached_positions_are_past(replay: Replay<Int>, position: Position) {
+  require position <= replay.reached()
+
+  claim replay.live_time_of(position) is some(time) and time <= replay.watch.now
+
+  if replay.watch.played < tempo.end_of_time {
+    tempo.reached_once_its_time_comes(replay.tempo, position, replay.watch.played)
+  }
 }

@@ -32,6 +32,8 @@ pub fn Stopwatch.played_at(self, now: MonotonicTime) -> Duration {
 
 pub fn Stopwatch.advance(edit self, now: MonotonicTime) {
   claim keeps_the_past(old self, self)
+  claim @now == max(old @now, now)
+  claim @played - old @played == if @is_paused { 0s } else { @now - old @now }
 
   @played = @played_at(now)
   @now = max(@now, now)

@@ -86,3 +86,10 @@ pub proof fn reached_once_its_time_comes(tempo: Tempo, position: Position, playe
 
   claim (tempo.time_of(position) <= played) == (position <= tempo.position_at(played))
 }
+
+pub proof fn moves_at_its_speed(tempo: Tempo, from: Duration, to: Duration) {
+  require tempo.changed_at() <= from <= to
+
+  claim tempo.position_at(to) - tempo.position_at(from)
+    == (to - from).micros() * tempo.speed().units
+}

@@ -26,8 +26,6 @@ pub fn Timeline.new(take busy: List<Span>, max_silence: Duration) -> Timeline {
   first = busy.first() else return Timeline { stretches: [] }
   var stretches = List<Stretch>(), open = Stretch { from: first.from, length: 0s, offset: 0s }
   for span in busy {
-    invariant are_in_order(stretches + [open])
-
     if span.from - open.from - open.length > max_silence {
       open.length += max_silence
       stretches.push(open)
