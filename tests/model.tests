@@ -2,7 +2,9 @@
 // model's distances are in tenths of a recorded microsecond.
 
 import pace { Event, EventId, Lateness, Plan, Replay, SessionReport, SessionState, Status }
-import ./recordings { DrawnSessions, Few, Settings, Tenths, recording, speed_of, start }
+import ./recordings {
+  Drawn, DrawnSessions, Few, Mark, Settings, Tenths, recording, speed_of, start,
+}
 
 data Sent { id: EventId, planned: Int, due: Int, lateness: Lateness, response: Int? = none }
 
@@ -181,12 +183,7 @@ fn answer(edit replay: Replay<(Int, Int)>, edit model: Model, number: Int) {
   model.sent[number].response = model.sent[number].response else model.reached()
 }
 
-test "a replay agrees with the model, whatever is done to it" (
-  drawn: DrawnSessions,
-  settings: Settings,
-  tenths: Tenths,
-  actions: List<(Few, Action)>,
-) {
+fn compare(drawn: DrawnSessions, settings: Settings, tenths: Tenths, actions: List<(Few, Action)>) {
   var model = Model { sessions: recording(drawn), settings, tenths }
   var replay = Replay.new(Plan.new(model.sessions, settings.options()), start, speed_of(tenths))
 
@@ -209,4 +206,23 @@ test "a replay agrees with the model, whatever is done to it" (
       expect replay.live_time(at, lap) == model.live_time(model.planned(at, lap))
     }
   }
+}
+
+test "a replay agrees with the model, whatever is done to it" (
+  drawn: DrawnSessions,
+  settings: Settings,
+  tenths: Tenths,
+  actions: List<(Few, Action)>,
+) {
+  compare(drawn, settings, tenths, actions)
+}
+
+// Generated settings seldom shorten a think time, so this always does where it can.
+test "a replay agrees with the model when think times are shortened" (
+  session: [(Few, Mark); 4],
+  tenths: Tenths,
+  actions: List<(Few, Action)>,
+) {
+  settings = Settings { max_silence: 1, shortens_think_times: true, more_laps: 1, lap_gap: 0 }
+  compare([session.map(((gap, mark)) => Drawn { gap, mark })], settings, tenths, actions)
 }
