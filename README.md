@@ -101,7 +101,7 @@ A release takes about a microsecond with 10,000 to 100,000 sessions. A recording
 These hold for a `Replay`, in any call that returns:
 - Each release is its session's next event, and moves that session on by exactly one.
 - Nothing is released during a pause, ahead of the original plan, or before its response plus the think time that the plan gives it.
-- A response or a release changes no other session, and `next` returns an event whenever any session has one due.
+- A response or a release changes no other session, and `next` returns an event whenever any session has one due, unless the replay is paused or `now` is out of date.
 - `live_time` never runs backward, within a lap or from one to the next, and no call changes it for what has already been played.
 - A release's lateness is the unpaused time since it was due in each plan, and 0 ≤ `slipped` ≤ `original`.
 

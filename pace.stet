@@ -14,12 +14,10 @@ import ./stopwatch { Stopwatch }
 import ./tempo { Position, Tempo }
 import ./timeline
 
-pub type LapCount = laps.LapCount
-
-pub type Gap = planning.Gap
-
 pub type Event<T: Owned> = planning.Event<T>
 pub type EventId = lineup.EventId
+pub type Gap = planning.Gap
+pub type LapCount = laps.LapCount
 pub type Options = planning.Options
 pub type Plan<T: Owned> = planning.Plan<T>
 pub type Problem = planning.Problem
