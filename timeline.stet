@@ -8,13 +8,41 @@ type Stretch { from: Moment, length: Duration, offset: Duration }
 
 pub type Timeline { stretches: List<Stretch> }
   claim are_in_order(@stretches)
+  claim are_end_to_end(@stretches)
 
 spec fn are_in_order(stretches: [Stretch]) -> Bool {
   every i, stretch in stretches {
     stretch.offset >= 0s and stretch.length >= 0s and every earlier in stretches[..i] {
-      earlier.from <= stretch.from and earlier.offset + earlier.length <= stretch.offset
+      earlier.length < stretch.from - earlier.from
+        and earlier.offset + earlier.length <= stretch.offset
     }
   }
+}
+
+spec fn are_end_to_end(stretches: [Stretch]) -> Bool {
+  every i, stretch in stretches {
+    stretch.is_in_range()
+      and stretch.offset
+        == if i == 0 { 0s } else { stretches[i - 1].offset + stretches[i - 1].length }
+  }
+}
+
+// Moments run from -2^59 to 2^59 microseconds, so no sum of a stretch's times is clamped.
+spec fn Stretch.is_in_range(self) -> Bool {
+  @offset.micros() <= @from.micros() + (1 << 59) and @from.micros() + @length.micros() <= 1 << 59
+}
+
+spec fn Stretch.has(self, at: Moment) -> Bool { 0s <= at - @from < @length }
+
+// Whether the microsecond that begins at `at` is played, and not skipped.
+pub spec fn Timeline.keeps(self, at: Moment) -> Bool {
+  any stretch in @stretches { stretch.has(at) }
+}
+
+// Whether that microsecond is busy, or in the first `max_silence` of a silence between busy spans.
+pub spec fn is_worth_keeping(busy: [Span], max_silence: Duration, at: Moment) -> Bool {
+  (any span in busy { span.from <= at and at - span.to < max_silence })
+    and any span in busy { at < span.to }
 }
 
 // Keeps all that's busy, and at most `max_silence` of each gap in between. The spans may overlap,
@@ -22,10 +50,27 @@ spec fn are_in_order(stretches: [Stretch]) -> Bool {
 pub fn Timeline.new(take busy: List<Span>, max_silence: Duration) -> Timeline {
   require max_silence >= 0s
 
+  claim every at: Moment { result.keeps(at) == is_worth_keeping(busy, max_silence, at) }
+
   busy.sort_by_int(span => span.from.micros())
   first = busy.first() else return Timeline { stretches: [] }
   var stretches = List<Stretch>(), open = Stretch { from: first.from, length: 0s, offset: 0s }
-  for span in busy {
+  for done, span in busy {
+    invariant are_in_order(stretches + [open]) and are_end_to_end(stretches + [open])
+    invariant every later in busy[done..] { open.from <= later.from }
+    invariant every earlier in busy[..done] { earlier.to - open.from <= open.length }
+    invariant if done == 0 {
+      stretches.is_empty() and open.from == first.from and open.length == 0s
+    } else {
+      any earlier in busy[..done] { earlier.to - open.from == open.length }
+    }
+
+    invariant every at: Moment {
+      (open.has(at) or any stretch in stretches { stretch.has(at) })
+        == (at - open.from < open.length
+          and any earlier in busy[..done] { earlier.from <= at and at - earlier.to < max_silence })
+    }
+
     if span.from - open.from - open.length > max_silence {
       open.length += max_silence
       stretches.push(open)
@@ -60,4 +105,43 @@ pub proof fn offsets_never_run_backward(timeline: Timeline, earlier: Moment, lat
   require earlier <= later
 
   claim timeline.offset(earlier) <= timeline.offset(later)
+}
+
+// An offset is the number of microseconds that are kept before it.
+pub proof fn offsets_count_what_is_kept(timeline: Timeline, at: Moment) {
+  claim if at.micros() == -(1 << 59) { timeline.offset(at) == 0s }
+  claim if at.micros() == 1 << 59 { timeline.offset(at) == timeline.length() }
+  claim timeline.offset(at + 1us) - timeline.offset(at) == if timeline.keeps(at) { 1us } else { 0s }
+}
+
+pub proof fn kept_time_is_whole(timeline: Timeline, from: Moment, to: Moment) {
+  require from <= to
+  require every at: Moment {
+    if from <= at < to { timeline.keeps(at) }
+  }
+
+  decreases (to - from).micros()
+
+  claim timeline.offset(to) - timeline.offset(from) == to - from
+
+  if from < to {
+    offsets_count_what_is_kept(timeline, from)
+    kept_time_is_whole(timeline, from + 1us, to)
+  }
+}
+
+pub proof fn skipped_time_takes_none(timeline: Timeline, from: Moment, to: Moment) {
+  require from <= to
+  require every at: Moment {
+    if from <= at < to { not timeline.keeps(at) }
+  }
+
+  decreases (to - from).micros()
+
+  claim timeline.offset(to) == timeline.offset(from)
+
+  if from < to {
+    offsets_count_what_is_kept(timeline, from)
+    skipped_time_takes_none(timeline, from + 1us, to)
+  }
 }
