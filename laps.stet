@@ -9,8 +9,8 @@ pub type Repeat = times(LapCount) | endless
 // gets this far, so positions stop growing here instead of overflowing.
 const out_of_reach: i128 = 1 << 104
 
-// `period` is the time from the start of one lap to the start of the next, including `gap`.
-pub data Laps { repeat: Repeat, period: Duration, gap: Duration } where 0s <= gap <= period
+// A lap takes `length`, and the next begins `gap` later. Their sum may be too long for a Duration.
+pub data Laps { repeat: Repeat, length: Duration, gap: Duration } where length >= 0s and gap >= 0s
 
 pub fn Laps.has(self, lap: Size) -> Bool {
   match @repeat {
@@ -20,7 +20,8 @@ pub fn Laps.has(self, lap: Size) -> Bool {
 }
 
 pub fn Laps.position(self, lap: Size, offset: Duration) -> Position {
-  min(i128(lap) * @period.micros() + offset.micros(), out_of_reach) * position_of(1us)
+  period = @length.micros() + @gap.micros()
+  min(i128(lap) * period + offset.micros(), out_of_reach) * position_of(1us)
 }
 
 pub proof fn positions_never_run_backward(
@@ -30,7 +31,7 @@ pub proof fn positions_never_run_backward(
   later_lap: Size,
   later_offset: Duration,
 ) {
-  require 0s <= offset <= laps.period, 0s <= later_offset
+  require 0s <= offset <= laps.length, 0s <= later_offset
   require lap < later_lap or (lap == later_lap and offset <= later_offset)
 
   claim laps.position(lap, offset) <= laps.position(later_lap, later_offset)

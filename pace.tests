@@ -183,6 +183,14 @@ test "a lap that no clock could reach is in the distant future" {
   expect replay.live_time(recorded(0s), Size.largest()) == MonotonicTime.distant_future()
 }
 
+test "the longest lap gap doesn't make a session slip" {
+  options = Options { repeat: :times(2), lap_gap: tempo.end_of_time }
+  var replay = start([[event(0s, "a"), event(1h, "b")]], 1024, options)
+  _ = play_on(edit replay)
+  expect replay.status() == :finished
+  expect replay.report(live(0s))[0].worst == Lateness { original: 0s, slipped: 0s }
+}
+
 test "a stalled session's slip grows while it waits, but not while the replay is paused" {
   var replay = start([shopper(), [event(60s, "x")], []], 2)
   _ = replay.release(0s)

@@ -73,7 +73,7 @@ pub type Plan<T: Owned> {
   internal readonly timeline: Timeline,
   internal readonly laps: Laps,
 }
-  claim @timeline.length() <= @laps.period
+  claim @laps.length == @timeline.length()
 
 // Each session is a list of events in the order in which they happened.
 pub fn Plan.new(take sessions: List<List<Event<T>>>, options: Options = Options {}) -> Plan<T>
@@ -87,12 +87,11 @@ pub fn Plan.new(take sessions: List<List<Event<T>>>, options: Options = Options 
   }
 
   timeline = Timeline.new(busy, options.max_silence else end_of_time)
-  gap = options.lap_gap
-  laps = Laps { repeat: options.repeat, period: timeline.length() + gap, gap }
+  laps = Laps { repeat: options.repeat, length: timeline.length(), gap: options.lap_gap }
 
   // Every lap would be due at once, so a loop that releases what's due would never end.
   if laps.repeat is :endless
-      and laps.period == 0s
+      and laps.length + laps.gap == 0s
       and sessions.any(events => not events.is_empty()) {
     fail Problem.endless_instant
   }
