@@ -75,12 +75,48 @@ pub type Plan<T: Owned> {
 }
   claim @laps.length == @timeline.length()
 
+  // Each event has its step, with its own time and its own mark.
+  claim @steps.size == @events.size and every session, events in @events {
+    is_playable(events) and lays_out(@steps[session].value, events, @timeline)
+  }
+
 // Each session is a list of events in the order in which they happened.
 pub fn Plan.new(take sessions: List<List<Event<T>>>, options: Options = Options {}) -> Plan<T>
     fails Problem {
+  // A recording is refused only for a fault that it has.
+  claim if fails :out_of_order(session, index) {
+    session < sessions.size
+      and index < sessions[session].size
+      and not is_in_order(sessions[session], index)
+  }
+
+  claim if fails :no_request(session, index) {
+    session < sessions.size
+      and index < sessions[session].size
+      and not has_request(sessions[session], index)
+  }
+
+  claim if fails :bad_think_time(session, index) {
+    session < sessions.size
+      and index < sessions[session].size
+      and not has_time_to_think(sessions[session], index)
+  }
+
+  claim if fails :endless_instant { options.repeat is :endless and options.lap_gap == 0s }
+
+  claim if succeeds {
+    identical(result.events, sessions)
+      and result.laps.repeat == options.repeat
+      and result.laps.gap == options.lap_gap
+  }
+
   var busy = List<Span>()
   for session, events in sessions {
+    invariant every earlier in sessions[..session] { is_playable(earlier) }
+
     for index in 0..events.size {
+      invariant every i in 0..index { is_sound(events, i) }
+
       check_event(events, session, index)
       add_busy_spans(edit busy, events, index, options)
     }
@@ -106,6 +142,10 @@ pub fn Plan.length(self) -> Duration { @timeline.length() }
 fn Wait.request_for(self, index: Size) -> Int { @request else (index - 1) }
 
 fn check_event<T: Owned>(events: [Event<T>], session: Size, index: Size) {
+  require index < events.size
+
+  claim succeeds == is_sound(events, index)
+
   event = events[index]
 
   // Sorting would hide a broken log, and might put a request after its own follow-up.
@@ -141,6 +181,10 @@ fn add_busy_spans<T: Owned>(
 }
 
 fn steps_for<T: Owned>(events: [Event<T>], timeline: Timeline) -> Steps {
+  proved require is_playable(events)
+
+  claim lays_out(result, events, timeline)
+
   List.filled_by(events.size, index => step_for(events[index], index, timeline))
 }
 
@@ -152,4 +196,56 @@ fn step_for<T: Owned>(event: Event<T>, index: Size, timeline: Timeline) -> Step 
   })
 
   Step { at: event.at, offset, dependency }
+}
+
+// The rest is only for claims.
+
+spec fn request_of(wait: Wait, index: Int) -> Int {
+  if wait.request is some(named) { named } else { index - 1 }
+}
+
+spec fn is_in_order<T: Owned>(events: [Event<T>], index: Int) -> Bool {
+  require 0 <= index < events.size
+
+  index == 0 or events[index - 1].at <= events[index].at
+}
+
+spec fn has_request<T: Owned>(events: [Event<T>], index: Int) -> Bool {
+  require 0 <= index < events.size
+
+  wait = events[index].wait else return true
+  0 <= request_of(wait, index) < index
+}
+
+spec fn has_time_to_think<T: Owned>(events: [Event<T>], index: Int) -> Bool {
+  require 0 <= index < events.size
+
+  wait = events[index].wait else return true
+  request = events.get(request_of(wait, index)) else return true
+  0s <= wait.think <= events[index].at - request.at
+}
+
+spec fn is_sound<T: Owned>(events: [Event<T>], index: Int) -> Bool {
+  require 0 <= index < events.size
+
+  is_in_order(events, index) and has_request(events, index) and has_time_to_think(events, index)
+}
+
+spec fn is_playable<T: Owned>(events: [Event<T>]) -> Bool {
+  every index in 0..events.size { is_sound(events, index) }
+}
+
+spec fn lays_out<T: Owned>(steps: [Step], events: [Event<T>], timeline: Timeline) -> Bool {
+  steps.size == events.size
+    and every index, event in events { steps[index].stands_for(event, index, timeline) }
+}
+
+// A think time is what the timeline keeps between the recorded response and the event.
+spec fn Step.stands_for<T: Owned>(self, event: Event<T>, index: Int, timeline: Timeline) -> Bool {
+  @at == event.at and @offset == timeline.offset(event.at) and match event.wait {
+    none => @dependency is none
+    some(wait) => @dependency is some(on)
+      and on.request == request_of(wait, index)
+      and on.think == @offset - timeline.offset(event.at - wait.think)
+  }
 }
