@@ -1,8 +1,12 @@
 // Checks a recording, and works out where each of its events belongs before any speed is applied.
 
+part plan_rules
+
 import ./laps { Laps, Repeat }
 import ./tempo { end_of_time }
-import ./timeline { Span, Timeline }
+import ./timeline {
+  Span, Timeline, distances_follow_what_is_kept, goes_past, is_near, offsets_count_what_is_kept,
+}
 
 // One thing that happened in a session. The payload is the caller's own, such as a request to send.
 pub data Event<T: Owned> { at: Moment, payload: T, wait: Wait? = none }
@@ -102,7 +106,22 @@ pub fn Plan.new(take sessions: List<List<Event<T>>>, options: Options = Options 
       and not has_time_to_think(sessions[session], index)
   }
 
-  claim if fails :endless_instant { options.repeat is :endless and options.lap_gap == 0s }
+  claim if fails :endless_instant {
+    options.repeat is :endless
+      and options.lap_gap == 0s
+      and every at: Moment { not should_play(sessions, options, at) }
+  }
+
+  claim if succeeds and options.repeat is :endless and any events in sessions { events.size > 0 } {
+    result.length() + options.lap_gap > 0s
+  }
+
+  // Only silence is skipped, and only what's beyond `max_silence` of it.
+  claim if succeeds {
+    every at: Moment {
+      result.timeline.keeps(at) == should_play(sessions, options, at)
+    }
+  }
 
   claim if succeeds {
     identical(result.events, sessions)
@@ -110,25 +129,53 @@ pub fn Plan.new(take sessions: List<List<Event<T>>>, options: Options = Options 
       and result.laps.gap == options.lap_gap
   }
 
+  limit = options.max_silence else end_of_time
   var busy = List<Span>()
   for session, events in sessions {
     invariant every earlier in sessions[..session] { is_playable(earlier) }
+    invariant every at: Moment {
+      is_near(busy, limit, at) == any earlier in sessions[..session] {
+        any i in 0..earlier.size { keeps_alive(earlier, i, options, at) }
+      }
+    }
 
+    invariant every at: Moment {
+      goes_past(busy, at) == any earlier in sessions[..session] {
+        any event in earlier { at < event.at }
+      }
+    }
+
+    spec others = busy
     for index in 0..events.size {
       invariant every i in 0..index { is_sound(events, i) }
+      invariant every at: Moment {
+        is_near(busy, limit, at)
+          == (is_near(others, limit, at)
+            or any i in 0..index { keeps_alive(events, i, options, at) })
+      }
+
+      invariant every at: Moment {
+        goes_past(busy, at)
+          == (goes_past(others, at) or any event in events[..index] { at < event.at })
+      }
 
       check_event(events, session, index)
       add_busy_spans(edit busy, events, index, options)
     }
   }
 
-  timeline = Timeline.new(busy, options.max_silence else end_of_time)
+  timeline = Timeline.new(busy, limit)
+  prove every at: Moment { timeline.keeps(at) == should_play(sessions, options, at) }
   laps = Laps { repeat: options.repeat, length: timeline.length(), gap: options.lap_gap }
 
   // Every lap would be due at once, so a loop that releases what's due would never end.
   if laps.repeat is :endless
       and laps.length + laps.gap == 0s
       and sessions.any(events => not events.is_empty()) {
+    prove every at: Moment { not timeline.keeps(at) } by {
+      offsets_count_what_is_kept(timeline, at)
+    }
+
     fail Problem.endless_instant
   }
 
@@ -170,6 +217,18 @@ fn add_busy_spans<T: Owned>(
   index: Size,
   options: Options,
 ) {
+  proved require index < events.size and is_sound(events, index)
+
+  spec limit = options.max_silence else end_of_time
+  claim every at: Moment {
+    is_near(busy, limit, at)
+      == (is_near(old busy, limit, at) or keeps_alive(events, index, options, at))
+  }
+
+  claim every at: Moment {
+    goes_past(busy, at) == (goes_past(old busy, at) or at < events[index].at)
+  }
+
   event = events[index]
   if event.wait is some(wait) {
     to = if options.shortens_think_times { event.at - wait.think } else { event.at }
@@ -196,56 +255,4 @@ fn step_for<T: Owned>(event: Event<T>, index: Size, timeline: Timeline) -> Step 
   })
 
   Step { at: event.at, offset, dependency }
-}
-
-// The rest is only for claims.
-
-spec fn request_of(wait: Wait, index: Int) -> Int {
-  if wait.request is some(named) { named } else { index - 1 }
-}
-
-spec fn is_in_order<T: Owned>(events: [Event<T>], index: Int) -> Bool {
-  require 0 <= index < events.size
-
-  index == 0 or events[index - 1].at <= events[index].at
-}
-
-spec fn has_request<T: Owned>(events: [Event<T>], index: Int) -> Bool {
-  require 0 <= index < events.size
-
-  wait = events[index].wait else return true
-  0 <= request_of(wait, index) < index
-}
-
-spec fn has_time_to_think<T: Owned>(events: [Event<T>], index: Int) -> Bool {
-  require 0 <= index < events.size
-
-  wait = events[index].wait else return true
-  request = events.get(request_of(wait, index)) else return true
-  0s <= wait.think <= events[index].at - request.at
-}
-
-spec fn is_sound<T: Owned>(events: [Event<T>], index: Int) -> Bool {
-  require 0 <= index < events.size
-
-  is_in_order(events, index) and has_request(events, index) and has_time_to_think(events, index)
-}
-
-spec fn is_playable<T: Owned>(events: [Event<T>]) -> Bool {
-  every index in 0..events.size { is_sound(events, index) }
-}
-
-spec fn lays_out<T: Owned>(steps: [Step], events: [Event<T>], timeline: Timeline) -> Bool {
-  steps.size == events.size
-    and every index, event in events { steps[index].stands_for(event, index, timeline) }
-}
-
-// A think time is what the timeline keeps between the recorded response and the event.
-spec fn Step.stands_for<T: Owned>(self, event: Event<T>, index: Int, timeline: Timeline) -> Bool {
-  @at == event.at and @offset == timeline.offset(event.at) and match event.wait {
-    none => @dependency is none
-    some(wait) => @dependency is some(on)
-      and on.request == request_of(wait, index)
-      and on.think == @offset - timeline.offset(event.at - wait.think)
-  }
 }

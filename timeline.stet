@@ -39,10 +39,13 @@ pub spec fn Timeline.keeps(self, at: Moment) -> Bool {
   any stretch in @stretches { stretch.has(at) }
 }
 
-// Whether that microsecond is busy, or in the first `max_silence` of a silence between busy spans.
-pub spec fn is_worth_keeping(busy: [Span], max_silence: Duration, at: Moment) -> Bool {
-  (any span in busy { span.from <= at and at - span.to < max_silence })
-    and any span in busy { at < span.to }
+// Whether that microsecond is busy, or begins less than `max_silence` after a busy span.
+pub spec fn is_near(busy: [Span], max_silence: Duration, at: Moment) -> Bool {
+  any span in busy { span.from <= at and at - span.to < max_silence }
+}
+
+pub spec fn goes_past(busy: [Span], at: Moment) -> Bool {
+  any span in busy { at < span.to }
 }
 
 // Keeps all that's busy, and at most `max_silence` of each gap in between. The spans may overlap,
@@ -50,7 +53,9 @@ pub spec fn is_worth_keeping(busy: [Span], max_silence: Duration, at: Moment) ->
 pub fn Timeline.new(take busy: List<Span>, max_silence: Duration) -> Timeline {
   require max_silence >= 0s
 
-  claim every at: Moment { result.keeps(at) == is_worth_keeping(busy, max_silence, at) }
+  claim every at: Moment {
+    result.keeps(at) == (is_near(busy, max_silence, at) and goes_past(busy, at))
+  }
 
   busy.sort_by_int(span => span.from.micros())
   first = busy.first() else return Timeline { stretches: [] }
@@ -114,34 +119,19 @@ pub proof fn offsets_count_what_is_kept(timeline: Timeline, at: Moment) {
   claim timeline.offset(at + 1us) - timeline.offset(at) == if timeline.keeps(at) { 1us } else { 0s }
 }
 
-pub proof fn kept_time_is_whole(timeline: Timeline, from: Moment, to: Moment) {
+// No part of a recording is stretched, one that's all kept is whole, and one that's all skipped
+// takes no time.
+pub proof fn distances_follow_what_is_kept(timeline: Timeline, from: Moment, to: Moment) {
   require from <= to
-  require every at: Moment {
-    if from <= at < to { timeline.keeps(at) }
-  }
-
   decreases (to - from).micros()
 
-  claim timeline.offset(to) - timeline.offset(from) == to - from
+  spec distance = timeline.offset(to) - timeline.offset(from)
+  claim 0s <= distance <= to - from
+  claim distance == to - from or any at: Moment { from <= at < to and not timeline.keeps(at) }
+  claim distance == 0s or any at: Moment { from <= at < to and timeline.keeps(at) }
 
   if from < to {
     offsets_count_what_is_kept(timeline, from)
-    kept_time_is_whole(timeline, from + 1us, to)
-  }
-}
-
-pub proof fn skipped_time_takes_none(timeline: Timeline, from: Moment, to: Moment) {
-  require from <= to
-  require every at: Moment {
-    if from <= at < to { not timeline.keeps(at) }
-  }
-
-  decreases (to - from).micros()
-
-  claim timeline.offset(to) == timeline.offset(from)
-
-  if from < to {
-    offsets_count_what_is_kept(timeline, from)
-    skipped_time_takes_none(timeline, from + 1us, to)
+    distances_follow_what_is_kept(timeline, from + 1us, to)
   }
 }
