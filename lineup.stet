@@ -122,6 +122,8 @@ pub fn Lineup.respond(edit self, id: EventId, reached: Position) {
     number == id.session or identical(session, (old @sessions)[number])
   }
 
+  claim every other: EventId { @has_released(other) == (old self).has_released(other) }
+
   edit session = @sessions[id.session]
   was_queued = session.turn() is not none
   session.respond(id.lap, id.index, reached)

@@ -6,6 +6,8 @@
 
 pub module
 
+part pace_rules
+
 import ./laps
 import ./lineup { Lineup }
 import ./plan as planning
@@ -77,6 +79,19 @@ pub type Replay<T: Owned> {
 }
   claim @tempo.changed_at() <= @watch.played
 
+  // It plays each of the plan's sessions, with that session's own steps.
+  claim @worst.size == @plan.steps.size
+  claim @lineup.sessions.size == @plan.steps.size and every number, session in @lineup.sessions {
+    identical(session.steps, @plan.steps[number]) and session.laps == @plan.laps
+  }
+
+  // Only `next` releases anything.
+  claim every pub method except [next] {
+    every id: EventId { @has_released(id) == (old self).has_released(id) }
+  }
+
+  claim every pub method except [next, respond] { identical(@lineup, old @lineup) }
+
   claim every pub method except [pause, resume] { @watch.is_paused == old @watch.is_paused }
 
   // Whatever is done to a replay, what has been played keeps its live time.
@@ -90,6 +105,9 @@ pub type Replay<T: Owned> {
 
 // The recording's first event is due at `start`.
 pub fn Replay.new(take plan: Plan<T>, start: MonotonicTime, speed: Speed = 1) -> Replay<T> {
+  claim identical(result.plan, plan)
+  claim every id: EventId { not result.has_released(id) }
+
   Replay {
     lineup: Lineup.new(plan.steps.map(steps => Session.new(steps, plan.laps))),
     worst: List.filled(plan.steps.size, Lateness { original: 0s, slipped: 0s }),
@@ -102,6 +120,27 @@ pub fn Replay.new(take plan: Plan<T>, start: MonotonicTime, speed: Speed = 1) ->
 // Releases the event that's most overdue, or returns none if nothing is due.
 pub fn Replay.next<T: Owned + Copy>(edit self, now: MonotonicTime) -> Release<T>? {
   spec before = old @lineup.sessions
+
+  // It's an event of the recording that hasn't come out before, with its own payload.
+  claim if result is some(release) {
+    @includes(release.id)
+      and not (old self).has_released(release.id)
+      and identical(release.payload, @plan.events[release.id.session][release.id.index].payload)
+  }
+
+  // All of its session's earlier events have come out, and none of the later ones.
+  claim if result is some(release) {
+    every id: EventId {
+      if id.session == release.id.session and @includes(id) {
+        (old self).has_released(id) == ((id.lap, id.index) < (release.id.lap, release.id.index))
+      }
+    }
+  }
+
+  // An event counts as released just when it has been returned.
+  claim every id: EventId {
+    @has_released(id) == ((old self).has_released(id) or result?.id == id)
+  }
 
   // It's a session's next event, and neither the original plan nor a think time is cut short.
   claim if result is some(release) {
@@ -167,6 +206,20 @@ pub fn Replay.respond(edit self, id: EventId, now: MonotonicTime) fails NotRelea
 
 // Ask again after any call that edits the replay, since a response can make an event due sooner.
 pub fn Replay.status(self) -> Status {
+  // It's finished just when every event of every lap has come out.
+  claim if result is :finished {
+    every id: EventId { @has_released(id) == @includes(id) }
+  }
+
+  claim if result is not :finished {
+    any id: EventId { @includes(id) and not @has_released(id) }
+  }
+
+  prove every number, session in @lineup.sessions {
+    id = EventId { session: number, index: session.index(), lap: session.lap }
+    session.is_finished() or (@includes(id) and not @has_released(id))
+  }
+
   if @lineup.is_finished() { return :finished }
   if @watch.is_paused { return :paused }
   due = @lineup.soonest() else return :waiting
@@ -252,47 +305,5 @@ fn state_of(session: Session) -> SessionState {
     :waiting
   } else {
     :scheduled
-  }
-}
-
-pub proof fn live_time_never_runs_backward(
-  replay: Replay<Int>,
-  earlier: (Size, Moment),
-  later: (Size, Moment),
-) {
-  require earlier.0 < later.0 or (earlier.0 == later.0 and earlier.1 <= later.1)
-
-  claim if replay.live_time(later.1, later.0) is some(second) {
-    replay.live_time(earlier.1, earlier.0) is some(first) and first <= second
-  }
-
-  // Each of the four mappings keeps the order: silences, laps, speed and pauses.
-  spec from = replay.plan.timeline.offset(earlier.1)
-  spec to = replay.plan.timeline.offset(later.1)
-  if earlier.0 == later.0 {
-    // Across laps, it's enough that an offset fits in its lap.
-    timeline.offsets_never_run_backward(replay.plan.timeline, earlier.1, later.1)
-  }
-
-  // A later lap begins after this one ends.
-  laps.positions_never_run_backward(replay.plan.laps, earlier.0, from, later.0, to)
-  spec start = replay.plan.laps.position(earlier.0, from)
-  spec end = replay.plan.laps.position(later.0, to)
-  tempo.time_never_runs_backward(replay.tempo, start, end)
-  stopwatch.live_time_never_runs_backward(
-    replay.watch,
-    replay.tempo.time_of(start),
-    replay.tempo.time_of(end),
-  )
-}
-
-// `next` goes by positions. This says that one that it has reached isn't ahead of the live clock.
-pub proof fn reached_positions_are_past(replay: Replay<Int>, position: Position) {
-  require position <= replay.reached()
-
-  claim replay.live_time_of(position) is some(time) and time <= replay.watch.now
-
-  if replay.watch.played < tempo.end_of_time {
-    tempo.reached_once_its_time_comes(replay.tempo, position, replay.watch.played)
   }
 }

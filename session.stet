@@ -20,6 +20,11 @@ pub type Session {
 }
   claim @steps.is_empty() or @responses.size < @steps.size
 
+  // It never goes beyond the end of the last lap.
+  claim if @laps.repeat is :times(count) {
+    @lap < count or (@lap == count and @responses.size == 0)
+  }
+
 pub fn Session.new(take steps: Frozen<Steps>, laps: Laps) -> Session { Session { steps, laps } }
 
 // Returns the index of the next event.

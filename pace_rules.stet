@@ -1,0 +1,54 @@
+// The terms that a replay's claims use, and what follows from those claims. None of it runs.
+
+part of pace
+
+// Whether the recording has this event, and is to be played for this many laps.
+spec fn Replay.includes(self, id: EventId) -> Bool {
+  id.session < @plan.events.size
+    and id.index < @plan.events[id.session].size
+    and if @plan.laps.repeat is :times(count) { id.lap < count }
+}
+
+spec fn Replay.has_released(self, id: EventId) -> Bool { @lineup.has_released(id) }
+
+pub proof fn live_time_never_runs_backward(
+  replay: Replay<Int>,
+  earlier: (Size, Moment),
+  later: (Size, Moment),
+) {
+  require earlier.0 < later.0 or (earlier.0 == later.0 and earlier.1 <= later.1)
+
+  claim if replay.live_time(later.1, later.0) is some(second) {
+    replay.live_time(earlier.1, earlier.0) is some(first) and first <= second
+  }
+
+  // Each of the four mappings keeps the order: silences, laps, speed and pauses.
+  spec from = replay.plan.timeline.offset(earlier.1)
+  spec to = replay.plan.timeline.offset(later.1)
+  if earlier.0 == later.0 {
+    // Across laps, it's enough that an offset fits in its lap.
+    timeline.offsets_never_run_backward(replay.plan.timeline, earlier.1, later.1)
+  }
+
+  // A later lap begins after this one ends.
+  laps.positions_never_run_backward(replay.plan.laps, earlier.0, from, later.0, to)
+  spec start = replay.plan.laps.position(earlier.0, from)
+  spec end = replay.plan.laps.position(later.0, to)
+  tempo.time_never_runs_backward(replay.tempo, start, end)
+  stopwatch.live_time_never_runs_backward(
+    replay.watch,
+    replay.tempo.time_of(start),
+    replay.tempo.time_of(end),
+  )
+}
+
+// `next` goes by positions. This says that one that it has reached isn't ahead of the live clock.
+pub proof fn reached_positions_are_past(replay: Replay<Int>, position: Position) {
+  require position <= replay.reached()
+
+  claim replay.live_time_of(position) is some(time) and time <= replay.watch.now
+
+  if replay.watch.played < tempo.end_of_time {
+    tempo.reached_once_its_time_comes(replay.tempo, position, replay.watch.played)
+  }
+}
