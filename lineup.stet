@@ -1,7 +1,7 @@
 // All the sessions of a replay, and which of them goes next.
 
 import ./session { Session, Turn }
-import ./tempo { Position }
+import ./tempo { Position, Reached }
 
 // Names an event by its session, its place in that session and its lap, which all count from 0.
 pub data EventId { session: Size, index: Size, lap: Size = 0 }
@@ -62,7 +62,7 @@ pub fn Lineup.soonest(self) -> Position? {
 }
 
 // Releases the event that's most overdue, if any is due.
-pub fn Lineup.release(edit self, reached: Position) -> (EventId, Turn)? {
+pub fn Lineup.release(edit self, reached: Reached) -> (EventId, Turn)? {
   claim @sessions.size == old @sessions.size
   claim (result is not none) == ((old self).soonest() is some(due) and due <= reached)
   claim if result is some((id, turn)) {
@@ -114,7 +114,7 @@ pub fn Lineup.has_released(self, id: EventId) -> Bool {
   id.session < @sessions.size and @sessions[id.session].has_released(id.lap, id.index)
 }
 
-pub fn Lineup.respond(edit self, id: EventId, reached: Position) {
+pub fn Lineup.respond(edit self, id: EventId, reached: Reached) {
   require @has_released(id)
 
   claim @sessions.size == old @sessions.size

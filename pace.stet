@@ -6,14 +6,16 @@
 
 pub module
 
+must only panic explicitly
+
 part pace_rules
 
 import ./laps
 import ./lineup { Lineup }
 import ./plan as planning
-import ./session { Session, Turn }
+import ./session { Session, Turn, count_overflowed }
 import ./stopwatch { Stopwatch }
-import ./tempo { Position, Tempo }
+import ./tempo { Position, Reached, Tempo }
 import ./timeline
 
 pub type Event<T: Owned> = planning.Event<T>
@@ -105,6 +107,8 @@ pub type Replay<T: Owned> {
 
 // The recording's first event is due at `start`.
 pub fn Replay.new(take plan: Plan<T>, start: MonotonicTime, speed: Speed = 1) -> Replay<T> {
+  claim never panics
+  claim terminates
   claim identical(result.plan, plan)
   claim every id: EventId { not result.has_released(id) }
 
@@ -119,6 +123,9 @@ pub fn Replay.new(take plan: Plan<T>, start: MonotonicTime, speed: Speed = 1) ->
 
 // Releases the event that's most overdue, or returns none if nothing is due.
 pub fn Replay.next<T: Owned + Copy>(edit self, now: MonotonicTime) -> Release<T>? {
+  claim never panics except [count_overflowed]
+  claim terminates
+
   spec before = old @lineup.sessions
 
   // It's an event of the recording that hasn't come out before, with its own payload.
@@ -185,6 +192,8 @@ pub fn Replay.next<T: Owned + Copy>(edit self, now: MonotonicTime) -> Release<T>
 // its session may wait forever. It does no harm if nothing waits for this response, or if it has
 // already been reported.
 pub fn Replay.respond(edit self, id: EventId, now: MonotonicTime) fails NotReleased {
+  claim never panics
+  claim terminates
   claim fails == not (old @lineup).has_released(id)
   claim if fails { identical(self, old self) }
   claim identical(@tempo, old @tempo)
@@ -206,6 +215,9 @@ pub fn Replay.respond(edit self, id: EventId, now: MonotonicTime) fails NotRelea
 
 // Ask again after any call that edits the replay, since a response can make an event due sooner.
 pub fn Replay.status(self) -> Status {
+  claim never panics
+  claim terminates
+
   // It's finished just when every event of every lap has come out.
   claim if result is :finished {
     every id: EventId { @has_released(id) == @includes(id) }
@@ -229,6 +241,9 @@ pub fn Replay.status(self) -> Status {
 
 // Returns a report for each session, in the order in which the plan was given them.
 pub fn Replay.report(self, now: MonotonicTime) -> List<SessionReport> {
+  claim never panics except [count_overflowed]
+  claim terminates
+
   reached = @tempo.position_at(@watch.played_at(now))
   List.filled_by(@lineup.sessions.size, number => {
     session = @lineup.sessions[number]
@@ -246,6 +261,8 @@ pub fn Replay.speed(self) -> Speed { @tempo.speed() }
 
 // A paused replay stays paused, and resumes at this speed.
 pub fn Replay.set_speed(edit self, speed: Speed, now: MonotonicTime) {
+  claim never panics
+  claim terminates
   claim @speed() == speed
 
   @watch.advance(now)
@@ -253,6 +270,8 @@ pub fn Replay.set_speed(edit self, speed: Speed, now: MonotonicTime) {
 }
 
 pub fn Replay.pause(edit self, now: MonotonicTime) {
+  claim never panics
+  claim terminates
   claim @watch.is_paused
 
   @watch.advance(now)
@@ -260,6 +279,8 @@ pub fn Replay.pause(edit self, now: MonotonicTime) {
 }
 
 pub fn Replay.resume(edit self, now: MonotonicTime) {
+  claim never panics
+  claim terminates
   claim not @watch.is_paused
 
   @watch.advance(now)
@@ -269,6 +290,9 @@ pub fn Replay.resume(edit self, now: MonotonicTime) {
 // Maps a recorded time to live time by the original plan. For a time that's still to come, it
 // supposes that the speed stays as it is, and returns none if the replay is paused.
 pub fn Replay.live_time(self, recorded: Moment, lap: Size = 0) -> MonotonicTime? {
+  claim never panics
+  claim terminates
+
   @live_time_of(@plan.laps.position(lap, @plan.timeline.offset(recorded)))
 }
 
@@ -276,7 +300,7 @@ fn Replay.live_time_of(self, position: Position) -> MonotonicTime? {
   @watch.live_time(@tempo.time_of(position))
 }
 
-fn Replay.reached(self) -> Position { @tempo.position_at(@watch.played) }
+fn Replay.reached(self) -> Reached { @tempo.position_at(@watch.played) }
 
 fn Replay.lateness(self, turn: Turn) -> Lateness {
   claim if turn.due <= @reached() { 0s <= result.slipped <= result.original }

@@ -6,6 +6,7 @@ import ./laps { Laps, Repeat }
 import ./tempo { end_of_time }
 import ./timeline {
   Span, Timeline, distances_follow_what_is_kept, goes_past, is_near, offsets_count_what_is_kept,
+  offsets_never_run_backward,
 }
 
 // One thing that happened in a session. The payload is the caller's own, such as a request to send.
@@ -65,11 +66,8 @@ pub data Step { at: Moment, offset: Duration, dependency: Dependency? }
 // A Wait whose request is settled, and whose think time is what's left after any shortening.
 pub data Dependency { request: Size, think: Duration }
 
-// One session's steps. Each waits only for an earlier one.
+// One session's steps.
 pub type Steps = List<Step>
-  where every index, step in it {
-    if step.dependency is some(on) { on.request < index }
-  }
 
 pub type Plan<T: Owned> {
   internal readonly events: List<List<Event<T>>>,
@@ -78,6 +76,7 @@ pub type Plan<T: Owned> {
   internal readonly laps: Laps,
 }
   claim @laps.length == @timeline.length()
+  claim every steps in @steps { fit_in_a_lap(steps.value, @laps.length) }
 
   // Each event has its step, with its own time and its own mark.
   claim @steps.size == @events.size and every session, events in @events {
@@ -87,6 +86,9 @@ pub type Plan<T: Owned> {
 // Each session is a list of events in the order in which they happened.
 pub fn Plan.new(take sessions: List<List<Event<T>>>, options: Options = Options {}) -> Plan<T>
     fails Problem {
+  claim never panics
+  claim terminates
+
   // A recording is refused only for a fault that it has.
   claim if fails :out_of_order(session, index) {
     session < sessions.size
@@ -243,6 +245,15 @@ fn steps_for<T: Owned>(events: [Event<T>], timeline: Timeline) -> Steps {
   proved require is_playable(events)
 
   claim lays_out(result, events, timeline)
+  claim fit_in_a_lap(result, timeline.length())
+
+  prove every earlier: Moment {
+    every later: Moment {
+      if earlier <= later { timeline.offset(earlier) <= timeline.offset(later) }
+    }
+  } by {
+    offsets_never_run_backward(timeline, earlier, later)
+  }
 
   List.filled_by(events.size, index => step_for(events[index], index, timeline))
 }

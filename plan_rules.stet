@@ -42,6 +42,16 @@ spec fn lays_out<T: Owned>(steps: [Step], events: [Event<T>], timeline: Timeline
     and every index, event in events { steps[index].stands_for(event, index, timeline) }
 }
 
+// A session's steps are in order, and they and their think times lie within a lap of this length.
+// Each waits only for an earlier one.
+pub spec fn fit_in_a_lap(steps: [Step], length: Duration) -> Bool {
+  every index, step in steps {
+    0s <= step.offset <= length
+      and (index == 0 or steps[index - 1].offset <= step.offset)
+      and if step.dependency is some(on) { on.request < index and 0s <= on.think <= step.offset }
+  }
+}
+
 // A think time is what the timeline keeps between the recorded response and the event.
 spec fn Step.stands_for<T: Owned>(self, event: Event<T>, index: Int, timeline: Timeline) -> Bool {
   @at == event.at and @offset == timeline.offset(event.at) and match event.wait {

@@ -1,11 +1,11 @@
 // One session's progress through its events. It knows nothing of the other sessions, or of speed.
 
 import ./laps { Laps }
-import ./plan { Steps }
-import ./tempo { Position, position_of }
+import ./plan { Steps, fit_in_a_lap }
+import ./tempo { Position, Reached, farthest, position_of }
 
 // Where an event belongs in the original plan, and where it's due in the slipped one.
-pub data Turn { planned: Position, due: Position } where planned <= due
+pub data Turn { planned: Position, due: Position } where 0 <= planned <= due
 
 pub type Session {
   pub readonly steps: Frozen<Steps>,
@@ -13,25 +13,36 @@ pub type Session {
   pub readonly lap: Size = 0,
 
   // For each event that this lap has released, how far the replay had got when its response came.
-  pub readonly responses: List<Position?> = [],
+  pub readonly responses: List<Reached?> = [],
 
   // The turn of the event that was released last.
   pub readonly last: Turn? = none,
 }
   claim @steps.is_empty() or @responses.size < @steps.size
+  claim fit_in_a_lap(@steps.value, @laps.length)
+  claim if @last is some(last) { last.due <= farthest }
 
   // It never goes beyond the end of the last lap.
   claim if @laps.repeat is :times(count) {
     @lap < count or (@lap == count and @responses.size == 0)
   }
 
-pub fn Session.new(take steps: Frozen<Steps>, laps: Laps) -> Session { Session { steps, laps } }
+pub fn Session.new(take steps: Frozen<Steps>, laps: Laps) -> Session {
+  proved require fit_in_a_lap(steps.value, laps.length)
+
+  Session { steps, laps }
+}
 
 // Returns the index of the next event.
 pub fn Session.index(self) -> Size { @responses.size }
 
 // Returns how many events have been released, in all laps.
-pub fn Session.released(self) -> Int { @lap * @steps.size + @index() }
+pub fn Session.released(self) -> Int {
+  Int.of(i128(@lap) * @steps.size + @index()) else count_overflowed()
+}
+
+// It takes 2^56 releases to get here, which is 2,000 years at one a microsecond.
+pub fn count_overflowed() -> never { panic("a session has released too many events to count") }
 
 pub fn Session.is_finished(self) -> Bool { @steps.is_empty() or not @laps.has(@lap) }
 
@@ -48,7 +59,7 @@ pub fn Session.turn(self) -> Turn? {
 }
 
 // The same, but a response that's still missing is supposed to come at `supposed`.
-pub fn Session.turn_supposing(self, supposed: Position?) -> Turn? {
+pub fn Session.turn_supposing(self, supposed: Reached?) -> Turn? {
   if @is_finished() { return none }
   step = @steps[@index()]
   planned = @laps.position(@lap, step.offset)
@@ -76,7 +87,7 @@ pub fn Session.turn_supposing(self, supposed: Position?) -> Turn? {
 
 // Moves past the next event, and returns its turn.
 pub fn Session.release(edit self) -> Turn {
-  require @turn() is not none
+  require @turn() is some(next) and next.due <= farthest
 
   claim result == (old self).turn() and @last == result
   claim @follows(old self)
@@ -85,7 +96,7 @@ pub fn Session.release(edit self) -> Turn {
   @last = turn
   @responses.push(none)
   if @responses.size == @steps.size {
-    @lap += 1
+    @lap = Size.of(@lap + 1) else count_overflowed()
     @responses.clear()
   }
 
@@ -93,7 +104,7 @@ pub fn Session.release(edit self) -> Turn {
 }
 
 // Only an event's first response counts, and nothing waits for one from an earlier lap.
-pub fn Session.respond(edit self, lap: Size, index: Size, reached: Position) {
+pub fn Session.respond(edit self, lap: Size, index: Size, reached: Reached) {
   require @has_released(lap, index)
 
   claim identical(self, Session { ..old self, responses: @responses })

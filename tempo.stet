@@ -7,15 +7,25 @@ pub type Speed = Decimal(6) where it > 0
 // covers a whole number of those, so changes of speed add up without rounding.
 pub type Position = i128
 
+// A position that a replay has got to. The limit is the longest Duration at the fastest Speed.
+pub type Reached = Position where 0 <= it <= farthest
+
+pub const farthest: Position = 1 << 123
+
 pub fn position_of(recorded: Duration) -> Position { i128(recorded.micros()) * 1_000_000 }
 
 // The longest Duration, about 36,000 years, at which the language's own sums of time stop.
 pub const end_of_time = (1 << 60) * 1us
 
 // A stretch that's played at one speed, until the next leg begins.
-type Leg { played: Duration, position: Position, speed: Speed }
+type Leg { played: Duration, position: Reached, speed: Speed }
+  claim @played >= 0s and @position <= @played.micros() << 63
 
-fn Leg.position_at(self, played: Duration) -> Position {
+fn Leg.position_at(self, played: Duration) -> Reached {
+  require played >= @played
+
+  claim result <= played.micros() << 63
+
   @position + i128((played - @played).micros()) * @speed.units
 }
 
@@ -62,7 +72,7 @@ pub fn Tempo.set_speed(edit self, speed: Speed, played: Duration) {
 }
 
 // Returns how far the replay has got by a time.
-pub fn Tempo.position_at(self, played: Duration) -> Position {
+pub fn Tempo.position_at(self, played: Duration) -> Reached {
   require played >= @changed_at()
 
   @current().position_at(played)
