@@ -1,6 +1,6 @@
 // Lays the laps of a looped recording end to end.
 
-import ./tempo { Position, position_of }
+import ./tempo { Position, farthest, position_of }
 
 pub type LapCount = Int where it >= 1
 pub type Repeat = times(LapCount) | endless
@@ -20,6 +20,9 @@ pub fn Laps.has(self, lap: Size) -> Bool {
 }
 
 pub fn Laps.position(self, lap: Size, offset: Duration) -> Position {
+  spec micros = lap * (@length.micros() + @gap.micros()) + offset.micros()
+  claim result == micros * 1_000_000 or farthest < result < micros * 1_000_000
+
   period = @length.micros() + @gap.micros()
   min(i128(lap) * period + offset.micros(), out_of_reach) * position_of(1us)
 }

@@ -72,6 +72,7 @@ pub fn Lineup.release(edit self, reached: Reached) -> (EventId, Turn)? {
       and id.index == (old @sessions)[id.session].index()
       and id.lap == (old @sessions)[id.session].lap
       and @sessions[id.session].follows((old @sessions)[id.session])
+      and @sessions[id.session].last == turn
   }
 
   claim every number, session in @sessions {

@@ -89,7 +89,7 @@ pub type Replay<T: Owned> {
 
   // Only `next` releases anything.
   claim every pub method except [next] {
-    every id: EventId { @has_released(id) == (old self).has_released(id) }
+    @worst == old @worst and every id: EventId { @has_released(id) == (old self).has_released(id) }
   }
 
   claim every pub method except [next, respond] { identical(@lineup, old @lineup) }
@@ -111,6 +111,8 @@ pub fn Replay.new(take plan: Plan<T>, start: MonotonicTime, speed: Speed = 1) ->
   claim terminates
   claim identical(result.plan, plan)
   claim every id: EventId { not result.has_released(id) }
+  claim every session in result.lineup.sessions { session.last is none }
+  claim every worst in result.worst { worst.original == 0s and worst.slipped == 0s }
 
   Replay {
     lineup: Lineup.new(plan.steps.map(steps => Session.new(steps, plan.laps))),
@@ -167,6 +169,31 @@ pub fn Replay.next<T: Owned + Copy>(edit self, now: MonotonicTime) -> Release<T>
       and 0s <= release.lateness.slipped <= release.lateness.original
   }
 
+  // The original plan is where the recording has this event. The slipped one is the first chance
+  // that its session's rules give it, and only a slow response makes that later.
+  claim if result is some(release) {
+    session = before[release.id.session]
+    session.turn() is some(turn)
+      and turn.planned == @place_of(release.id)
+      and session.is_first_chance(turn.due)
+      and session.explains_slip(turn)
+      and release.lateness.slip() == @tempo.time_of(turn.due) - @tempo.time_of(turn.planned)
+      and @lineup.sessions[release.id.session].last == turn
+  }
+
+  // A session's worst lateness is the most that any of its releases has had.
+  claim every number, was in old @worst {
+    @worst[number]
+      == if result is some(release) and release.id.session == number {
+        Lateness {
+          original: max(was.original, release.lateness.original),
+          slipped: max(was.slipped, release.lateness.slipped),
+        }
+      } else {
+        was
+      }
+  }
+
   // No session is held up or changed by another.
   claim if result is none and not @watch.is_paused and now >= old @watch.now {
     every session in before {
@@ -208,6 +235,14 @@ pub fn Replay.respond(edit self, id: EventId, now: MonotonicTime) fails NotRelea
         == ((old @lineup.sessions)[id.session].responses[id.index] else @reached())
   }
 
+  // It stands in for no other event's response, and leaves the slip that's being carried alone.
+  claim if succeeds {
+    (was, session) = ((old @lineup.sessions)[id.session], @lineup.sessions[id.session])
+    identical(session.last, was.last) and every index, response in was.responses {
+      (index == id.index and was.lap == id.lap) or session.responses.get(index) == some(response)
+    }
+  }
+
   if not @lineup.has_released(id) { fail NotReleased { id } }
   @watch.advance(now)
   @lineup.respond(id, @reached())
@@ -243,6 +278,11 @@ pub fn Replay.status(self) -> Status {
 pub fn Replay.report(self, now: MonotonicTime) -> List<SessionReport> {
   claim never panics except [count_overflowed]
   claim terminates
+
+  claim result.size == @plan.events.size and every number, row in result {
+    row.worst == @worst[number]
+      and @describes(row, @lineup.sessions[number], @tempo.position_at(@watch.played_at(now)))
+  }
 
   reached = @tempo.position_at(@watch.played_at(now))
   List.filled_by(@lineup.sessions.size, number => {

@@ -11,6 +11,33 @@ spec fn Replay.includes(self, id: EventId) -> Bool {
 
 spec fn Replay.has_released(self, id: EventId) -> Bool { @lineup.has_released(id) }
 
+// Where the original plan has an event, by the mapping that `live_time` uses.
+spec fn Replay.place_of(self, id: EventId) -> Position {
+  require @includes(id)
+
+  @plan.laps.position(id.lap, @plan.timeline.offset(@plan.events[id.session][id.index].at))
+}
+
+// Whether a report has a session's own state, count and slip.
+spec fn Replay.describes(self, row: SessionReport, session: Session, reached: Reached) -> Bool {
+  turn = match row.state {
+    :scheduled => session.turn()
+    :waiting => session.turn_supposing(reached)
+    :finished => session.last
+  }
+
+  slip = if turn is some(known) {
+    @tempo.time_of(known.due) - @tempo.time_of(known.planned)
+  } else {
+    0s
+  }
+
+  (row.state is :finished) == session.is_finished()
+    and (row.state is :scheduled) == (session.turn() is not none)
+    and row.released == session.lap * session.steps.size + session.index()
+    and row.slip == slip
+}
+
 pub proof fn live_time_never_runs_backward(
   replay: Replay<Int>,
   earlier: (Size, Moment),

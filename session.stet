@@ -20,6 +20,7 @@ pub type Session {
 }
   claim @steps.is_empty() or @responses.size < @steps.size
   claim fit_in_a_lap(@steps.value, @laps.length)
+  claim @last?.planned == @previous_place()
   claim if @last is some(last) { last.due <= farthest }
 
   // It never goes beyond the end of the last lap.
@@ -54,6 +55,8 @@ pub fn Session.has_released(self, lap: Size, index: Size) -> Bool {
 pub fn Session.turn(self) -> Turn? {
   claim (result is none) == (@is_finished() or @lacks_response())
   claim if result is some(turn) { @allows(turn.due) }
+  claim if result is some(turn) { @is_first_chance(turn.due) }
+  claim if result is some(turn) { @explains_slip(turn) }
 
   @turn_supposing(none)
 }
@@ -115,6 +118,7 @@ pub fn Session.respond(edit self, lap: Size, index: Size, reached: Reached) {
   }
 
   claim if (old self).turn() is not none { @turn() == (old self).turn() }
+  claim if @turn() is not none { @turn() == (old self).turn_supposing(reached) }
 
   if lap == @lap and @responses[index] is none { @responses[index] = reached }
 }
@@ -146,4 +150,48 @@ pub spec fn Session.follows(self, before: Session) -> Bool {
     } else {
       @lap == before.lap + 1 and @responses.size == 0
     }
+}
+
+// Where the original plan has the event before the next one, if there is one.
+spec fn Session.previous_place(self) -> Position? {
+  if @responses.size > 0 {
+    return @laps.position(@lap, (try @steps.get(@responses.size - 1)).offset)
+  }
+
+  if @lap == 0 { none } else { @laps.position(@lap - 1, (try @steps.last()).offset) }
+}
+
+// Whether a position is far enough from the last event's turn: `lap_gap` at the start of a lap, and
+// the plan's own distance for an event that isn't marked.
+spec fn Session.leaves_room(self, position: Int) -> Bool {
+  last = @last else return true
+  step = @steps.get(@responses.size) else return false
+  room = match @steps.get(@responses.size - 1) {
+    none => @laps.gap
+    some(previous) => if step.dependency is none { step.offset - previous.offset } else { 0s }
+  }
+
+  last.due + room.micros() * 1_000_000 <= position
+}
+
+// Whether the rules let the next event go at this position, and at none before it.
+pub spec fn Session.is_first_chance(self, due: Position) -> Bool {
+  every position: Position {
+    (@allows(position) and @leaves_room(position)) == (position >= due)
+  }
+}
+
+// How long after its recorded place the response that the next event waits for came, if it did.
+spec fn Session.response_delay(self) -> Int {
+  step = @steps.get(@responses.size) else return 0
+  on = step.dependency else return 0
+  some(some(response)) = @responses.get(on.request) else return 0
+  max(0, response - @laps.position(@lap, step.offset - on.think))
+}
+
+// Whether a turn has slipped no more than the last one had, or than its own response was slow. So a
+// session whose responses are all on time never slips.
+pub spec fn Session.explains_slip(self, turn: Turn) -> Bool {
+  carried = if @last is some(last) { last.due - last.planned } else { 0 }
+  turn.due - turn.planned <= max(carried, @response_delay())
 }
