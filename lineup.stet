@@ -58,6 +58,10 @@ pub fn Lineup.soonest(self) -> Position? {
     if session.turn() is some(turn) { result is some(due) and due <= turn.due }
   }
 
+  claim if result is some(due) {
+    any session in @sessions { session.turn()?.due == due }
+  }
+
   @queue.peek()?.due
 }
 
@@ -69,6 +73,7 @@ pub fn Lineup.release(edit self, reached: Reached) -> (EventId, Turn)? {
     id.session < @sessions.size
       and turn == (old @sessions)[id.session].turn()
       and turn.due <= reached
+      and turn.due == (old self).soonest()
       and id.index == (old @sessions)[id.session].index()
       and id.lap == (old @sessions)[id.session].lap
       and @sessions[id.session].follows((old @sessions)[id.session])
@@ -81,9 +86,11 @@ pub fn Lineup.release(edit self, reached: Reached) -> (EventId, Turn)? {
   }
 
   if (try @soonest()) > reached { return none }
-  entry = @queue.pop(comes_first) else never
+  entry = dequeue(edit @queue)
 
   // The queue now lists every session but this one.
+  prove entry.session < @sessions.size and @sessions[entry.session].turn()?.due == entry.due
+  prove (old @queue).items().count(other => other.session == entry.session) == 1
   prove @queue.items().count(other => other.session == entry.session) == 0
   prove every other in @queue.items() {
     other.session != entry.session
@@ -129,6 +136,21 @@ pub fn Lineup.respond(edit self, id: EventId, reached: Reached) {
   was_queued = session.turn() is not none
   session.respond(id.lap, id.index, reached)
   if not was_queued { enqueue(edit @queue, session, id.session) }
+}
+
+fn dequeue(edit queue: Heap<Entry>) -> Entry {
+  require not queue.is_empty()
+
+  claim result == (old queue).peek()
+  claim if is_heap((old queue).items(), comes_first) { is_heap(queue.items(), comes_first) }
+  claim every entry in queue.items() { (old queue).items().has(entry) }
+  claim every number: Int {
+    queue.items().count(entry => entry.session == number)
+      == (old queue).items().count(entry => entry.session == number)
+        - if number == result.session { 1 } else { 0 }
+  }
+
+  queue.pop(comes_first) else never
 }
 
 fn enqueue(edit queue: Heap<Entry>, session: Session, number: Size) {

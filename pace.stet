@@ -95,6 +95,23 @@ pub type Replay<T: Owned> {
   claim every pub method except [next, respond] { identical(@lineup, old @lineup) }
 
   claim every pub method except [pause, resume] { @watch.is_paused == old @watch.is_paused }
+  claim every pub method except [set_speed] { identical(@tempo, old @tempo) }
+
+  // Its clock never goes back, and it moves through the plan at its speed unless it's paused.
+  claim every pub method {
+    @watch.now >= old @watch.now
+      and @reached() - (old self).reached()
+        == if old @watch.is_paused {
+          0
+        } else {
+          (@watch.now - old @watch.now).micros() * (old self).speed().units
+        }
+  }
+
+  // Only a change of pace moves what's still to come.
+  claim every pub method except [set_speed, pause, resume] {
+    every position: Position { @live_time_of(position) == (old self).live_time_of(position) }
+  }
 
   // Whatever is done to a replay, what has been played keeps its live time.
   claim every pub method {
@@ -109,7 +126,8 @@ pub type Replay<T: Owned> {
 pub fn Replay.new(take plan: Plan<T>, start: MonotonicTime, speed: Speed = 1) -> Replay<T> {
   claim never panics
   claim terminates
-  claim identical(result.plan, plan)
+  claim identical(result.plan, plan) and result.speed() == speed and not result.watch.is_paused
+  claim result.watch.now == start and result.reached() == 0 and result.live_time_of(0) == start
   claim every id: EventId { not result.has_released(id) }
   claim every session in result.lineup.sessions { session.last is none }
   claim every worst in result.worst { worst.original == 0s and worst.slipped == 0s }
@@ -127,6 +145,7 @@ pub fn Replay.new(take plan: Plan<T>, start: MonotonicTime, speed: Speed = 1) ->
 pub fn Replay.next<T: Owned + Copy>(edit self, now: MonotonicTime) -> Release<T>? {
   claim never panics except [count_overflowed]
   claim terminates
+  claim @watch.now == max(old @watch.now, now)
 
   spec before = old @lineup.sessions
 
@@ -181,6 +200,13 @@ pub fn Replay.next<T: Owned + Copy>(edit self, now: MonotonicTime) -> Release<T>
       and @lineup.sessions[release.id.session].last == turn
   }
 
+  // It doesn't come out before the time that `live_time` gives for it.
+  claim if result is some(release) {
+    @live_time(@plan.events[release.id.session][release.id.index].at, release.id.lap) is some(time)
+      and time <= now
+      and release.lateness.original <= now - time
+  }
+
   // A session's worst lateness is the most that any of its releases has had.
   claim every number, was in old @worst {
     @worst[number]
@@ -198,6 +224,12 @@ pub fn Replay.next<T: Owned + Copy>(edit self, now: MonotonicTime) -> Release<T>
   claim if result is none and not @watch.is_paused and now >= old @watch.now {
     every session in before {
       if session.turn() is some(turn) { turn.due > @reached() }
+    }
+  }
+
+  claim if result is some(release) and before[release.id.session].turn() is some(chosen) {
+    every session in before {
+      if session.turn() is some(turn) { chosen.due <= turn.due }
     }
   }
 
@@ -223,7 +255,7 @@ pub fn Replay.respond(edit self, id: EventId, now: MonotonicTime) fails NotRelea
   claim terminates
   claim fails == not (old @lineup).has_released(id)
   claim if fails { identical(self, old self) }
-  claim identical(@tempo, old @tempo)
+  claim if succeeds { @watch.now == max(old @watch.now, now) }
   claim every number, session in old @lineup.sessions {
     number == id.session or identical(@lineup.sessions[number], session)
   }
@@ -262,6 +294,18 @@ pub fn Replay.status(self) -> Status {
     any id: EventId { @includes(id) and not @has_released(id) }
   }
 
+  claim result is :finished or (result is :paused) == @watch.is_paused
+  claim if result is :waiting { @lineup.soonest() is none }
+
+  // The time that it gives is never in the past, and is the first at which an event is due.
+  claim if result is :due(time) {
+    time >= @watch.now and @lineup.soonest() is some(due) and every now: MonotonicTime {
+      if @watch.now <= now < MonotonicTime.distant_future() {
+        (now >= time) == (due <= @reached_by(now))
+      }
+    }
+  }
+
   prove every number, session in @lineup.sessions {
     id = EventId { session: number, index: session.index(), lap: session.lap }
     session.is_finished() or (@includes(id) and not @has_released(id))
@@ -271,6 +315,14 @@ pub fn Replay.status(self) -> Status {
   if @watch.is_paused { return :paused }
   due = @lineup.soonest() else return :waiting
   time = @live_time_of(due) else panic("only a pause hides the future")
+  prove every now: MonotonicTime {
+    if @watch.now <= now < MonotonicTime.distant_future() {
+      (now >= time) == (due <= @reached_by(now))
+    }
+  } by {
+    reached_at_its_live_time(@watch, @tempo, due, now)
+  }
+
   :due(max(time, @watch.now))
 }
 
@@ -280,11 +332,10 @@ pub fn Replay.report(self, now: MonotonicTime) -> List<SessionReport> {
   claim terminates
 
   claim result.size == @plan.events.size and every number, row in result {
-    row.worst == @worst[number]
-      and @describes(row, @lineup.sessions[number], @tempo.position_at(@watch.played_at(now)))
+    row.worst == @worst[number] and @describes(row, @lineup.sessions[number], @reached_by(now))
   }
 
-  reached = @tempo.position_at(@watch.played_at(now))
+  reached = @reached_by(now)
   List.filled_by(@lineup.sessions.size, number => {
     session = @lineup.sessions[number]
     turn = session.turn_supposing(reached) else session.last
@@ -303,7 +354,7 @@ pub fn Replay.speed(self) -> Speed { @tempo.speed() }
 pub fn Replay.set_speed(edit self, speed: Speed, now: MonotonicTime) {
   claim never panics
   claim terminates
-  claim @speed() == speed
+  claim @speed() == speed and @watch.now == max(old @watch.now, now)
 
   @watch.advance(now)
   @tempo.set_speed(speed, @watch.played)
@@ -312,7 +363,7 @@ pub fn Replay.set_speed(edit self, speed: Speed, now: MonotonicTime) {
 pub fn Replay.pause(edit self, now: MonotonicTime) {
   claim never panics
   claim terminates
-  claim @watch.is_paused
+  claim @watch.is_paused and @watch.now == max(old @watch.now, now)
 
   @watch.advance(now)
   @watch.pause()
@@ -321,7 +372,7 @@ pub fn Replay.pause(edit self, now: MonotonicTime) {
 pub fn Replay.resume(edit self, now: MonotonicTime) {
   claim never panics
   claim terminates
-  claim not @watch.is_paused
+  claim not @watch.is_paused and @watch.now == max(old @watch.now, now)
 
   @watch.advance(now)
   @watch.resume()
@@ -341,6 +392,10 @@ fn Replay.live_time_of(self, position: Position) -> MonotonicTime? {
 }
 
 fn Replay.reached(self) -> Reached { @tempo.position_at(@watch.played) }
+
+fn Replay.reached_by(self, now: MonotonicTime) -> Reached {
+  @tempo.position_at(@watch.played_at(now))
+}
 
 fn Replay.lateness(self, turn: Turn) -> Lateness {
   claim if turn.due <= @reached() { 0s <= result.slipped <= result.original }

@@ -79,3 +79,57 @@ pub proof fn reached_positions_are_past(replay: Replay<Int>, position: Position)
     tempo.reached_once_its_time_comes(replay.tempo, position, replay.watch.played)
   }
 }
+
+// If the pace doesn't change, a position is reached just when the mapping says that it will be.
+proof fn reached_at_its_live_time(
+  watch: Stopwatch,
+  pace: Tempo,
+  position: Position,
+  now: MonotonicTime,
+) {
+  require not watch.is_paused, pace.changed_at() <= watch.played
+  require watch.now <= now < MonotonicTime.distant_future()
+
+  claim watch.live_time(pace.time_of(position)) is some(time)
+    and (time <= now) == (position <= pace.position_at(watch.played_at(now)))
+
+  tempo.time_never_runs_backward(pace, position, position)
+  stopwatch.played_once_its_time_comes(watch, pace.time_of(position), now)
+  tempo.reached_once_its_time_comes(pace, position, watch.played_at(now))
+}
+
+// The recording's first event is mapped to the start, whatever the options and the speed.
+pub proof fn first_event_is_at_the_start(
+  sessions: List<List<Event<Int>>>,
+  options: Options,
+  start: MonotonicTime,
+  speed: Speed,
+  first: Moment,
+) {
+  require every events in sessions {
+    every event in events { first <= event.at }
+  }
+
+  claim if Plan.new(sessions, options) returns plan {
+    Replay.new(plan, start, speed).live_time(first) == start
+  }
+
+  planning.laps_span_the_recording(sessions, options, first)
+}
+
+// A claim can't call `next` itself, since that edits the replay.
+fn Replay.would_release<T: Owned + Copy>(self, now: MonotonicTime) -> Bool {
+  var replay = copy self
+  replay.next(now) is not none
+}
+
+// A caller that sleeps until the time that `status` gives neither misses an event nor wakes for
+// nothing. The clock's last instant is left out, since it stands for every time beyond it.
+pub proof fn status_predicts_next(replay: Replay<Int>, now: MonotonicTime) {
+  require now < MonotonicTime.distant_future()
+
+  // It returns unless a session's count overflows.
+  claim if replay.would_release(now) returns releases {
+    releases == (replay.status() is :due(time) and time <= now)
+  }
+}

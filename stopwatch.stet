@@ -20,6 +20,9 @@ pub type Stopwatch {
     }
   }
 
+  // While it runs, its pauses account for all the time that wasn't played.
+  claim @is_paused or (@pauses.last()?.total else 0s) == @now - @start - @played
+
 pub fn Stopwatch.new(start: MonotonicTime) -> Stopwatch { Stopwatch { start, now: start } }
 
 // Returns how much will have been played by `now`, unless there's a pause or a resume first.
@@ -73,4 +76,11 @@ pub proof fn live_time_never_runs_backward(watch: Stopwatch, earlier: Duration, 
   claim if watch.live_time(later) is some(second) {
     watch.live_time(earlier) is some(first) and first <= second
   }
+}
+
+// The two directions of the mapping agree, up to the end of the clock's range.
+pub proof fn played_once_its_time_comes(watch: Stopwatch, played: Duration, now: MonotonicTime) {
+  require not watch.is_paused, played >= 0s, watch.now <= now < MonotonicTime.distant_future()
+
+  claim watch.live_time(played) is some(time) and (time <= now) == (played <= watch.played_at(now))
 }
