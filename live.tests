@@ -107,6 +107,42 @@ test "a call that panics ends the replay, and doesn't leave it waiting" {
   }
 }
 
+test "a panic ends the replay as soon as the other calls return, and names the first"
+    with Calls = Diary() {
+  sim.allow_panics(2)
+  plan = Plan.new([
+    [event(0s, "slow"), dependent(6s, "buy", think: 4s)],
+    [event(2s, "quick"), dependent(8s, "pay", think: 4s)],
+    [event(1h, "browse")],
+  ])
+
+  with Show = Player.new(plan) {
+    expect play(Show, release => {
+      serve(release)
+      if release.id.index == 0 { panic("a bug in the caller") }
+    }) fails SendPanicked { id: EventId { session: 1, index: 0, lap: 0 } }
+
+    Calls.note("failed")
+    expect Show.report().all(row => row.state == :scheduled)
+
+    play(Show, serve)
+    expect Calls.text() == "slow 0s, quick 2s, failed 10s, buy 14s, pay 14s, browse 3600s"
+  }
+}
+
+test "another task sees a stalled session's slip grow" with Calls = Diary() {
+  with Show = Player.new(two_shoppers(), 2) {
+    _ = tasks.all(
+      () => play(Show, serve),
+      () => {
+        _ = tasks.sleep(7s)
+        expect Show.status() == :waiting
+        expect Show.report().map(row => row.slip) == [6s, 0s]
+      },
+    )
+  }
+}
+
 test "order and think times hold however the tasks interleave" {
   simulate(() => with Calls = Diary(), Show = Player.new(two_shoppers(), 2) {
     _ = tasks.all(
