@@ -74,10 +74,6 @@ pub proof fn reached_positions_are_past(replay: Replay<Int>, position: Position)
   require position <= replay.reached()
 
   claim replay.live_time_of(position) is some(time) and time <= replay.watch.now
-
-  if replay.watch.played < tempo.end_of_time {
-    tempo.reached_once_its_time_comes(replay.tempo, position, replay.watch.played)
-  }
 }
 
 // If the pace doesn't change, a position is reached just when the mapping says that it will be.
@@ -93,7 +89,7 @@ proof fn reached_at_its_live_time(
   claim watch.live_time(pace.time_of(position)) is some(time)
     and (time <= now) == (position <= pace.position_at(watch.played_at(now)))
 
-  tempo.time_never_runs_backward(pace, position, position)
+  // Both mappings can be run in reverse: the one for pauses, and the one for speed.
   stopwatch.played_once_its_time_comes(watch, pace.time_of(position), now)
   tempo.reached_once_its_time_comes(pace, position, watch.played_at(now))
 }

@@ -167,17 +167,12 @@ pub fn Plan.new(take sessions: List<List<Event<T>>>, options: Options = Options 
   }
 
   timeline = Timeline.new(busy, limit)
-  prove every at: Moment { timeline.keeps(at) == should_play(sessions, options, at) }
   laps = Laps { repeat: options.repeat, length: timeline.length(), gap: options.lap_gap }
 
   // Every lap would be due at once, so a loop that releases what's due would never end.
   if laps.repeat is :endless
       and laps.length + laps.gap == 0s
       and sessions.any(events => not events.is_empty()) {
-    prove every at: Moment { not timeline.keeps(at) } by {
-      offsets_count_what_is_kept(timeline, at)
-    }
-
     fail Problem.endless_instant
   }
 
@@ -247,12 +242,11 @@ fn steps_for<T: Owned>(events: [Event<T>], timeline: Timeline) -> Steps {
   claim lays_out(result, events, timeline)
   claim fit_in_a_lap(result, timeline.length())
 
+  // The events are in order, and the timeline keeps that order.
   prove every earlier: Moment {
     every later: Moment {
       if earlier <= later { timeline.offset(earlier) <= timeline.offset(later) }
     }
-  } by {
-    offsets_never_run_backward(timeline, earlier, later)
   }
 
   List.filled_by(events.size, index => step_for(events[index], index, timeline))

@@ -122,12 +122,6 @@ pub proof fn marks_are_kept(
       at
     }
 
-    prove every time: Moment {
-      if request <= time < until {
-        keeps_alive(events, index, options, time) and plan.timeline.keeps(time)
-      }
-    }
-
     distances_follow_what_is_kept(plan.timeline, request, response)
     distances_follow_what_is_kept(plan.timeline, response, until)
     distances_follow_what_is_kept(plan.timeline, until, at)

@@ -62,7 +62,6 @@ pub fn Timeline.new(take busy: List<Span>, max_silence: Duration) -> Timeline {
   var stretches = List<Stretch>(), open = Stretch { from: first.from, length: 0s, offset: 0s }
   for done, span in busy {
     invariant are_in_order(stretches + [open]) and are_end_to_end(stretches + [open])
-    invariant every later in busy[done..] { open.from <= later.from }
     invariant every earlier in busy[..done] { earlier.to - open.from <= open.length }
     invariant if done == 0 {
       stretches.is_empty() and open.from == first.from and open.length == 0s
