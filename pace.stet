@@ -3,10 +3,11 @@
 //
 // Make a Plan from the recording, start a Replay of it, and ask that for what's due. A Replay never
 // reads a clock or waits, so each call takes the time.
+//
+// Each call has its own `claim never panics`. A `must` line here would fail a user's release, which
+// can't prove the guards that rest on this package's claims.
 
 pub module
-
-must only panic explicitly
 
 part pace_rules
 
@@ -348,7 +349,12 @@ pub fn Replay.report(self, now: MonotonicTime) -> List<SessionReport> {
   })
 }
 
-pub fn Replay.speed(self) -> Speed { @tempo.speed() }
+pub fn Replay.speed(self) -> Speed {
+  claim never panics
+  claim terminates
+
+  @tempo.speed()
+}
 
 // A paused replay stays paused, and resumes at this speed.
 pub fn Replay.set_speed(edit self, speed: Speed, now: MonotonicTime) {
