@@ -98,13 +98,26 @@ These are recorded times, so the speed scales them. No event goes ahead of the o
 A release takes about a microsecond with 10,000 to 100,000 sessions. A recording takes about 115 bytes an event while it's being planned, and a replay keeps a few dozen bytes for each pause or change of speed.
 
 ## What's proved
-These hold for a `Replay`, in any call that returns:
-- Each release is its session's next event, and moves that session on by exactly one.
-- Nothing is released during a pause, ahead of the original plan, or before its response plus the think time that the plan gives it.
-- A response or a release changes no other session, and `next` returns an event whenever any session has one due, unless the replay is paused or `now` is out of date.
-- `live_time` never runs backward, within a lap or from one to the next, and no call changes it for what has already been played.
-- A release's lateness is the unpaused time since it was due in each plan, and 0 ≤ `slipped` ≤ `original`.
+Of a `Plan`:
+- It has every event, with its payload and its mark. A recording is refused if its times go backward or a mark is impossible, and the failure names an event with that fault. The only other refusal is an endless loop that takes no time.
+- Only silence is shortened, and just what's beyond `max_silence` goes. A lap runs from the first event to the last.
+- A recorded wait for a response is never cut. A think time is cut only with `shortens_think_times`, and never to less than `max_silence`.
 
-The proofs are checked for payloads of Int and Text.
+Of a `Replay`:
+- **Order.** It starts with nothing released. Each release is the first event of its session that hasn't come out, with that event's payload. It's `:finished` just when every event of every lap has come out.
+- **Never early.** Nothing is released during a pause, ahead of the original plan, or before its response plus its scaled think time.
+- **Never held too long.** An event is due at the first time that the rules under "The plan" allow. `next` returns the most overdue event whenever one is due, unless the replay is paused or `now` is out of date, and `status` says exactly when that will be.
+- **Slip.** In recorded time, an event slips no more than the one before it did, or than its own response came late. So a session whose responses all come by their time in the original plan never slips. A response or a release changes no other session.
+- **Time.** The first event is mapped to `start`. The replay moves forward at its speed, stands still in a pause, and never goes back. `live_time` never runs backward, within a lap or from one to the next. No call changes it for what has been played, and only a change of pace does for what hasn't.
+- **Lateness.** A release's lateness is the unpaused time since it was due in each plan. The two differ by its slip, and 0 ≤ `slipped` ≤ `original`. `report` gives each session's own state, count, slip and worst lateness.
 
-The rest is only tested, mostly against a model that counts every microsecond: turning a recording into a plan (its checks, its marks and how much is shortened), matching payloads to events, how a slip is carried on or made up, `status` and `report`. `live` is tested by simulation and on the real clock. Indexes and arithmetic that the compiler can't prove safe are checked at run time.
+`Plan.new` and every call on a `Replay` come to an end without a panic.
+
+Where the proofs stop:
+- A session's counts of laps and releases are checked at run time. `next` or `report` panics if one overflows, which takes 2^56 releases or more. Running out of memory isn't covered.
+- `status` gives the distant future for a time beyond the clock's range, and nothing says that the event is due even then.
+- They're checked for payloads of Int, and most of them for Text too. The code never looks inside a payload.
+- The order of different sessions' events that are due together is only tested.
+- All of `live` is only tested: by examples, by simulation, and on the real clock, where one session has to finish while 20,000 others wait for their responses.
+
+A whole replay is also tested against a model that counts every microsecond. The claims are at the top of each function and below each type, with more in plan_rules.stet and pace_rules.stet. `stet prove --list-claims` prints them, and `stet doc pace.stet --code` prints the code without them.
