@@ -6,7 +6,6 @@ import ./laps { Laps, Repeat }
 import ./tempo { end_of_time }
 import ./timeline {
   Span, Timeline, distances_follow_what_is_kept, goes_past, is_near, offsets_count_what_is_kept,
-  offsets_never_run_backward,
 }
 
 // One thing that happened in a session. The payload is the caller's own, such as a request to send.
