@@ -130,6 +130,39 @@ test "a panic ends the replay as soon as the other calls return, and names the f
   }
 }
 
+test "after a panic no call begins, even one that's already due" with Calls = Diary() {
+  sim.allow_panics(1)
+  with Show = Player.new(Plan.new([[event(0s, "log in"), event(0s, "buy"), event(0s, "pay")]])) {
+    expect play(Show, release => {
+      Calls.note(release.payload)
+      if release.payload == "log in" { panic("a bug in the caller") }
+    }) fails SendPanicked { id: EventId { session: 0, index: 0, lap: 0 } }
+
+    expect Calls.text() == "log in 0s"
+  }
+}
+
+// Calls `work` beside a task that panics after a time, which stops them both.
+fn stop_after(time: Duration, work: concurrent fn()) {
+  tasks.isolated(
+    () => tasks.cancel_when(
+      () => work(),
+      () => {
+        if tasks.sleep(time) is :woke { panic("a bug beside the replay") }
+      },
+    )
+  ) catch _ {}
+}
+
+test "a play that's stopped from outside leaves no session waiting" with Calls = Diary() {
+  sim.allow_panics(1)
+  with Show = Player.new(two_shoppers(), 2) {
+    stop_after(2s, () => play(Show, serve) catch e { panic("{e}") })
+    expect tasks.within(1h, () => play(Show, serve)) is :whole(_)
+    expect Calls.text() == "slow 0s, quick 1s, buy 4s, leave 4s, pay 4s"
+  }
+}
+
 test "another task sees a stalled session's slip grow" with Calls = Diary() {
   with Show = Player.new(two_shoppers(), 2) {
     _ = tasks.all(
