@@ -25,3 +25,4 @@
 - An endless loop that takes no time is refused.
 - A time beyond the clock's range is given as the distant future.
 - If a `send` panics, `live.play` begins no more, and fails once the others have returned.
+- A `send` that panics, is canceled or is stopped still counts as answered, and is never sent again. So a second `live.play` carries on with the rest.

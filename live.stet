@@ -13,7 +13,25 @@ pub module
 import tasks
 import ./pace { EventId, Plan, Release, Replay, SessionReport, Speed, Status }
 
-pub port type Player<T: Owned + Copy> { replay: Replay<T>, changed: tasks.Notify }
+pub port type Player<T: Owned + Copy> {
+  replay: Replay<T>,
+  changed: tasks.Notify,
+  in_flight: Map<EventId, Sending> = Map(),
+
+  // For each run, the first of its sends that was stopped.
+  first_stopped: Map<Run, EventId> = Map(),
+
+  // What `tasks.end_wake_count` was when the sends in flight were last looked at.
+  ends_seen: Int = 0,
+}
+
+// Names one call of `play`. It's a Notify because those are never repeated.
+type Run = tasks.Notify
+
+// A call of `send` that hasn't returned. A pool only logs a panic, so the player watches for the
+// end of the call's task. A cleanup wouldn't do: it runs after other sends have begun, and not at
+// all if `play` is stopped too.
+type Sending { run: Run, task: tasks.UnitId, end_wake: tasks.EndWake }
 
 // Sending this event panicked.
 pub data SendPanicked { id: EventId }
@@ -47,11 +65,40 @@ pub fn Player.report(self) -> List<SessionReport> uses Clock { @replay.report(Cl
 
 internal fn Player.changes(self) -> tasks.Notify { @changed }
 
-internal fn Player.next(edit self) -> Release<T>? uses Clock { @replay.next(Clock.monotonic()) }
+internal fn Player.is_sending(self) -> Bool { not @in_flight.is_empty() }
+
+// The task that calls this has to be the one that sends the event.
+internal fn Player.next(edit self, run: Run) -> Release<T>? uses Clock, tasks {
+  release = try @replay.next(Clock.monotonic())
+  @in_flight[release.id] = Sending {
+    run,
+    task: tasks.current_unit(),
+    end_wake: @changed.wake_one_at_end(),
+  }
+
+  release
+}
 
 internal fn Player.respond(edit self, id: EventId) uses Clock, tasks {
+  sending = @in_flight.swap_remove(id) else panic("each send is answered once")
+  sending.end_wake.cancel()
   @replay.respond(id, Clock.monotonic()) catch _ { panic("play answers only what it was given") }
   @changed.wake_all()
+}
+
+// Answers each send that was stopped, in any run, since its session would wait forever. Returns the
+// first that was stopped in this one.
+internal fn Player.answer_stopped(edit self, run: Run) -> EventId? uses Clock, tasks {
+  ends = tasks.end_wake_count()
+  if ends != @ends_seen {
+    @ends_seen = ends
+    for id, sending in @in_flight.filter((_, sending) => sending.task.has_ended()) {
+      if not @first_stopped.has(sending.run) { @first_stopped[sending.run] = id }
+      @respond(id)
+    }
+  }
+
+  @first_stopped.get(run)
 }
 
 // Calls `send` for each event as it falls due, and takes its return as that event's response. A
@@ -61,33 +108,28 @@ internal fn Player.respond(edit self, id: EventId) uses Clock, tasks {
 // as by `tasks.within`. If a call panics, no more are begun, and this fails.
 pub fn play<T: Owned + Copy>(player: port Player<T>, send: concurrent fn(Release<T>))
     fails SendPanicked uses Clock, tasks {
-  with Alarm = Panics { changed: player.changes() } {
-    // With a limit on tasks, slow responses in some sessions would hold up the others.
-    tasks.workers(
-      max_tasks: tasks.unlimited,
-      () => wait_for_release(player),
-      release => {
-        sending = Sending { id: release.id }
-        send(release)
-        sending.cancel_cleanup()
-        player.respond(release.id)
-      },
-    )
+  run = Run.new()
 
-    // This lets a second call of `play` carry on.
-    panicked = Alarm.raised()
-    for id in panicked { player.respond(id) }
-    if panicked.first() is some(id) { fail SendPanicked { id } }
-  }
+  // With a limit on tasks, slow responses in some sessions would hold up the others.
+  tasks.workers(
+    max_tasks: tasks.unlimited,
+    () => wait_for_release(player, run),
+    release => {
+      send(release)
+      player.respond(release.id)
+    },
+  )
+
+  if player.answer_stopped(run) is some(id) { fail SendPanicked { id } }
 }
 
-fn wait_for_release<T: Owned + Copy>(player: port Player<T>) -> tasks.Next<Release<T>> {
-  while tasks.may_wait() and Alarm.raised().is_empty() {
-    if player.next() is some(release) { return :ok(release) }
+fn wait_for_release<T: Owned + Copy>(player: port Player<T>, run: Run) -> tasks.Next<Release<T>> {
+  while tasks.may_wait() and player.answer_stopped(run) is none {
+    if player.next(run) is some(release) { return :ok(release) }
     timeout = match player.status() {
       :due(time) => time - Clock.monotonic()
       :waiting | :paused => forever
-      :finished => break
+      :finished => if player.is_sending() { forever } else { break }
     }
 
     _ = player.changes().wait(timeout)
@@ -95,17 +137,3 @@ fn wait_for_release<T: Owned + Copy>(player: port Player<T>) -> tasks.Next<Relea
 
   :done
 }
-
-// A pool only logs a panic, which would leave that session waiting forever for its response.
-unique type Sending { id: EventId } cleanup Alarm.raise(id)
-
-shared port Alarm = Panics { raise, raised }
-
-type Panics { changed: tasks.Notify, ids: List<EventId> = [] }
-
-fn Panics.raise(edit self, id: EventId) {
-  @ids.push(id)
-  @changed.wake_all()
-}
-
-fn Panics.raised(self) -> List<EventId> { @ids }

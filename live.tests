@@ -124,9 +124,10 @@ test "a panic ends the replay as soon as the other calls return, and names the f
 
     Calls.note("failed")
     expect Show.report().all(row => row.state == :scheduled)
+    expect Show.report().map(row => row.slip) == [8s, 0s, 0s]
 
     play(Show, serve)
-    expect Calls.text() == "slow 0s, quick 2s, failed 10s, buy 14s, pay 14s, browse 3600s"
+    expect Calls.text() == "slow 0s, quick 2s, failed 10s, pay 10s, buy 14s, browse 3600s"
   }
 }
 
