@@ -5,9 +5,9 @@
 import pace { Event, Plan, Wait }
 import pace/live
 
-const rounds = 300
+const rounds = 40
 
-// Rounding to milliseconds would make either of the think times below 0.9ms late.
+// This is well short of the millisecond that a coarse wait can add.
 const allowance = 400us
 
 shared port Show = live.Player<Int>
@@ -46,9 +46,18 @@ fn play_delay(think: Duration) -> Duration {
 }
 
 fn main() {
-  for think in [100us, 1100us] {
+  // The think times fall at every part of a millisecond, for the first few.
+  var misses = 0
+  for micros in 50..4500 by 300 {
+    think = micros * 1us
     (timer, played) = (timer_delay(think), play_delay(think))
-    Console.print("after {think}, an event is {played} late, and the timer {timer}")
-    if played > timer + allowance { panic("play wakes later than the timer") }
+    if played > timer + allowance {
+      Console.print("after {think}, an event is {played} late, and the timer {timer}")
+      misses += 1
+    }
   }
+
+  if misses > 0 { panic("play wakes later than the timer") }
+
+  Console.print("play wakes as promptly as the timer")
 }
