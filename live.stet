@@ -132,8 +132,17 @@ fn wait_for_release<T: Owned + Copy>(player: port Player<T>, run: Run) -> tasks.
       :finished => if player.is_sending() { forever } else { break }
     }
 
-    _ = player.changes().wait(timeout)
+    nap(player.changes(), timeout)
   }
 
   :done
+}
+
+// Waits for a change, or for part of `timeout`. Only a sleep of under 1ms is precise, and what a
+// longer one overshot would add up as slip. So a long wait is taken half at a time.
+fn nap(changes: tasks.Notify, timeout: Duration) {
+  _ = tasks.cancel_on_wake(
+    changes,
+    () => tasks.sleep(if timeout < 1ms { timeout } else { timeout / 2 }),
+  )
 }
