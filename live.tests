@@ -164,6 +164,29 @@ test "a play that's stopped from outside leaves no session waiting" with Calls =
   }
 }
 
+test "of two plays at once, a panic fails only its own" with Calls = Diary() {
+  sim.allow_panics(1)
+  with Show = Player.new(two_shoppers(), 2) {
+    simulate(
+      only: [],
+      () => tasks.all(
+        () => {
+          expect play(Show, release => {
+            serve(release)
+            if release.payload == "slow" { panic("a bug in the caller") }
+          }) fails SendPanicked { id: EventId { session: 0, index: 0, lap: 0 } }
+        },
+        () => {
+          _ = tasks.sleep(500ms)
+          play(Show, serve)
+        },
+      ),
+    )
+
+    expect Show.status() == :finished and Calls.time_of("buy") >= 12s
+  }
+}
+
 test "another task sees a stalled session's slip grow" with Calls = Diary() {
   with Show = Player.new(two_shoppers(), 2) {
     _ = tasks.all(
