@@ -390,6 +390,27 @@ pub fn Replay.live_time(self, recorded: Moment, lap: Size = 0) -> MonotonicTime?
   claim never panics
   claim terminates
 
+  // It follows the mapping that the replay's own claims are about.
+  spec place = @plan.laps.position(lap, @plan.timeline.offset(recorded))
+  claim result == @live_time_of(place)
+
+  // Unless the pace changes, the replay gets there at just that time.
+  claim if not @watch.is_paused {
+    result is some(time) and every now: MonotonicTime {
+      if @watch.now <= now < MonotonicTime.distant_future() {
+        (time <= now) == (place <= @reached_by(now))
+      }
+    }
+  }
+
+  prove every now: MonotonicTime {
+    if not @watch.is_paused and @watch.now <= now < MonotonicTime.distant_future() {
+      @live_time_of(place) is some(time) and (time <= now) == (place <= @reached_by(now))
+    }
+  } by {
+    reached_at_its_live_time(@watch, @tempo, place, now)
+  }
+
   @live_time_of(@plan.laps.position(lap, @plan.timeline.offset(recorded)))
 }
 
