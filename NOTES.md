@@ -4,6 +4,9 @@
 - **Is a long think time an idle gap?** By default it isn't, so that a dependent event gets its whole think time, scaled only by the speed. `shortens_think_times` makes it one.
 - **What is "the original plan" once the speed has changed?** It's when the event would have gone if no response had been slow, under the speed changes and pauses that the caller made. So time spent paused is never lateness.
 - **Can a session make up for its slip?** Yes, by a quick response or between laps, but it never gets ahead of the original plan.
+- **Should the sender's own lateness count as slip?** It does, since a request that goes late is answered late. With `live.play` that's about 0.06ms for each marked event, so 10,000 of them can slip 0.6s against a server that's as quick as the recorded one. The alternative is to report the two causes apart.
+- **Should a replay pause when `live.play` is canceled or fails?** It doesn't, so a second `play` begins with all that has become overdue, unless the caller pauses in between. Its clock also starts at `Player.new`, and not at `play`.
+- **May two cores play one `Player` at once?** Nothing stops them, and each event is still sent once, but a session's unmarked events may then begin out of order. The alternative is to refuse a second `play` while one is running.
 
 ## Rules that must always hold
 1. A session's events come out in their recorded order, and none is lost or repeated within a lap.

@@ -33,7 +33,7 @@ fn main() {
 ```
 The server was recorded answering in 1s, which is 100ms at this speed. It now takes 500ms, so Ann slips by about 400ms, and Bob stays on plan.
 
-While it plays, other tasks can call `Show.pause()`, `resume()`, `set_speed(0.5)`, `status()` and `report()`. To stop early, cancel `play`, as with `tasks.within`. Each event gets a task, with no limit on how many, so give your requests a timeout. demo/main.stet is a longer example.
+While it plays, other tasks can call `Show.pause()`, `resume()`, `set_speed(0.5)`, `status()` and `report()`. To stop early, cancel `play`, as with `tasks.within`. Each event gets a task, with no limit on how many, so give your requests a timeout. The tasks share one core, so a `send` that computes or blocks for long holds up every session. demo/main.stet is a longer example.
 
 ## Driving it yourself
 `live` is a thin layer over `Replay`, which never reads a clock or waits. Use that from your own event loop, or with a pretend clock:
@@ -107,8 +107,8 @@ Of a `Replay`:
 - **Order.** It starts with nothing released. Each release is the first event of its session that hasn't come out, with that event's payload. It's `:finished` just when every event of every lap has come out.
 - **Never early.** Nothing is released during a pause, ahead of the original plan, or before its response plus its scaled think time.
 - **Never held too long.** An event is due at the first time that the rules under "The plan" allow. `next` returns the most overdue event whenever one is due, unless the replay is paused or `now` is out of date, and `status` says exactly when that will be.
-- **Slip.** In recorded time, an event slips no more than the one before it did, or than its own response came late. So a session whose responses all come by their time in the original plan never slips. A response or a release changes no other session.
-- **Time.** The first event is mapped to `start`. The replay moves forward at its speed, stands still in a pause, and never goes back. `live_time` never runs backward, within a lap or from one to the next. No call changes it for what has been played, and only a change of pace does for what hasn't.
+- **Slip.** In recorded time, an event slips no more than the one before it did, or than its own response came late. So a session whose responses all come by their time in the original plan never slips. Live times are rounded up to a microsecond, which can make a response that much late. A response or a release changes no other session.
+- **Time.** The first event is mapped to `start`. The replay moves forward at its speed, stands still in a pause, and never goes back. `live_time` gives the time at which it gets to a recorded time, and never runs backward, within a lap or from one to the next. No call changes it for what has been played, and only a change of pace does for what hasn't.
 - **Lateness.** A release's lateness is the unpaused time since it was due in each plan. The two differ by its slip, and 0 ≤ `slipped` ≤ `original`. `report` gives each session's own state, count, slip and worst lateness.
 
 `Plan.new` and every call on a `Replay` come to an end without a panic.
@@ -118,6 +118,6 @@ Where the proofs stop:
 - `status` gives the distant future for a time beyond the clock's range, and nothing says that the event is due even then.
 - They're checked for payloads of Int, and most of them for Text too. The code never looks inside a payload.
 - The order of different sessions' events that are due together is only tested.
-- All of `live` is only tested: by examples, by simulation, and on the real clock, where one session has to finish while 20,000 others wait for their responses.
+- All of `live` is only tested: by examples, by simulation with panics and cancels, and on the real clock. There one session has to finish while 20,000 others wait for their responses, and events have to come as promptly as the machine's timer allows.
 
 A whole replay is also tested against a model that counts every microsecond. The claims are at the top of each function and below each type, with more in plan_rules.stet and pace_rules.stet. `stet prove --list-claims` prints them, and `stet doc pace.stet --code` prints the code without them.
