@@ -6,7 +6,6 @@
 - **Can a session make up for its slip?** Yes, by a quick response or between laps, but it never gets ahead of the original plan.
 - **Should the sender's own lateness count as slip?** It does, since a request that goes late is answered late. With `live.play` that's about 0.06ms for each marked event, so 10,000 of them can slip 0.6s against a server that's as quick as the recorded one. The alternative is to report the two causes apart.
 - **Should a replay pause when `live.play` is canceled or fails?** It doesn't, so a second `play` begins with all that has become overdue, unless the caller pauses in between. Its clock also starts at `Player.new`, and not at `play`.
-- **May two cores play one `Player` at once?** Nothing stops them, and each event is still sent once, but a session's unmarked events may then begin out of order. The alternative is to refuse a second `play` while one is running.
 
 ## Rules that must always hold
 1. A session's events come out in their recorded order, and none is lost or repeated within a lap.
@@ -15,6 +14,7 @@
 4. Nothing comes out ahead of the original plan, or during a pause.
 5. The mapping from recorded to live time never runs backward, and a speed change or a pause never moves what has already been played.
 6. Lateness is always given against both the original plan and the slipped one, and the two differ by the session's slip.
+7. However many tasks or cores call `live.play`, a session's sends begin in their recorded order, each once.
 
 ## Other rules that a user would notice
 - Events that are due together come out by lap, then by recorded time, then by session number.

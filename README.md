@@ -35,6 +35,8 @@ The server was recorded answering in 1s, which is 100ms at this speed. It now ta
 
 While it plays, other tasks can call `Show.pause()`, `resume()`, `set_speed(0.5)`, `status()` and `report()`. To stop early, cancel `play`, as with `tasks.within`. Each event gets a task, with no limit on how many, so give your requests a timeout. The tasks share one core, so a `send` that computes or blocks for long holds up every session. demo/main.stet is a longer example.
 
+A player has one `play` at a time. Another call, from any task or core, fails at once with `AlreadyPlaying` and changes nothing. A `play` is running until it returns, fails or is stopped from outside, which includes its wait for its last sends. After that, the next one carries on with the rest.
+
 ## Driving it yourself
 `live` is a thin layer over `Replay`, which never reads a clock or waits. Use that from your own event loop, or with a pretend clock:
 ```stet

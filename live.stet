@@ -16,22 +16,26 @@ import ./pace { EventId, Plan, Release, Replay, SessionReport, Speed, Status }
 pub port type Player<T: Owned + Copy> {
   replay: Replay<T>,
   changed: tasks.Notify,
+  run: Run? = none,
   in_flight: Map<EventId, Sending> = Map(),
-
-  // For each run, the first of its sends that was stopped.
-  first_stopped: Map<Run, EventId> = Map(),
 
   // What `tasks.end_wake_count` was when the sends in flight were last looked at.
   ends_seen: Int = 0,
 }
 
-// Names one call of `play`. It's a Notify because those are never repeated.
-type Run = tasks.Notify
+// A call of `play` that hasn't returned or failed. If its task has ended, it was stopped from
+// outside.
+type Run {
+  task: tasks.UnitId,
+
+  // The first of its sends that was stopped.
+  first_stopped: EventId? = none,
+}
 
 // A call of `send` that hasn't returned. A pool only logs a panic, so the player watches for the
 // end of the call's task. A cleanup wouldn't do: it runs after other sends have begun, and not at
 // all if `play` is stopped too.
-type Sending { run: Run, task: tasks.UnitId, end_wake: tasks.EndWake }
+type Sending { task: tasks.UnitId, end_wake: tasks.EndWake }
 
 // Sending this event panicked.
 pub data SendPanicked { id: EventId }
@@ -40,6 +44,13 @@ SendPanicked is Shown {
   fn text(self) -> Text {
     "sending event {@id.index} of session {@id.session} panicked"
   }
+}
+
+// `play` was called while another call of it was running on the same player.
+pub data AlreadyPlaying {}
+
+AlreadyPlaying is Shown {
+  fn text(self) -> Text { "the player is already playing" }
 }
 
 // The replay's clock starts at this call.
@@ -67,11 +78,26 @@ internal fn Player.changes(self) -> tasks.Notify { @changed }
 
 internal fn Player.is_sending(self) -> Bool { not @in_flight.is_empty() }
 
+// The task that calls this has to be the one that called `play`.
+internal fn Player.begin_run(edit self) fails AlreadyPlaying uses Clock, tasks {
+  if @run is some(run) and not run.task.has_ended() { fail AlreadyPlaying {} }
+
+  // These were stopped along with an earlier run, so they mustn't fail this one.
+  for id in @in_flight.keys() { @respond(id) }
+  @run = Run { task: tasks.current_unit() }
+}
+
+// Returns the first of the run's sends that was stopped.
+internal fn Player.end_run(edit self) -> EventId? uses Clock, tasks {
+  first_stopped = @answer_stopped()
+  @run = none
+  first_stopped
+}
+
 // The task that calls this has to be the one that sends the event.
-internal fn Player.next(edit self, run: Run) -> Release<T>? uses Clock, tasks {
+internal fn Player.next(edit self) -> Release<T>? uses Clock, tasks {
   release = try @replay.next(Clock.monotonic())
   @in_flight[release.id] = Sending {
-    run,
     task: tasks.current_unit(),
     end_wake: @changed.wake_one_at_end(),
   }
@@ -86,19 +112,19 @@ internal fn Player.respond(edit self, id: EventId) uses Clock, tasks {
   @changed.wake_all()
 }
 
-// Answers each send that was stopped, in any run, since its session would wait forever. Returns the
-// first that was stopped in this one.
-internal fn Player.answer_stopped(edit self, run: Run) -> EventId? uses Clock, tasks {
+// Answers each send that was stopped, since its session would wait forever. Returns the first that
+// was stopped in this run.
+internal fn Player.answer_stopped(edit self) -> EventId? uses Clock, tasks {
   ends = tasks.end_wake_count()
   if ends != @ends_seen {
     @ends_seen = ends
-    for id, sending in @in_flight.filter((_, sending) => sending.task.has_ended()) {
-      if not @first_stopped.has(sending.run) { @first_stopped[sending.run] = id }
+    for id, _ in @in_flight.filter((_, sending) => sending.task.has_ended()) {
+      if edit @run is some(run) and run.first_stopped is none { run.first_stopped = id }
       @respond(id)
     }
   }
 
-  @first_stopped.get(run)
+  @run?.first_stopped
 }
 
 // Calls `send` for each event as it falls due, and takes its return as that event's response. A
@@ -106,26 +132,28 @@ internal fn Player.answer_stopped(edit self, run: Run) -> EventId? uses Clock, t
 //
 // Returns once every call has returned, and either the replay is finished or this task is canceled,
 // as by `tasks.within`. If a call panics, no more are begun, and this fails.
+//
+// While it runs, any other call on the same player fails at once, and changes nothing.
 pub fn play<T: Owned + Copy>(player: port Player<T>, send: concurrent fn(Release<T>))
-    fails SendPanicked uses Clock, tasks {
-  run = Run.new()
+    fails AlreadyPlaying | SendPanicked uses Clock, tasks {
+  player.begin_run()
 
   // With a limit on tasks, slow responses in some sessions would hold up the others.
   tasks.workers(
     max_tasks: tasks.unlimited,
-    () => wait_for_release(player, run),
+    () => wait_for_release(player),
     release => {
       send(release)
       player.respond(release.id)
     },
   )
 
-  if player.answer_stopped(run) is some(id) { fail SendPanicked { id } }
+  if player.end_run() is some(id) { fail SendPanicked { id } }
 }
 
-fn wait_for_release<T: Owned + Copy>(player: port Player<T>, run: Run) -> tasks.Next<Release<T>> {
-  while tasks.may_wait() and player.answer_stopped(run) is none {
-    if player.next(run) is some(release) { return :ok(release) }
+fn wait_for_release<T: Owned + Copy>(player: port Player<T>) -> tasks.Next<Release<T>> {
+  while tasks.may_wait() and player.answer_stopped() is none {
+    if player.next() is some(release) { return :ok(release) }
     timeout = match player.status() {
       :due(time) => time - Clock.monotonic()
       :waiting | :paused => forever

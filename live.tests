@@ -164,7 +164,86 @@ test "a play that's stopped from outside leaves no session waiting" with Calls =
   }
 }
 
-test "of two plays at once, a panic fails only its own" with Calls = Diary() {
+// One session of unmarked events, 100ms apart.
+fn the_six() -> Plan<Text> {
+  Plan.new([List.filled_by(6, index => event(index * 100ms, "e{index}"))]) catch e { panic("{e}") }
+}
+
+fn note(release: Release<Text>) { Calls.note(release.payload) }
+
+test "a play is refused until the running one has returned" with Calls = Diary() {
+  with Show = Player.new(the_six()) {
+    _ = tasks.all(
+      () => {
+        play(Show, release => {
+          note(release)
+          if release.payload == "e5" { _ = tasks.sleep(1s) }
+        })
+
+        Calls.note("returned")
+      },
+      () => tasks.map([150ms, 1s], delay => {
+        _ = tasks.sleep(delay)
+        expect play(Show, _ => Calls.note("intruder")) fails AlreadyPlaying {}
+        Calls.note("refused")
+      }),
+    )
+
+    _ = tasks.sleep(500ms)
+    play(Show, note)
+    Calls.note("returned")
+    expect Calls.text()
+      == "e0 0s, e1 100ms, refused 150ms, e2 200ms, e3 300ms, e4 400ms, e5 500ms, refused 1s, "
+        + "returned 1.5s, returned 2s"
+  }
+}
+
+expect "{AlreadyPlaying {}}" == "the player is already playing"
+
+test "a play is refused while one that was canceled or had a panic waits for its sends"
+    with Calls = Diary() {
+  sim.allow_panics(1)
+  panics = each(false, true)
+  with Show = Player.new(two_shoppers()) {
+    _ = tasks.all(
+      () => {
+        _ = tasks.within(3s, () => play(Show, release => {
+          if release.payload == "slow" {
+            as_cleanup(() => { _ = tasks.sleep(6s) })
+          }
+
+          if release.payload == "quick" and panics { panic("a bug in the caller") }
+        })) catch SendPanicked(failure) {
+          expect panics and failure.id == EventId { session: 1, index: 0, lap: 0 }
+        }
+
+        Calls.note("ended")
+      },
+      () => {
+        _ = tasks.sleep(5s)
+        expect play(Show, note) fails AlreadyPlaying {}
+      },
+    )
+
+    expect Calls.text() == "ended 6s"
+    play(Show, note)
+    expect Show.status() == :finished
+  }
+}
+
+test "a send can't play its own player" with Calls = Diary() {
+  with Show = Player.new(Plan.new([[event(0s, "a"), event(1s, "b")]])) {
+    play(Show, release => {
+      note(release)
+      expect play(Show, _ => Calls.note("intruder")) fails AlreadyPlaying {}
+    })
+
+    expect Calls.text() == "a 0s, b 1s"
+  }
+}
+
+test "of two plays at once, the second is refused, and a panic fails the first"
+    with Calls = Diary() {
   sim.allow_panics(1)
   with Show = Player.new(two_shoppers(), 2) {
     simulate(
@@ -178,11 +257,12 @@ test "of two plays at once, a panic fails only its own" with Calls = Diary() {
         },
         () => {
           _ = tasks.sleep(500ms)
-          play(Show, serve)
+          expect play(Show, serve) fails AlreadyPlaying {}
         },
       ),
     )
 
+    play(Show, serve)
     expect Show.status() == :finished and Calls.time_of("buy") >= 12s
   }
 }

@@ -32,7 +32,7 @@ fn call_play(number: Int, send_takes: Few?) {
   live.play(Show, release => {
     Sends.note_start(release.id, number)
     if send_takes is some(ms) { _ = tasks.sleep(ms * 1ms) }
-  }) catch _ {}
+  }) catch live.AlreadyPlaying(_) {}
 }
 
 fn act(number: Int, caller: Caller) {

@@ -46,7 +46,7 @@ fn send(release: Release<(Int, Int)>, fates: [Fate]) {
 fn play_once(fates: [Fate]) {
   Sends.start_play()
   live.play(Show, release => send(release, fates)) catch failure {
-    expect Sends.panicked().has(failure.id)
+    expect failure is live.SendPanicked(panicked) and Sends.panicked().has(panicked.id)
     return
   }
 
