@@ -19,6 +19,9 @@ pub port type Player<T: Owned + Copy> {
   run: Run? = none,
   in_flight: Map<EventId, Sending> = Map(),
 
+  // The caller's own pause. The replay is also paused while nothing is playing.
+  is_paused: Bool = false,
+
   // What `tasks.end_wake_count` was when the sends in flight were last looked at.
   ends_seen: Int = 0,
 }
@@ -27,6 +30,9 @@ pub port type Player<T: Owned + Copy> {
 // outside.
 type Run {
   task: tasks.UnitId,
+
+  // Whether it will begin no more sends, and only waits for those in flight.
+  is_ending: Bool = false,
 
   // The first of its sends that was stopped.
   first_stopped: EventId? = none,
@@ -53,26 +59,57 @@ AlreadyPlaying is Shown {
   fn text(self) -> Text { "the player is already playing" }
 }
 
-// The replay's clock starts at this call.
+// Its clock stands until `play` is called.
 pub fn Player.new(take plan: Plan<T>, speed: Speed = 1) -> Player<T> uses Clock, tasks {
-  Player { replay: Replay.new(plan, Clock.monotonic(), speed), changed: tasks.Notify.new() }
+  now = Clock.monotonic()
+  var replay = Replay.new(plan, now, speed)
+  replay.pause(now)
+  Player { replay, changed: tasks.Notify.new() }
 }
 
 pub fn Player.set_speed(edit self, speed: Speed) uses Clock, tasks {
-  @replay.set_speed(speed, Clock.monotonic())
+  @replay.set_speed(speed, @now())
   @changed.wake_all()
 }
 
-pub fn Player.pause(edit self) uses Clock { @replay.pause(Clock.monotonic()) }
+// This lasts until `resume`, through any calls of `play`.
+pub fn Player.pause(edit self) uses Clock, tasks {
+  @is_paused = true
+  @update_clock()
+}
 
+// If nothing is playing, the clock still stands until `play` is called.
 pub fn Player.resume(edit self) uses Clock, tasks {
-  @replay.resume(Clock.monotonic())
+  @is_paused = false
+  @update_clock()
   @changed.wake_all()
 }
 
-pub fn Player.status(self) -> Status { @replay.status() }
+// It's `:paused` while nothing is playing, unless the replay is finished.
+pub fn Player.status(self) -> Status uses tasks {
+  status = @replay.status()
+  if @was_stopped() and status is not :finished { :paused } else { status }
+}
 
-pub fn Player.report(self) -> List<SessionReport> uses Clock { @replay.report(Clock.monotonic()) }
+pub fn Player.report(self) -> List<SessionReport> uses Clock, tasks { @replay.report(@now()) }
+
+fn Player.was_stopped(self) -> Bool { @run is some(run) and run.task.has_ended() }
+
+// The time to give the replay. A run that's stopped from outside can't pause it, so until the next
+// run this is a time in the past, which leaves the replay's clock where it was last noted.
+fn Player.now(self) -> MonotonicTime {
+  // This is read first, since the run may be stopped on another core at any moment.
+  now = Clock.monotonic()
+  if @was_stopped() { MonotonicTime.distant_past() } else { now }
+}
+
+fn Player.update_clock(edit self) {
+  if @run is some(run) and not run.is_ending and not @is_paused {
+    @replay.resume(@now())
+  } else {
+    @replay.pause(@now())
+  }
+}
 
 internal fn Player.changes(self) -> tasks.Notify { @changed }
 
@@ -80,17 +117,26 @@ internal fn Player.is_sending(self) -> Bool { not @in_flight.is_empty() }
 
 // The task that calls this has to be the one that called `play`.
 internal fn Player.begin_run(edit self) fails AlreadyPlaying uses Clock, tasks {
-  if @run is some(run) and not run.task.has_ended() { fail AlreadyPlaying {} }
+  if @run is not none and not @was_stopped() { fail AlreadyPlaying {} }
 
-  // These were stopped along with an earlier run, so they mustn't fail this one.
+  // A run that was stopped didn't stand the clock or answer its sends, which mustn't fail this one.
+  @wind_down()
   for id in @in_flight.keys() { @respond(id) }
   @run = Run { task: tasks.current_unit() }
+  @update_clock()
+}
+
+// Stands the clock until the next run.
+internal fn Player.wind_down(edit self) uses Clock, tasks {
+  if edit @run is some(run) { run.is_ending = true }
+  @update_clock()
 }
 
 // Returns the first of the run's sends that was stopped.
 internal fn Player.end_run(edit self) -> EventId? uses Clock, tasks {
   first_stopped = @answer_stopped()
   @run = none
+  @update_clock()
   first_stopped
 }
 
@@ -131,13 +177,27 @@ internal fn Player.answer_stopped(edit self) -> EventId? uses Clock, tasks {
 // session's calls begin in order, but one that isn't marked as waiting may overlap those before it.
 //
 // Returns once every call has returned, and either the replay is finished or this task is canceled,
-// as by `tasks.within`. If a call panics, no more are begun, and this fails.
+// as by `tasks.within`. If a call panics, no more are begun, and this fails. The player's
+// clock stands from the cancel or the panic until the next call of this.
 //
 // While it runs, any other call on the same player fails at once, and changes nothing.
 pub fn play<T: Owned + Copy>(player: port Player<T>, send: concurrent fn(Release<T>))
     fails AlreadyPlaying | SendPanicked uses Clock, tasks {
   player.begin_run()
 
+  // A pool that's canceled may never ask for another release, so a task of its own notes the time.
+  tasks.cancel_when(
+    () => send_releases(player, send),
+    () => {
+      _ = tasks.sleep(forever)
+      player.wind_down()
+    },
+  )
+
+  if player.end_run() is some(id) { fail SendPanicked { id } }
+}
+
+fn send_releases<T: Owned + Copy>(player: port Player<T>, send: concurrent fn(Release<T>)) {
   // With a limit on tasks, slow responses in some sessions would hold up the others.
   tasks.workers(
     max_tasks: tasks.unlimited,
@@ -147,8 +207,6 @@ pub fn play<T: Owned + Copy>(player: port Player<T>, send: concurrent fn(Release
       player.respond(release.id)
     },
   )
-
-  if player.end_run() is some(id) { fail SendPanicked { id } }
 }
 
 fn wait_for_release<T: Owned + Copy>(player: port Player<T>) -> tasks.Next<Release<T>> {
@@ -163,6 +221,7 @@ fn wait_for_release<T: Owned + Copy>(player: port Player<T>) -> tasks.Next<Relea
     nap(player.changes(), timeout)
   }
 
+  player.wind_down()
   :done
 }
 

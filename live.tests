@@ -124,10 +124,10 @@ test "a panic ends the replay as soon as the other calls return, and names the f
 
     Calls.note("failed")
     expect Show.report().all(row => row.state == :scheduled)
-    expect Show.report().map(row => row.slip) == [8s, 0s, 0s]
+    expect Show.report().map(row => row.slip) == [500ms, 0s, 0s]
 
     play(Show, serve)
-    expect Calls.text() == "slow 0s, quick 2s, failed 10s, pay 10s, buy 14s, browse 3600s"
+    expect Calls.text() == "slow 0s, quick 2s, failed 10s, buy 14s, pay 15.5s, browse 3607.5s"
   }
 }
 
@@ -160,7 +160,10 @@ test "a play that's stopped from outside leaves no session waiting" with Calls =
   with Show = Player.new(two_shoppers(), 2) {
     stop_after(2s, () => play(Show, serve) catch e { panic("{e}") })
     expect tasks.within(1h, () => play(Show, serve)) is :whole(_)
-    expect Calls.text() == "slow 0s, quick 1s, buy 4s, leave 4s, pay 4s"
+    expect Calls.text() == "slow 0s, quick 1s, buy 4s, leave 4s, pay {Calls.time_of("pay")}"
+
+    // The clock stood from some time between the last send and the stop.
+    expect 4s <= Calls.time_of("pay") <= 5s
   }
 }
 
@@ -264,6 +267,137 @@ test "of two plays at once, the second is refused, and a panic fails the first"
 
     play(Show, serve)
     expect Show.status() == :finished and Calls.time_of("buy") >= 12s
+  }
+}
+
+fn is_on_plan() -> Bool {
+  Show.report().all(row => row.worst.original == 0s and row.slip == 0s)
+}
+
+test "the clock stands until play is called" with Calls = Diary() {
+  with Show = Player.new(the_six()) {
+    _ = tasks.sleep(200ms)
+    expect Show.status() == :paused
+
+    _ = tasks.sleep(150ms)
+    play(Show, note)
+    expect Calls.text() == "e0 350ms, e1 450ms, e2 550ms, e3 650ms, e4 750ms, e5 850ms"
+    expect is_on_plan() and Show.status() == :finished
+  }
+}
+
+test "the clock stands from a cancel, and goes on at a speed that's set meanwhile"
+    with Calls = Diary() {
+  with Show = Player.new(the_six()) {
+    _ = tasks.within(150ms, () => play(Show, note))
+    _ = tasks.sleep(150ms)
+    expect Show.status() == :paused
+
+    Show.set_speed(2)
+    _ = tasks.sleep(150ms)
+    play(Show, note)
+    expect Calls.text() == "e0 0s, e1 100ms, e2 475ms, e3 525ms, e4 575ms, e5 625ms"
+    expect is_on_plan()
+  }
+}
+
+test "the clock stands from a cancel while a send is still to return" with Calls = Diary() {
+  is_busy = each(false, true)
+  with Show = Player.new(the_six()) {
+    _ = tasks.within(150ms, () => play(Show, release => {
+      note(release)
+      if release.payload == "e1" {
+        // The cancel may come before the send has let any other task run.
+        if is_busy { Sim.delay(50) }
+        as_cleanup(() => {
+          _ = tasks.sleep(if is_busy { 850ms } else { 900ms })
+        })
+      }
+    }))
+
+    play(Show, note)
+    expect Calls.text() == "e0 0s, e1 100ms, e2 1.05s, e3 1.15s, e4 1.25s, e5 1.35s"
+    expect is_on_plan()
+  }
+}
+
+test "play doesn't lift the caller's pause" with Calls = Diary() {
+  with Show = Player.new(the_six()) {
+    Show.pause()
+    _ = tasks.sleep(1s)
+    _ = tasks.all(
+      () => play(Show, note),
+      () => {
+        _ = tasks.sleep(2s)
+        Show.resume()
+      },
+    )
+
+    expect Calls.time_of("e0") == 3s and Calls.time_of("e5") == 3.5s
+  }
+}
+
+test "resume doesn't start the clock while nothing is playing" with Calls = Diary() {
+  with Show = Player.new(the_six()) {
+    Show.pause()
+    _ = tasks.sleep(200ms)
+    Show.resume()
+    _ = tasks.sleep(800ms)
+    play(Show, note)
+    expect Calls.time_of("e0") == 1s and Calls.time_of("e5") == 1.5s
+  }
+}
+
+test "the clock stands from a panic, and a response that comes then thinks once it goes on"
+    with Calls = Diary() {
+  sim.allow_panics(1)
+  plan = Plan.new([
+    [event(0s, "slow"), dependent(6s, "buy", think: 4s)],
+    [event(2s, "boom"), event(5s, "pay")],
+  ])
+
+  with Show = Player.new(plan) {
+    expect play(Show, release => {
+      if release.payload == "boom" { panic("a bug in the caller") }
+      serve(release)
+    }) fails SendPanicked { id: EventId { session: 1, index: 0, lap: 0 } }
+
+    Calls.note("failed")
+    _ = tasks.sleep(10s)
+    play(Show, note)
+    expect Calls.text() == "slow 0s, failed 10s, pay 23s, buy 24s"
+    expect is_on_plan()
+  }
+}
+
+test "the clock of a play that's stopped from outside stands from its last send or later"
+    with Calls = Diary() {
+  sim.allow_panics(1)
+  with Show = Player.new(Plan.new([[event(0s, "a"), event(10s, "b"), event(20s, "c")]])) {
+    stop_after(15s, () => play(Show, note) catch e { panic("{e}") })
+    _ = tasks.sleep(35s)
+    expect Show.status() == :paused
+
+    _ = tasks.sleep(50s)
+    play(Show, note)
+    expect Calls.text() == "a 0s, b 10s, c {Calls.time_of("c")}"
+    expect 105s <= Calls.time_of("c") <= 110s and is_on_plan()
+  }
+}
+
+test "a waiting session doesn't slip after its play is stopped from outside" with Calls = Diary() {
+  sim.allow_panics(1)
+  with Show = Player.new(two_shoppers(), 2) {
+    // "slow" is still in flight, and the last send began at 4s.
+    stop_after(5s, () => play(Show, serve) catch e { panic("{e}") })
+    slips = Show.report().map(row => row.slip)
+    expect 3s <= slips[0] <= 4s and slips[1] == 0s
+
+    _ = tasks.sleep(1h)
+    expect Show.report().map(row => row.slip) == slips
+
+    play(Show, serve)
+    expect Show.report().map(row => row.slip) == slips
   }
 }
 
