@@ -385,6 +385,19 @@ test "the clock of a play that's stopped from outside stands from its last send 
   }
 }
 
+test "a replay that's stopped from outside after its last release is finished"
+    with Calls = Diary() {
+  sim.allow_panics(1)
+  with Show = Player.new(Plan.new([[event(0s, "slow")]])) {
+    stop_after(1s, () => play(Show, serve) catch e { panic("{e}") })
+    expect Show.status() == :finished
+
+    play(Show, serve)
+    Calls.note("done")
+    expect Calls.text() == "slow 0s, done 1s"
+  }
+}
+
 test "a waiting session doesn't slip after its play is stopped from outside" with Calls = Diary() {
   sim.allow_panics(1)
   with Show = Player.new(two_shoppers(), 2) {
