@@ -124,6 +124,6 @@ Where the proofs stop:
 - `status` gives the distant future for a time beyond the clock's range, and nothing says that the event is due even then.
 - They're checked for payloads of Int, and most of them for Text too. The code never looks inside a payload.
 - The order of different sessions' events that are due together is only tested.
-- All of `live` is only tested: by examples, by simulation with panics and cancels, and on the real clock. There one session has to finish while 20,000 others wait for their responses, a release has to cost about as much CPU time with 50,000 sends in flight as with one, and events have to come as promptly as the machine's timer allows.
+- All of `live` is only tested: by examples, by simulation with panics and cancels, and on the real clock. There one session has to finish, and keep to time, while 20,000 others wait for their responses, a release has to cost about as much CPU time with 50,000 sends in flight as with one, and events have to come as promptly as the machine's timer allows.
 
 A whole replay is also tested against a model that counts every microsecond. The claims are at the top of each function and below each type, with more in plan_rules.stet and pace_rules.stet. `stet prove --list-claims` prints them, and `stet doc pace.stet --code` prints the code without them.
