@@ -39,7 +39,7 @@ A player has one `play` at a time. Another call, from any task or core, fails at
 
 The player's clock runs only during `play`. It stands until the first call, and again from a cancel or a panic in a `send`, even while other sends are still to return. That time counts as a pause does: it's never lateness or slip, and `status` says `:paused` unless the replay is finished. Your own `pause` is separate, and lasts until your `resume`. There are two limits:
 - A `play` that's stopped from outside, as by a panic beside it, can't note the time. Its clock may stand from any time between the last send that it began and the stop.
-- While a `send` computes or blocks, `play` can't notice a cancel or another send's panic, so the clock stands only once that `send` waits or returns.
+- While a `send` computes or blocks, `play` can't notice a cancel or another send's panic, so the clock stands only once that `send` waits or returns. A deadline, as from `tasks.within`, is known in advance, so the clock stands from it even then.
 
 ## Driving it yourself
 `live` is a thin layer over `Replay`, which never reads a clock or waits. Use that from your own event loop, or with a pretend clock:

@@ -31,6 +31,9 @@ pub port type Player<T: Owned + Copy> {
 type Run {
   task: tasks.UnitId,
 
+  // The clock stands from its caller's deadline, even if a send keeps the core busy past that.
+  deadline: MonotonicTime,
+
   // Whether it will begin no more sends, and only waits for those in flight.
   is_ending: Bool = false,
 
@@ -86,21 +89,24 @@ pub fn Player.resume(edit self) uses Clock, tasks {
 }
 
 // It's `:paused` while nothing is playing, unless the replay is finished.
-pub fn Player.status(self) -> Status uses tasks {
+pub fn Player.status(self) -> Status uses Clock, tasks {
   status = @replay.status()
-  if @was_stopped() and status is not :finished { :paused } else { status }
+  if (@was_stopped() or @is_out_of_time()) and status is not :finished { :paused } else { status }
 }
 
 pub fn Player.report(self) -> List<SessionReport> uses Clock, tasks { @replay.report(@now()) }
 
 fn Player.was_stopped(self) -> Bool { @run is some(run) and run.task.has_ended() }
 
+fn Player.is_out_of_time(self) -> Bool { @run is some(run) and Clock.monotonic() >= run.deadline }
+
 // The time to give the replay. A run that's stopped from outside can't pause it, so until the next
 // run this is a time in the past, which leaves the replay's clock where it was last noted.
 fn Player.now(self) -> MonotonicTime {
   // This is read first, since the run may be stopped on another core at any moment.
   now = Clock.monotonic()
-  if @was_stopped() { MonotonicTime.distant_past() } else { now }
+  run = @run else return now
+  if @was_stopped() { MonotonicTime.distant_past() } else { min(now, run.deadline) }
 }
 
 fn Player.update_clock(edit self) {
@@ -122,7 +128,7 @@ internal fn Player.begin_run(edit self) fails AlreadyPlaying uses Clock, tasks {
   // A run that was stopped didn't stand the clock or answer its sends, which mustn't fail this one.
   @wind_down()
   for id in @in_flight.keys() { @respond(id) }
-  @run = Run { task: tasks.current_unit() }
+  @run = Run { task: tasks.current_unit(), deadline: Clock.monotonic() + tasks.deadline_left() }
   @update_clock()
 }
 
@@ -142,7 +148,7 @@ internal fn Player.end_run(edit self) -> EventId? uses Clock, tasks {
 
 // The task that calls this has to be the one that sends the event.
 internal fn Player.next(edit self) -> Release<T>? uses Clock, tasks {
-  release = try @replay.next(Clock.monotonic())
+  release = try @replay.next(@now())
   @in_flight[release.id] = Sending {
     task: tasks.current_unit(),
     end_wake: @changed.wake_one_at_end(),
@@ -154,7 +160,7 @@ internal fn Player.next(edit self) -> Release<T>? uses Clock, tasks {
 internal fn Player.respond(edit self, id: EventId) uses Clock, tasks {
   sending = @in_flight.swap_remove(id) else panic("each send is answered once")
   sending.end_wake.cancel()
-  @replay.respond(id, Clock.monotonic()) catch _ { panic("play answers only what it was given") }
+  @replay.respond(id, @now()) catch _ { panic("play answers only what it was given") }
   @changed.wake_all()
 }
 

@@ -321,6 +321,26 @@ test "the clock stands from a cancel while a send is still to return" with Calls
   }
 }
 
+test "the clock stands from a deadline that passes while a send computes" with Calls = Diary() {
+  limit = each(110ms, 150ms, 199ms)
+  plan = Plan.new([
+    [event(0s, "a"), event(200ms, "b"), event(300ms, "c")],
+    [event(100ms, "busy"), dependent(700ms, "buy", think: 500ms)],
+  ])
+
+  with Show = Player.new(plan) {
+    _ = tasks.within(limit, () => play(Show, release => if release.payload == "busy" {
+      Sim.delay(900)
+      expect Show.status() == :paused and is_on_plan()
+    }))
+
+    play(Show, note)
+    stood = 1s - limit
+    expect Calls.text() == "b {200ms + stood}, c {300ms + stood}, buy {700ms + stood}"
+    expect is_on_plan()
+  }
+}
+
 test "play doesn't lift the caller's pause" with Calls = Diary() {
   with Show = Player.new(the_six()) {
     Show.pause()
