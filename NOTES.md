@@ -1,31 +1,36 @@
 # Notes
 
 ## Open questions about the spec
-None.
+- What slip should a finished session report after a skip? A skip clears carried slip, and a finished session reports its last event's. For now, one that had already finished carries nothing, so it keeps its figure, and one that the skip finishes reports 0s.
 
 ## Rules that must always hold
-1. A session's events come out in their recorded order, and none is lost or repeated within a lap.
-2. An event that waited for a response never comes out before that response plus its scaled think time.
+1. Every event that a session has got past was either released once, in its recorded order, or counted as skipped. None is both, and none is released whose request was skipped.
+2. An event that waited for a response never comes out before that response plus its scaled think time. A skip cuts neither short, since skipped time isn't think time.
 3. A slow response delays only its own session, however many are in flight.
 4. Nothing comes out ahead of the original plan, or during a pause.
-5. The mapping from recorded to live time never runs backward, and a speed change or a pause never moves what has already been played.
+5. The mapping from recorded to live time never runs backward, and a speed change, a pause or a skip never moves what has already been played.
 6. Lateness is always given against both the original plan and the slipped one, and the two differ by the session's slip.
 7. However many tasks or cores call `live.play`, a session's sends begin in their recorded order, each once.
 8. Time during which nothing is playing makes no event overdue, and never moves what has been played.
+9. A refused skip changes nothing, and nor does asking where the replay is.
 
 ## Other rules that a user would notice
 - A think time is an idle gap only with `shortens_think_times`.
-- The original plan follows speed changes and pauses. It's when an event would have gone if no response had been slow.
+- The original plan follows speed changes, pauses and skips. It's when an event would have gone if no response had been slow.
 - A session may make up its slip, by a quick response or between laps, but never gets ahead of the original plan.
 - A slip that comes from the sender's own lateness isn't reported apart. With `live.play` that's about 0.06ms for each marked event.
 - Events that are due together come out by lap, then by recorded time, then by session number.
 - A slip is kept in recorded time, so a later change of speed scales it as it does any other gap.
 - A response that comes during a pause starts its think time at the resume.
-- A repeated response is ignored, as is one from a lap that its session has left. One for an event that hasn't been released fails.
+- A repeated response is ignored, as is one from a lap that its session has left, or one for a skipped event. One for an event that's still to be released fails.
 - A `now` that's older than an earlier call's releases nothing, and otherwise counts as that newer time.
 - Asking late doesn't slip a session by itself. The overdue events come out at once, in order.
 - While a session waits, its reported slip is what it would be if the response came now.
-- A replay is finished once every event has been released, even if responses are still to come. `live.play` waits for those too.
+- A replay is finished once every event has been released or skipped, even if responses are still to come. `live.play` waits for those too.
+- A skip to the place where the replay already is still clears slip, and skips what's overdue.
+- With `whole_sessions`, a session loses the rest of the target's lap even if it was an earlier skip that took its event in that lap.
+- A target outside the recording has the place of its lap's nearer end, and one in a silence that was cut has the place of the cut. Which events are before it still goes by their recorded times.
+- Past lap 2^56, which is the last that a `Size` can name, `recorded_time` stays at the end of that lap.
 - An endless loop that takes no time is refused.
 - A time beyond the clock's range is given as the distant future.
 - If a `send` panics, `live.play` begins no more, and fails once the others have returned.
