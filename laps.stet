@@ -1,6 +1,6 @@
 // Lays the laps of a looped recording end to end.
 
-import ./tempo { Position, farthest, position_of }
+import ./tempo { Position, Reached, farthest, position_of }
 
 pub type LapCount = Int where it >= 1
 pub type Repeat = times(LapCount) | endless
@@ -25,6 +25,15 @@ pub fn Laps.position(self, lap: Size, offset: Duration) -> Position {
 
   period = @length.micros() + @gap.micros()
   min(i128(lap) * period + offset.micros(), out_of_reach) * position_of(1us)
+}
+
+// Returns the latest lap that has begun by a position, and the offset that it has got to.
+pub fn Laps.locate(self, reached: Reached) -> (Size, Duration) {
+  micros = reached / position_of(1us)
+  period = @length.micros() + @gap.micros()
+  last = if @repeat is :times(count) { min(count - 1, Size.largest()) } else { Size.largest() }
+  lap = if micros >= i128(last) * period { last } else { Int(micros / period) }
+  (lap, Int(min(micros - i128(lap) * period, @length.micros())) * 1us)
 }
 
 pub proof fn positions_never_run_backward(

@@ -48,6 +48,9 @@ pub fn Lateness.slip(self) -> Duration { @original - @slipped }
 
 pub data Release<T: Owned> { id: EventId, payload: T, lateness: Lateness }
 
+// A time in the recording, in one of its laps.
+pub data RecordedTime { at: Moment, lap: Size }
+
 // What a replay needs next.
 // - `due`: the next event can be released at this time.
 // - `waiting`: every session that isn't finished is waiting for a response.
@@ -412,6 +415,17 @@ pub fn Replay.live_time(self, recorded: Moment, lap: Size = 0) -> MonotonicTime?
   }
 
   @live_time_of(@plan.laps.position(lap, @plan.timeline.offset(recorded)))
+}
+
+// Returns the latest lap and recorded time that the original plan has reached, rounded down to a
+// microsecond, or none if the recording has no events. Between laps and after the end, it stays at
+// the lap's last event.
+pub fn Replay.recorded_time(self, now: MonotonicTime) -> RecordedTime? {
+  claim never panics
+  claim terminates
+
+  (lap, offset) = @plan.laps.locate(@reached_by(now))
+  RecordedTime { at: try @plan.timeline.latest_at(offset), lap }
 }
 
 fn Replay.live_time_of(self, position: Position) -> MonotonicTime? {

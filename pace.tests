@@ -211,3 +211,44 @@ test "a finished session keeps its last slip and its worst lateness against each
   expect replay.report(live(1h))
     == [SessionReport { state: :finished, released: 3, slip: 3s, worst }]
 }
+
+fn Replay.clock_at<T: Owned>(self, now: Duration) -> (Duration, Size)? {
+  @recorded_time(live(now)).map(time => (time.at - recorded(0s), time.lap))
+}
+
+test "the recorded time stays at a lap's last event between laps, and after the end" {
+  options = Options { repeat: :times(2), lap_gap: 2s }
+  replay = start([[event(10s, "a")], [event(14s, "x")]], 2, options)
+  expect [-1s, 1s, 2s, 2.9s].map(now => replay.clock_at(now))
+    == [(10s, 0), (12s, 0), (14s, 0), (14s, 0)]
+  expect [3s, 4s, 1h].map(now => replay.clock_at(now)) == [(10s, 1), (12s, 1), (14s, 1)]
+}
+
+test "of the recorded times that share a place, the replay is at the latest" {
+  options = Options { max_silence: 2s, repeat: :times(2) }
+  replay = start([[event(0s, "a"), event(1h, "b"), event(2h, "c")]], 1, options)
+  expect [1s, 2s, 3s, 4s].map(now => replay.clock_at(now))
+    == [(1s, 0), (1h, 0), (1h + 1s, 0), (0s, 1)]
+
+  instant = start([[event(0s, "a"), event(1h, "b")]], 1, Options { ..options, max_silence: 0s })
+  expect instant.clock_at(0s) == (1h, 1)
+}
+
+test "the recorded time is rounded down, and stands in a pause" {
+  var replay = start([[event(0s, "a"), event(1s, "b")]], 0.3)
+  expect replay.clock_at(9us) == (2us, 0)
+
+  replay.pause(live(1s))
+  expect replay.clock_at(1h) == (300ms, 0)
+}
+
+test "a recording with no events has no recorded time" {
+  options = Options { repeat: each(:times(1), :endless), lap_gap: each(0s, 1s) }
+  expect start([[]], 1, options).recorded_time(live(1h)) is none
+}
+
+test "the recorded time stops at the last lap that can be named" {
+  options = Options { repeat: each(:endless, :times(Int.max_value())) }
+  replay = start([[event(0s, "a"), event(1us, "b")]], Speed.units(Int.max_value()), options)
+  expect replay.clock_at(1h) == (1us, Size.largest())
+}

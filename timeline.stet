@@ -105,6 +105,15 @@ pub fn Timeline.offset(self, at: Moment) -> Duration {
   stretch.offset + min(at - stretch.from, stretch.length)
 }
 
+// Returns the latest time in the recording that has this offset, or none if the recording is empty.
+pub fn Timeline.latest_at(self, offset: Duration) -> Moment? {
+  require 0s <= offset <= @length()
+
+  count = @stretches.partition_point(stretch => stretch.offset <= offset)
+  stretch = try @stretches[..count].last()
+  stretch.from + (offset - stretch.offset)
+}
+
 pub proof fn offsets_never_run_backward(timeline: Timeline, earlier: Moment, later: Moment) {
   require earlier <= later
 

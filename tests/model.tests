@@ -1,7 +1,9 @@
 // Compares a replay with a slow model that counts every microsecond, and keeps no queue. The
 // model's distances are in tenths of a recorded microsecond.
 
-import pace { Event, EventId, Lateness, Plan, Replay, SessionReport, SessionState, Status }
+import pace {
+  Event, EventId, Lateness, Plan, RecordedTime, Replay, SessionReport, SessionState, Status,
+}
 import ./recordings {
   Drawn, DrawnSessions, Few, Mark, Settings, Tenths, recording, speed_of, start,
 }
@@ -67,6 +69,16 @@ fn Model.distance_to(self, target: Moment) -> Int {
 
 fn Model.planned(self, at: Moment, lap: Int) -> Int {
   lap * (@distance_to(@times().max() else at) + @settings.lap_gap * 10) + @distance_to(at)
+}
+
+// Looks back from the end of the last lap for a time that has been reached.
+fn Model.recorded_time(self) -> RecordedTime? {
+  (first, last) = (try @times().min(), try @times().max())
+  var lap = @settings.more_laps, at = last
+  while @planned(first, lap) > @reached() { lap -= 1 }
+  into_lap = @reached() - @planned(first, lap)
+  while @distance_to(at) > into_lap { at -= 1us }
+  RecordedTime { at, lap }
 }
 
 fn Model.sent_by(self, session: Int) -> List<Sent> {
@@ -193,6 +205,7 @@ fn compare(drawn: DrawnSessions, settings: Settings, tenths: Tenths, actions: Li
     for _ in 0..delay { model.tick() }
     now = start + model.now * 1us
     expect replay.report(now) == List.filled_by(drawn.size, session => model.report(session))
+    expect replay.recorded_time(now) == model.recorded_time()
     take_action(edit replay, edit model, action)
     if replay.status() is :due(time) {
       expect model.status() == :due(max(time, now))
