@@ -5,8 +5,8 @@ import ./tempo { Position, Reached, farthest, position_of }
 pub type LapCount = Int where it >= 1
 pub type Repeat = times(LapCount) | endless
 
-// More recorded microseconds than the fastest speed can cover in the longest Duration. No replay
-// gets this far, so positions stop growing here instead of overflowing.
+// More recorded microseconds than a skip and the longest Duration at the fastest speed can cover.
+// No replay gets this far, so positions stop growing here instead of overflowing.
 const out_of_reach: i128 = 1 << 104
 
 // A lap takes `length`, and the next begins `gap` later. Their sum may be too long for a Duration.

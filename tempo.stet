@@ -1,4 +1,4 @@
-// Maps positions in the plan to played time and back, through every change of speed.
+// Maps positions in the plan to played time and back, through every change of speed and jump.
 
 // How many times as fast as it was recorded a replay runs, such as 0.5 or 60.
 pub type Speed = Decimal(6) where it > 0
@@ -7,10 +7,14 @@ pub type Speed = Decimal(6) where it > 0
 // covers a whole number of those, so changes of speed add up without rounding.
 pub type Position = i128
 
-// A position that a replay has got to. The limit is the longest Duration at the fastest Speed.
+// A position that a replay has got to. The limit is the farthest jump, and then the longest
+// Duration at the fastest Speed.
 pub type Reached = Position where 0 <= it <= farthest
 
-pub const farthest: Position = 1 << 123
+pub const farthest: Position = farthest_jump + (1 << 123)
+
+// The farthest position that a replay can jump to, which is 2^100 recorded microseconds.
+pub const farthest_jump: Position = (1 << 100) * 1_000_000
 
 pub fn position_of(recorded: Duration) -> Position { i128(recorded.micros()) * 1_000_000 }
 
@@ -19,12 +23,12 @@ pub const end_of_time = (1 << 60) * 1us
 
 // A stretch that's played at one speed, until the next leg begins.
 type Leg { played: Duration, position: Reached, speed: Speed }
-  claim @played >= 0s and @position <= @played.micros() << 63
+  claim @played >= 0s and @position <= farthest_jump + (@played.micros() << 63)
 
 fn Leg.position_at(self, played: Duration) -> Reached {
   require played >= @played
 
-  claim result <= played.micros() << 63
+  claim result <= farthest_jump + (played.micros() << 63)
 
   @position + i128((played - @played).micros()) * @speed.units
 }
@@ -43,10 +47,11 @@ pub type Tempo { legs: List<Leg> } where legs.size > 0
       earlier.played <= leg.played and earlier.position <= leg.position
     }
   }
-  claim every i in 1..@legs.size { is_reached(@legs[i - 1], @legs[i].played, @legs[i].position) }
+  claim every i in 1..@legs.size { is_ahead(@legs[i - 1], @legs[i].played, @legs[i].position) }
 
-spec fn is_reached(leg: Leg, played: Duration, position: Int) -> Bool {
-  position == leg.position + (played.micros() - leg.played.micros()) * leg.speed.units
+// Whether a position is where a leg has got to by a time, or beyond it.
+spec fn is_ahead(leg: Leg, played: Duration, position: Int) -> Bool {
+  position >= leg.position + (played.micros() - leg.played.micros()) * leg.speed.units
 }
 
 pub fn Tempo.new(speed: Speed) -> Tempo { Tempo { legs: [Leg { played: 0s, position: 0, speed }] } }
@@ -71,6 +76,23 @@ pub fn Tempo.set_speed(edit self, speed: Speed, played: Duration) {
   @legs.push(Leg { played, position: @position_at(played), speed })
 }
 
+// Goes straight to a position, and on from there at the same speed.
+pub fn Tempo.jump(edit self, to: Position, played: Duration) {
+  require played >= @changed_at(), @position_at(played) <= to <= farthest_jump
+
+  claim @speed() == (old self).speed() and @changed_at() == played and @position_at(played) == to
+
+  // What has already been played doesn't move, and what's jumped over takes no time.
+  spec from = (old self).position_at(played)
+  claim every position: Position {
+    if position <= to {
+      @time_of(position) == (old self).time_of(min(position, from))
+    }
+  }
+
+  @legs.push(Leg { played, position: to, speed: @speed() })
+}
+
 // Returns how far the replay has got by a time.
 pub fn Tempo.position_at(self, played: Duration) -> Reached {
   require played >= @changed_at()
@@ -81,7 +103,11 @@ pub fn Tempo.position_at(self, played: Duration) -> Reached {
 // Returns when a position was first reached, or when it will be at the current speed.
 pub fn Tempo.time_of(self, position: Position) -> Duration {
   count = @legs.partition_point(leg => leg.position < position)
-  if count == 0 { 0s } else { @legs[count - 1].time_of(position) }
+  if count == 0 { return 0s }
+  time = @legs[count - 1].time_of(position)
+
+  // A position that a leg didn't get to was jumped over as the next began.
+  if @legs.get(count) is some(next) { min(time, next.played) } else { time }
 }
 
 pub proof fn time_never_runs_backward(tempo: Tempo, earlier: Position, later: Position) {
