@@ -1,6 +1,6 @@
 // All the sessions of a replay, and which of them goes next.
 
-import ./session { Session, Turn }
+import ./session { Session, Target, Turn }
 import ./tempo { Position, Reached }
 
 // Names an event by its session, its place in that session and its lap, which all count from 0.
@@ -118,24 +118,30 @@ pub fn Lineup.release(edit self, reached: Reached) -> (EventId, Turn)? {
   (id, turn)
 }
 
-pub fn Lineup.has_released(self, id: EventId) -> Bool {
-  id.session < @sessions.size and @sessions[id.session].has_released(id.lap, id.index)
+pub fn Lineup.has_settled(self, id: EventId) -> Bool {
+  id.session < @sessions.size and @sessions[id.session].has_settled(id.lap, id.index)
 }
 
 pub fn Lineup.respond(edit self, id: EventId, reached: Reached) {
-  require @has_released(id)
+  require @has_settled(id)
 
   claim @sessions.size == old @sessions.size
   claim every number, session in @sessions {
     number == id.session or identical(session, (old @sessions)[number])
   }
 
-  claim every other: EventId { @has_released(other) == (old self).has_released(other) }
+  claim every other: EventId { @has_settled(other) == (old self).has_settled(other) }
 
   edit session = @sessions[id.session]
   was_queued = session.turn() is not none
   session.respond(id.lap, id.index, reached)
   if not was_queued { enqueue(edit @queue, session, id.session) }
+}
+
+// Every session's turn may change, so they're all queued again.
+pub fn Lineup.skip(edit self, target: Target, distance: Reached) {
+  for edit session in @sessions { session.skip(target, distance) }
+  self = Lineup.new(replace(edit @sessions, []))
 }
 
 fn dequeue(edit queue: Heap<Entry>) -> Entry {

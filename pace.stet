@@ -14,9 +14,9 @@ part pace_rules
 import ./laps
 import ./lineup { Lineup }
 import ./plan as planning
-import ./session { Session, Turn, count_overflowed }
+import ./session { Session, Target, Turn, count_overflowed }
 import ./stopwatch { Stopwatch }
-import ./tempo { Position, Reached, Tempo }
+import ./tempo { Position, Reached, Tempo, farthest_jump }
 import ./timeline
 
 pub type Event<T: Owned> = planning.Event<T>
@@ -30,12 +30,29 @@ pub type Repeat = laps.Repeat
 pub type Speed = tempo.Speed
 pub type Wait = planning.Wait
 
-// A response was reported for an event that this replay hasn't released.
+// A response was reported for an event that this replay has neither released nor skipped.
 pub data NotReleased { id: EventId }
 
 NotReleased is Shown {
   fn text(self) -> Text {
     "event {@id.index} of session {@id.session} hasn't been released in lap {@id.lap}"
+  }
+}
+
+// Why a skip was refused. It's the first of these that applies.
+// - `no_such_lap`: the replay ends before the target's lap.
+// - `behind`: the replay has already got past the target's place in the plan.
+// - `too_far`: the target is more than 2^100 microseconds into the plan, or a session has more than
+//   2^55 events up to the end of its lap.
+pub type SkipRefused = no_such_lap | behind | too_far
+
+SkipRefused is Shown {
+  fn text(self) -> Text {
+    match self {
+      :no_such_lap => "the replay has no such lap"
+      :behind => "the target is behind where the replay has got to"
+      :too_far => "the target is too far off for the replay's clock or its counts"
+    }
   }
 }
 
@@ -55,7 +72,7 @@ pub data RecordedTime { at: Moment, lap: Size }
 // - `due`: the next event can be released at this time.
 // - `waiting`: every session that isn't finished is waiting for a response.
 // - `paused`: nothing happens until `resume`.
-// - `finished`: every event has been released.
+// - `finished`: every event has been released or skipped.
 pub type Status = due(MonotonicTime) | waiting | paused | finished
 
 pub type SessionState = scheduled | waiting | finished
@@ -63,11 +80,13 @@ pub type SessionState = scheduled | waiting | finished
 pub data SessionReport {
   state: SessionState,
 
-  // How many events it has released, in all laps.
+  // How many events it has released, and how many have been skipped, in all laps.
   released: Int,
+  skipped: Int = 0,
 
   // How far behind the original plan its next event is due, in live time. While it waits, this is
-  // what the slip would be if the response came now. Once it's finished, it's the last event's.
+  // what the slip would be if the response came now. Once it's finished, it's the last event's, or
+  // 0s if a skip finished it.
   slip: Duration,
 
   // The most that any of its events was late against each plan.
@@ -91,18 +110,30 @@ pub type Replay<T: Owned> {
     identical(session.steps, @plan.steps[number]) and session.laps == @plan.laps
   }
 
-  // Only `next` releases anything.
+  // Only `next` releases anything, and only `skip_to` skips anything.
   claim every pub method except [next] {
-    @worst == old @worst and every id: EventId { @has_released(id) == (old self).has_released(id) }
+    @worst == old @worst and every number, session in old @lineup.sessions {
+      @lineup.sessions[number].released == session.released
+    }
   }
 
-  claim every pub method except [next, respond] { identical(@lineup, old @lineup) }
+  claim every pub method except [skip_to] {
+    every number, session in old @lineup.sessions {
+      @lineup.sessions[number].skipped == session.skipped
+    }
+  }
+
+  claim every pub method except [next, skip_to] {
+    every id: EventId { @has_settled(id) == (old self).has_settled(id) }
+  }
+
+  claim every pub method except [next, respond, skip_to] { identical(@lineup, old @lineup) }
 
   claim every pub method except [pause, resume] { @watch.is_paused == old @watch.is_paused }
-  claim every pub method except [set_speed] { identical(@tempo, old @tempo) }
+  claim every pub method except [set_speed, skip_to] { identical(@tempo, old @tempo) }
 
   // Its clock never goes back, and it moves through the plan at its speed unless it's paused.
-  claim every pub method {
+  claim every pub method except [skip_to] {
     @watch.now >= old @watch.now
       and @reached() - (old self).reached()
         == if old @watch.is_paused {
@@ -112,8 +143,8 @@ pub type Replay<T: Owned> {
         }
   }
 
-  // Only a change of pace moves what's still to come.
-  claim every pub method except [set_speed, pause, resume] {
+  // Only a change of pace or a skip moves what's still to come.
+  claim every pub method except [set_speed, pause, resume, skip_to] {
     every position: Position { @live_time_of(position) == (old self).live_time_of(position) }
   }
 
@@ -132,7 +163,7 @@ pub fn Replay.new(take plan: Plan<T>, start: MonotonicTime, speed: Speed = 1) ->
   claim terminates
   claim identical(result.plan, plan) and result.speed() == speed and not result.watch.is_paused
   claim result.watch.now == start and result.reached() == 0 and result.live_time_of(0) == start
-  claim every id: EventId { not result.has_released(id) }
+  claim every id: EventId { not result.has_settled(id) }
   claim every session in result.lineup.sessions { session.last is none }
   claim every worst in result.worst { worst.original == 0s and worst.slipped == 0s }
 
@@ -153,25 +184,28 @@ pub fn Replay.next<T: Owned + Copy>(edit self, now: MonotonicTime) -> Release<T>
 
   spec before = old @lineup.sessions
 
-  // It's an event of the recording that hasn't come out before, with its own payload.
+  // It's an event of the recording that hasn't come out or been skipped, with its own payload.
   claim if result is some(release) {
     @includes(release.id)
-      and not (old self).has_released(release.id)
+      and not (old self).has_settled(release.id)
       and identical(release.payload, @plan.events[release.id.session][release.id.index].payload)
   }
 
-  // All of its session's earlier events have come out, and none of the later ones.
+  // All of its session's earlier events have come out or been skipped, and none of the later ones
+  // has come out.
   claim if result is some(release) {
     every id: EventId {
       if id.session == release.id.session and @includes(id) {
-        (old self).has_released(id) == ((id.lap, id.index) < (release.id.lap, release.id.index))
+        (old self).has_settled(id)
+          == ((id.lap, id.index) < (release.id.lap, release.id.index)
+            or (id.lap == release.id.lap and before[id.session].has_skipped(id.index)))
       }
     }
   }
 
-  // An event counts as released just when it has been returned.
+  // It settles just the event that it returns.
   claim every id: EventId {
-    @has_released(id) == ((old self).has_released(id) or result?.id == id)
+    @has_settled(id) == ((old self).has_settled(id) or result?.id == id)
   }
 
   // It's a session's next event, and neither the original plan nor a think time is cut short.
@@ -252,12 +286,12 @@ pub fn Replay.next<T: Owned + Copy>(edit self, now: MonotonicTime) -> Release<T>
 }
 
 // Reports that an event's response has come. Call it too for a request that failed or timed out, or
-// its session may wait forever. It does no harm if nothing waits for this response, or if it has
-// already been reported.
+// its session may wait forever. It does no harm if nothing waits for this response, if it has
+// already been reported, or if the event was skipped.
 pub fn Replay.respond(edit self, id: EventId, now: MonotonicTime) fails NotReleased {
   claim never panics
   claim terminates
-  claim fails == not (old @lineup).has_released(id)
+  claim fails == not (old @lineup).has_settled(id)
   claim if fails { identical(self, old self) }
   claim if succeeds { @watch.now == max(old @watch.now, now) }
   claim every number, session in old @lineup.sessions {
@@ -265,7 +299,9 @@ pub fn Replay.respond(edit self, id: EventId, now: MonotonicTime) fails NotRelea
   }
 
   // The think time is counted from now.
-  claim if succeeds and (old @lineup.sessions)[id.session].lap == id.lap {
+  claim if succeeds
+      and (old @lineup.sessions)[id.session].lap == id.lap
+      and not (old @lineup.sessions)[id.session].has_skipped(id.index) {
     @watch.now >= now
       and @lineup.sessions[id.session].responses[id.index]
         == ((old @lineup.sessions)[id.session].responses[id.index] else @reached())
@@ -275,11 +311,12 @@ pub fn Replay.respond(edit self, id: EventId, now: MonotonicTime) fails NotRelea
   claim if succeeds {
     (was, session) = ((old @lineup.sessions)[id.session], @lineup.sessions[id.session])
     identical(session.last, was.last) and every index, response in was.responses {
-      (index == id.index and was.lap == id.lap) or session.responses.get(index) == some(response)
+      (index == id.index and was.lap == id.lap and not was.has_skipped(index))
+        or session.responses.get(index) == some(response)
     }
   }
 
-  if not @lineup.has_released(id) { fail NotReleased { id } }
+  if not @lineup.has_settled(id) { fail NotReleased { id } }
   @watch.advance(now)
   @lineup.respond(id, @reached())
 }
@@ -289,13 +326,13 @@ pub fn Replay.status(self) -> Status {
   claim never panics
   claim terminates
 
-  // It's finished just when every event of every lap has come out.
+  // It's finished just when every event of every lap has come out or been skipped.
   claim if result is :finished {
-    every id: EventId { @has_released(id) == @includes(id) }
+    every id: EventId { @has_settled(id) == @includes(id) }
   }
 
   claim if result is not :finished {
-    any id: EventId { @includes(id) and not @has_released(id) }
+    any id: EventId { @includes(id) and not @has_settled(id) }
   }
 
   claim result is :finished or (result is :paused) == @watch.is_paused
@@ -312,7 +349,7 @@ pub fn Replay.status(self) -> Status {
 
   prove every number, session in @lineup.sessions {
     id = EventId { session: number, index: session.index(), lap: session.lap }
-    session.is_finished() or (@includes(id) and not @has_released(id))
+    session.is_finished() or (@includes(id) and not @has_settled(id))
   }
 
   if @lineup.is_finished() { return :finished }
@@ -332,7 +369,7 @@ pub fn Replay.status(self) -> Status {
 
 // Returns a report for each session, in the order in which the plan was given them.
 pub fn Replay.report(self, now: MonotonicTime) -> List<SessionReport> {
-  claim never panics except [count_overflowed]
+  claim never panics
   claim terminates
 
   claim result.size == @plan.events.size and every number, row in result {
@@ -345,7 +382,8 @@ pub fn Replay.report(self, now: MonotonicTime) -> List<SessionReport> {
     turn = session.turn_supposing(reached) else session.last
     SessionReport {
       state: state_of(session),
-      released: session.released(),
+      released: session.released,
+      skipped: session.skipped,
       slip: turn.map(known => @slip(known)) else 0s,
       worst: @worst[number],
     }
@@ -385,6 +423,24 @@ pub fn Replay.resume(edit self, now: MonotonicTime) {
 
   @watch.advance(now)
   @watch.resume()
+}
+
+// Jumps to where the original plan has a recorded time, and goes on at the same speed. A paused
+// replay stays paused. It skips each unreleased event that's before the target, and each marked
+// event whose request is skipped. Carried slip is cleared, but skipped time isn't think time.
+pub fn Replay.skip_to(edit self, recorded: Moment, now: MonotonicTime, lap: Size = 0)
+    fails SkipRefused {
+  from = @reached_by(now)
+  to = @plan.laps.position(lap, @plan.timeline.offset(recorded))
+  if not @plan.laps.has(lap) { fail :no_such_lap }
+  if to < from { fail :behind }
+  if to > farthest_jump or not @lineup.sessions.all(session => session.can_count_to(lap)) {
+    fail :too_far
+  }
+
+  @watch.advance(now)
+  @tempo.jump(to, @watch.played)
+  @lineup.skip(Target { at: recorded, lap }, to - from)
 }
 
 // Maps a recorded time to live time by the original plan. For a time that's still to come, it

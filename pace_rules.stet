@@ -9,7 +9,8 @@ spec fn Replay.includes(self, id: EventId) -> Bool {
     and if @plan.laps.repeat is :times(count) { id.lap < count }
 }
 
-spec fn Replay.has_released(self, id: EventId) -> Bool { @lineup.has_released(id) }
+// Whether an event has been released or skipped.
+spec fn Replay.has_settled(self, id: EventId) -> Bool { @lineup.has_settled(id) }
 
 // Where the original plan has an event, by the mapping that `live_time` uses.
 spec fn Replay.place_of(self, id: EventId) -> Position {
@@ -18,7 +19,7 @@ spec fn Replay.place_of(self, id: EventId) -> Position {
   @plan.laps.position(id.lap, @plan.timeline.offset(@plan.events[id.session][id.index].at))
 }
 
-// Whether a report has a session's own state, count and slip.
+// Whether a report has a session's own state, counts and slip.
 spec fn Replay.describes(self, row: SessionReport, session: Session, reached: Reached) -> Bool {
   turn = match row.state {
     :scheduled => session.turn()
@@ -34,7 +35,8 @@ spec fn Replay.describes(self, row: SessionReport, session: Session, reached: Re
 
   (row.state is :finished) == session.is_finished()
     and (row.state is :scheduled) == (session.turn() is not none)
-    and row.released == session.lap * session.steps.size + session.index()
+    and row.released == session.released
+    and row.skipped == session.skipped
     and row.slip == slip
 }
 

@@ -1,31 +1,50 @@
 // One session's progress through its events. It knows nothing of the other sessions, or of speed.
 
 import ./laps { Laps }
-import ./plan { Steps, fit_in_a_lap }
+import ./plan { Step, Steps, fit_in_a_lap }
 import ./tempo { Position, Reached, farthest, position_of }
 
 // Where an event belongs in the original plan, and where it's due in the slipped one.
 pub data Turn { planned: Position, due: Position } where 0 <= planned <= due
+
+// Where a skip goes to.
+pub data Target { at: Moment, lap: Size }
 
 pub type Session {
   pub readonly steps: Frozen<Steps>,
   pub readonly laps: Laps,
   pub readonly lap: Size = 0,
 
-  // For each event that this lap has released, how far the replay had got when its response came.
+  // For each event that this lap has got past, how far the replay had got when its response came.
+  // A skip moves these on by its own distance, so that skipped time isn't think time.
   pub readonly responses: List<Reached?> = [],
 
-  // The turn of the event that was released last.
+  // Whether each of this lap's events is skipped. It's empty until a skip lands in the lap.
+  pub readonly skips: List<Bool> = [],
+
+  // The turn of the event that was released last, unless a skip has cleared its slip since.
   pub readonly last: Turn? = none,
+
+  // How many events it has released and skipped, in all laps.
+  pub readonly released: Int = 0,
+  pub readonly skipped: Int = 0,
 }
   claim @steps.is_empty() or @responses.size < @steps.size
   claim fit_in_a_lap(@steps.value, @laps.length)
-  claim @last?.planned == @previous_place()
+  claim if @last is some(last) { @previous_place() is some(place) and last.planned <= place }
   claim if @last is some(last) { last.due <= farthest }
+
+  // The next event is never a skipped one, and an event whose request is skipped is skipped too.
+  claim @skips.size == 0 or @skips.size == @steps.size
+  claim not is_set(@skips, @responses.size) and skips_whole_chains(@skips, @steps.value)
+
+  // Each event that's settled is counted once.
+  claim @released >= 0 and @skipped >= 0
+  claim @released + @skipped == @lap * @steps.size + settled_count(@skips, @responses.size)
 
   // It never goes beyond the end of the last lap.
   claim if @laps.repeat is :times(count) {
-    @lap < count or (@lap == count and @responses.size == 0)
+    @lap < count or (@lap == count and @responses.size == 0 and @skips.size == 0)
   }
 
 pub fn Session.new(take steps: Frozen<Steps>, laps: Laps) -> Session {
@@ -37,18 +56,18 @@ pub fn Session.new(take steps: Frozen<Steps>, laps: Laps) -> Session {
 // Returns the index of the next event.
 pub fn Session.index(self) -> Size { @responses.size }
 
-// Returns how many events have been released, in all laps.
-pub fn Session.released(self) -> Int {
-  Int.of(i128(@lap) * @steps.size + @index()) else count_overflowed()
-}
+// Whether a skip to a lap would leave its counts room to grow.
+pub fn Session.can_count_to(self, lap: Size) -> Bool { (i128(lap) + 1) * @steps.size <= 1 << 55 }
 
-// It takes 2^56 releases to get here, which is 2,000 years at one a microsecond.
+// It takes 2^55 releases to get here, which is 1,000 years at one a microsecond.
 pub fn count_overflowed() -> never { panic("a session has released too many events to count") }
 
 pub fn Session.is_finished(self) -> Bool { @steps.is_empty() or not @laps.has(@lap) }
 
-pub fn Session.has_released(self, lap: Size, index: Size) -> Bool {
-  index < @steps.size and (lap < @lap or (lap == @lap and index < @index()))
+// Whether an event has been released or skipped.
+pub fn Session.has_settled(self, lap: Size, index: Size) -> Bool {
+  index < @steps.size
+    and (lap < @lap or (lap == @lap and (index < @index() or is_set(@skips, index))))
 }
 
 // Returns the next event's turn, or none if the session is finished or waiting for a response.
@@ -97,33 +116,93 @@ pub fn Session.release(edit self) -> Turn {
 
   turn = @turn() else never
   @last = turn
+  @released = @released.checked_add(1) else count_overflowed()
   @responses.push(none)
-  if @responses.size == @steps.size {
-    @lap = Size.of(@lap + 1) else count_overflowed()
-    @responses.clear()
-  }
-
+  move_on(edit @lap, edit @responses, edit @skips, @steps.size)
   turn
 }
 
-// Only an event's first response counts, and nothing waits for one from an earlier lap.
+// Skips what's before a target, as the replay jumps `distance` through the plan to get there.
+pub fn Session.skip(edit self, target: Target, distance: Reached) {
+  require @laps.has(target.lap), @can_count_to(target.lap)
+
+  if @is_finished() { return }
+  @last = none
+  for edit response in @responses { response = response.map(reached => reached + distance) }
+  if target.lap < @lap { return }
+  if target.lap > @lap {
+    @lap = target.lap
+    @responses.clear()
+    @skips.clear()
+  }
+
+  @skips = skips_after(target, @steps.value, @skips, @responses.size)
+  @skipped = @lap * @steps.size + settled_count(@skips, @responses.size) - @released
+  move_on(edit @lap, edit @responses, edit @skips, @steps.size)
+}
+
+// Returns which events of the target's lap are skipped, given those that already were, and the
+// index of the next.
+fn skips_after(target: Target, steps: [Step], skips: [Bool], next: Size) -> List<Bool> {
+  var after = List<Bool>()
+  for index, step in steps {
+    lacks_request = step.dependency is some(on) and after[on.request]
+    after.push(is_set(skips, index) or (index >= next and (step.at < target.at or lacks_request)))
+  }
+
+  after
+}
+
+// Goes past any skipped events, and on to the next lap if none of this one's `size` is left.
+fn move_on(edit lap: Size, edit responses: List<Reached?>, edit skips: List<Bool>, size: Size) {
+  while is_set(skips, responses.size) { responses.push(none) }
+  if responses.size == size {
+    lap = Size.of(lap + 1) else count_overflowed()
+    responses.clear()
+    skips.clear()
+  }
+}
+
+fn is_set(skips: [Bool], index: Size) -> Bool { index < skips.size and skips[index] }
+
+// Counts a lap's events that are settled: those before the next, and those skipped further on.
+fn settled_count(skips: [Bool], next: Size) -> Int {
+  next + if next < skips.size { skips[next..].count(is_skipped => is_skipped) } else { 0 }
+}
+
+// Only an event's first response counts, and nothing waits for one from an earlier lap, or for one
+// to a skipped event.
 pub fn Session.respond(edit self, lap: Size, index: Size, reached: Reached) {
-  require @has_released(lap, index)
+  require @has_settled(lap, index)
 
   claim identical(self, Session { ..old self, responses: @responses })
     and @index() == (old self).index()
   claim every i, response in old @responses {
     @responses[i]
-      == if i == index and lap == @lap and response is none { some(reached) } else { response }
+      == if i == index and lap == @lap and not is_set(@skips, i) and response is none {
+        some(reached)
+      } else {
+        response
+      }
   }
 
   claim if (old self).turn() is not none { @turn() == (old self).turn() }
   claim if @turn() is not none { @turn() == (old self).turn_supposing(reached) }
 
-  if lap == @lap and @responses[index] is none { @responses[index] = reached }
+  if lap == @lap and not is_set(@skips, index) and @responses[index] is none {
+    @responses[index] = reached
+  }
 }
 
 // The rest is only for claims.
+
+spec fn skips_whole_chains(skips: [Bool], steps: [Step]) -> Bool {
+  every index, step in steps {
+    if step.dependency is some(on) and skips.get(on.request) == true { skips.get(index) == true }
+  }
+}
+
+pub spec fn Session.has_skipped(self, index: Int) -> Bool { @skips.get(index) == true }
 
 spec fn Session.lacks_response(self) -> Bool {
   @steps.get(@responses.size) is some(step)
@@ -141,14 +220,28 @@ pub spec fn Session.allows(self, position: Position) -> Bool {
     and response + on.think.micros() * 1_000_000 <= position
 }
 
-// Whether this session is exactly one event on from `before`, and has no response to that event.
+// Whether this session is exactly one release on from `before`, and has no response to that event.
+// Any other event that it has got past was already skipped.
 pub spec fn Session.follows(self, before: Session) -> Bool {
   identical(@steps, before.steps)
     and @laps == before.laps
-    and if before.responses.size + 1 < @steps.size {
-      @lap == before.lap and @responses == before.responses + [none]
+    and @released == before.released + 1
+    and @skipped == before.skipped
+    and if @lap == before.lap {
+      @skips == before.skips
+        and @responses.size > before.responses.size
+        and every index, response in @responses {
+          if index < before.responses.size {
+            response == before.responses[index]
+          } else {
+            response is none and (index == before.responses.size or before.has_skipped(index))
+          }
+        }
     } else {
-      @lap == before.lap + 1 and @responses.size == 0
+      @lap == before.lap + 1
+        and @responses.size == 0
+        and @skips.size == 0
+        and every index in before.responses.size + 1..@steps.size { before.has_skipped(index) }
     }
 }
 
@@ -166,12 +259,9 @@ spec fn Session.previous_place(self) -> Position? {
 spec fn Session.leaves_room(self, position: Int) -> Bool {
   last = @last else return true
   step = @steps.get(@responses.size) else return false
-  room = match @steps.get(@responses.size - 1) {
-    none => @laps.gap
-    some(previous) => if step.dependency is none { step.offset - previous.offset } else { 0s }
-  }
-
-  last.due + room.micros() * 1_000_000 <= position
+  if @responses.size == 0 { return last.due + @laps.gap.micros() * 1_000_000 <= position }
+  room = if step.dependency is none { @laps.position(@lap, step.offset) - last.planned } else { 0 }
+  last.due + room <= position
 }
 
 // Whether the rules let the next event go at this position, and at none before it.

@@ -1,0 +1,250 @@
+// Examples of skipping ahead in a replay that the caller drives.
+
+import pace { Event, EventId, Lateness, NotReleased, Options, Plan, Replay, SkipRefused, Speed }
+import ../helpers { dependent, event, live, recorded }
+
+type Show = Replay<Text>
+
+fn start(
+  take sessions: List<List<Event<Text>>>,
+  options: Options = Options {},
+  speed: Speed = 1,
+) -> Show {
+  Replay.new(Plan.new(sessions, options), live(0s), speed)
+}
+
+// Releases each event just when it's due, up to a time, and says when each came out, and any slip.
+// Each is answered at once, except for `slow`.
+fn play(edit replay: Show, until: Duration = 1000h, slow: Str = "") -> Text {
+  var lines = List<Text>()
+  while replay.status() is :due(time) and time <= live(until) {
+    release = replay.next(time) else panic("the status said that an event was due")
+    expect release.lateness.slipped == 0s
+    if release.payload != slow { replay.respond(release.id, time) }
+    late = release.lateness.original
+    lines.push(
+      "{release.payload} {time - live(0s)}" + if late == 0s { "" } else { " ({late} late)" }
+    )
+  }
+
+  lines.join(", ")
+}
+
+// How many events each session has released and skipped.
+fn counts(replay: Show) -> List<(Int, Int)> {
+  replay.report(live(0s)).map(row => (row.released, row.skipped))
+}
+
+fn clock(replay: Show, now: Duration) -> (Duration, Size)? {
+  replay.recorded_time(live(now)).map(time => (time.at - recorded(0s), time.lap))
+}
+
+const opening = EventId { session: 0, index: 0 }
+
+test "a skip goes on from its target at the same speed, and the plan follows it" {
+  var replay = start([List.filled_by(5, index => event(index * 10s, "e{index}"))], speed: 2)
+  expect play(edit replay, until: 6s) == "e0 0s, e1 5s" and clock(replay, 6s) == (12s, 0)
+
+  replay.skip_to(recorded(30s), live(6s))
+  expect clock(replay, 7s) == (32s, 0) and clock(replay, 12s) == (40s, 0)
+  expect play(edit replay) == "e3 6s, e4 11s" and counts(replay) == [(4, 1)]
+  expect [10s, 20s, 30s, 40s].map(at => replay.live_time(recorded(at)))
+    == [live(5s), live(6s), live(6s), live(11s)]
+}
+
+fn shop() -> List<List<Event<Text>>> {
+  [
+    [
+      event(0s, "login"),
+      dependent(10s, "view", think: 8s),
+      event(20s, "poll"),
+      dependent(30s, "buy", think: 5s, request: 1),
+      dependent(35s, "tick", think: 4s, request: 2),
+    ],
+    [event(25s, "browse")],
+  ]
+}
+
+test "an event whose request is skipped is skipped at once, and a response to it is ignored" {
+  var replay = start(shop())
+  replay.skip_to(recorded(15s), live(0s))
+  expect counts(replay) == [(0, 3), (0, 0)]
+
+  for index in [0, 1, 3] { replay.respond(EventId { ..opening, index }, live(0s)) }
+  expect replay.respond(EventId { ..opening, index: 2 }, live(0s)) fails NotReleased { .. }
+  expect play(edit replay) == "poll 5s, browse 10s, tick 20s"
+  expect replay.status() == :finished and counts(replay) == [(2, 3), (1, 0)]
+}
+
+fn searcher() -> List<Event<Text>> {
+  [event(0s, "search"), dependent(10s, "buy", think: 8s), event(12s, "leave")]
+}
+
+test "skipped time isn't think time" {
+  var replay = start([searcher()])
+  _ = play(edit replay, slow: "search")
+  replay.respond(opening, live(1s))
+  replay.skip_to(recorded(9s), live(3s))
+  expect replay.live_time(recorded(10s)) == live(4s)
+  expect play(edit replay) == "buy 9s (5s late), leave 11s (5s late)"
+}
+
+test "a skip doesn't end the wait for a response" {
+  var replay = start([searcher()])
+  _ = play(edit replay, slow: "search")
+  replay.skip_to(recorded(9s), live(3s))
+  expect replay.status() == :waiting and replay.next(live(5s)) is none
+
+  replay.respond(opening, live(5s))
+  expect play(edit replay) == "buy 13s (9s late), leave 15s (9s late)"
+}
+
+fn slipper() -> List<Event<Text>> {
+  [event(0s, "a"), dependent(2s, "b", think: 1s), event(4s, "c"), event(20s, "d")]
+}
+
+// Answers "a" at 6s, so that "b" goes 5s late.
+fn slip(edit replay: Show) {
+  _ = play(edit replay, until: 6s, slow: "a")
+  replay.respond(opening, live(6s))
+  expect play(edit replay, until: 7s) == "b 7s (5s late)"
+}
+
+test "a skip clears carried slip, and keeps the worst lateness" {
+  var replay = start([slipper()])
+  slip(edit replay)
+  replay.skip_to(recorded(15s), live(8s))
+  row = replay.report(live(8s))[0]
+  expect row.skipped == 1 and row.slip == 0s and row.worst == Lateness { original: 5s, slipped: 0s }
+
+  replay.respond(EventId { ..opening, index: 2 }, live(9s))
+  expect play(edit replay) == "d 13s"
+}
+
+test "an event that's waiting is skipped, and its request's response is still accepted" {
+  var replay = start([slipper()])
+  _ = play(edit replay, slow: "a")
+  replay.skip_to(recorded(15s), live(8s))
+  replay.respond(opening, live(10s))
+  expect play(edit replay) == "d 13s" and counts(replay) == [(2, 2)]
+}
+
+test "a skip clears slip that's carried from the lap before" {
+  options = Options { repeat: :times(2), lap_gap: 2s }
+  var replay = start([copy slipper()[..2], [event(6s, "x")]], options)
+  slip(edit replay)
+  expect replay.status() == :due(live(9s))
+
+  replay.skip_to(recorded(0s), live(7s), lap: 1)
+  expect play(edit replay, until: 9s) == "a 7s, b 9s"
+}
+
+test "a session that a skip finishes has no slip, and one that had finished keeps its own" {
+  var replay = start([copy slipper()[..each(2, 3)], [event(20s, "x")]])
+  slip(edit replay)
+  replay.skip_to(recorded(15s), live(8s))
+  row = replay.report(live(8s))[0]
+  expect row.state == :finished and row.slip == if row.skipped == 0 { 5s } else { 0s }
+}
+
+test "an unmarked event keeps its distance from the last release, across a skipped event" {
+  var replay = start([
+    [
+      event(0s, "a"),
+      event(1s, "gone"),
+      dependent(6s, "b", think: 5s, request: 0),
+      dependent(7s, "gone too", think: 1s, request: 1),
+      event(9s, "c"),
+    ],
+  ])
+
+  _ = play(edit replay, until: 0s)
+  replay.skip_to(recorded(4s), live(0s))
+  expect play(edit replay) == "b 5s (3s late), c 8s (3s late)"
+}
+
+test "a paused replay stays paused, and a target in a cut silence has the place of the cut" {
+  var replay =
+    start([[event(0h, "a"), event(1h, "b"), event(2h, "c")]], Options { max_silence: 2s })
+  _ = play(edit replay, until: 1s)
+  replay.pause(live(1s))
+  replay.skip_to(recorded(90m), live(5s))
+  expect replay.status() == :paused and clock(replay, 5s) == (2h, 0) and counts(replay) == [(1, 1)]
+
+  replay.resume(live(9s))
+  expect play(edit replay) == "c 9s" and replay.live_time(recorded(1h)) == live(1s)
+}
+
+test "events that share a place are skipped by their recorded times" {
+  var replay =
+    start([[event(0h, "a"), event(1h, "b"), event(2h, "c")]], Options { max_silence: 0s })
+  replay.skip_to(recorded(1h), live(0s))
+  replay.skip_to(recorded(0h), live(0s))
+  expect play(edit replay) == "b 0s, c 0s"
+}
+
+fn three() -> List<Event<Text>> { [event(0s, "a"), event(1s, "b"), event(2s, "c")] }
+
+test "a skip can jump a billion laps" {
+  var replay = start([three()], Options { repeat: :endless, lap_gap: 1s })
+  lap = 1_000_000_000
+  _ = play(edit replay, until: 0.5s)
+  replay.skip_to(recorded(1s), live(0.5s), lap)
+  expect counts(replay) == [(1, 3_000_000_000)]
+  expect play(edit replay, until: 2s) == "b 500ms, c 1.5s" and clock(replay, 2s) == (2s, lap)
+  expect replay.skip_to(recorded(2s), live(2s), lap) fails :behind
+}
+
+test "a skip past the last event finishes the replay, but one past the last lap is refused" {
+  var replay = start([three()], Options { repeat: :times(3), lap_gap: 1s })
+  _ = play(edit replay, until: 0.5s)
+  expect replay.skip_to(recorded(0s), live(0.5s), lap: 3) fails :no_such_lap
+
+  replay.skip_to(recorded(1h), live(0.5s), lap: 2)
+  expect replay.status() == :finished and counts(replay) == [(1, 8)]
+}
+
+test "a refused skip gives the first reason that applies, and doesn't even move the clock" {
+  var replay = start([three()], Options { repeat: :times(1 << 55), lap_gap: 1s })
+  expect replay.skip_to(recorded(0s), live(1h), Size.largest()) fails :no_such_lap
+  expect replay.skip_to(recorded(2s), live(2s + 1us)) fails :behind
+  expect replay.skip_to(recorded(0s), live(1h), lap: 1 << 54) fails :too_far
+  expect play(edit replay, until: 2s) == "a 0s, b 1s, c 2s"
+
+  fast = Speed.units(Int.max_value())
+  replay.set_speed(fast, live(2s))
+  expect replay.skip_to(recorded(0s), live(10h), lap: 1 << 54) fails :behind
+}
+
+test "a skip can go just as far as the counts allow" {
+  var replay = start([[], [event(0s, "a"), event(1s, "b")]], Options { repeat: :endless })
+  expect replay.skip_to(recorded(0s), live(0s), each(1 << 54, Size.largest())) fails :too_far
+
+  replay.skip_to(recorded(1s), live(0s), lap: (1 << 54) - 1)
+  expect play(edit replay, until: 1s) == "b 0s, a 0s, b 1s, a 1s"
+  expect counts(replay) == [(0, 0), (4, (1 << 55) - 1)]
+}
+
+test "a skip can go just as far as the clock allows" {
+  options = Options { repeat: :endless, lap_gap: (1 << 59) * 1us - 2s }
+  var replay = start([three()], options)
+  expect replay.skip_to(recorded(1us), live(0s), lap: 1 << 41) fails :too_far
+
+  replay.skip_to(recorded(0s), live(0s), lap: 1 << 41)
+  expect play(edit replay) == "a 0s, b 1s, c 2s" and clock(replay, 1h) == (2s, 1 << 41)
+}
+
+test "a skip with an old time acts at the newer one" {
+  var replay = start([three()])
+  _ = play(edit replay, until: 1s)
+  expect replay.skip_to(recorded(0.5s), live(0s)) fails :behind
+
+  replay.skip_to(recorded(1.5s), live(0s))
+  expect play(edit replay) == "c 1.5s"
+}
+
+expect SkipRefused.all.map(reason => "{reason}") == [
+  "the replay has no such lap",
+  "the target is behind where the replay has got to",
+  "the target is too far off for the replay's clock or its counts",
+]
