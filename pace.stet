@@ -428,8 +428,16 @@ pub fn Replay.resume(edit self, now: MonotonicTime) {
 // Jumps to where the original plan has a recorded time, and goes on at the same speed. A paused
 // replay stays paused. It skips each unreleased event that's before the target, and each marked
 // event whose request is skipped. Carried slip is cleared, but skipped time isn't think time.
-pub fn Replay.skip_to(edit self, recorded: Moment, now: MonotonicTime, lap: Size = 0)
-    fails SkipRefused {
+//
+// With `whole_sessions`, a session that has a skipped event in the target's lap skips the rest of
+// that lap too.
+pub fn Replay.skip_to(
+  edit self,
+  recorded: Moment,
+  now: MonotonicTime,
+  lap: Size = 0,
+  whole_sessions: Bool = false,
+) fails SkipRefused {
   from = @reached_by(now)
   to = @plan.laps.position(lap, @plan.timeline.offset(recorded))
   if not @plan.laps.has(lap) { fail :no_such_lap }
@@ -440,7 +448,7 @@ pub fn Replay.skip_to(edit self, recorded: Moment, now: MonotonicTime, lap: Size
 
   @watch.advance(now)
   @tempo.jump(to, @watch.played)
-  @lineup.skip(Target { at: recorded, lap }, to - from)
+  @lineup.skip(Target { at: recorded, lap, whole_sessions }, to - from)
 }
 
 // Maps a recorded time to live time by the original plan. For a time that's still to come, it

@@ -7,8 +7,8 @@ import ./tempo { Position, Reached, farthest, position_of }
 // Where an event belongs in the original plan, and where it's due in the slipped one.
 pub data Turn { planned: Position, due: Position } where 0 <= planned <= due
 
-// Where a skip goes to.
-pub data Target { at: Moment, lap: Size }
+// Where a skip goes to, and whether a session that loses an event of that lap loses the rest too.
+pub data Target { at: Moment, lap: Size, whole_sessions: Bool }
 
 pub type Session {
   pub readonly steps: Frozen<Steps>,
@@ -144,10 +144,15 @@ pub fn Session.skip(edit self, target: Target, distance: Reached) {
 // Returns which events of the target's lap are skipped, given those that already were, and the
 // index of the next.
 fn skips_after(target: Target, steps: [Step], skips: [Bool], next: Size) -> List<Bool> {
+  loses_rest =
+    target.whole_sessions and (skips.has(true) or steps[next..].any(step => step.at < target.at))
   var after = List<Bool>()
   for index, step in steps {
     lacks_request = step.dependency is some(on) and after[on.request]
-    after.push(is_set(skips, index) or (index >= next and (step.at < target.at or lacks_request)))
+    after.push(
+      is_set(skips, index)
+        or (index >= next and (step.at < target.at or lacks_request or loses_rest))
+    )
   }
 
   after

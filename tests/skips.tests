@@ -76,6 +76,35 @@ test "an event whose request is skipped is skipped at once, and a response to it
   expect replay.status() == :finished and counts(replay) == [(2, 3), (1, 0)]
 }
 
+test "with whole sessions, one that has a skipped event sits out the rest of that lap only" {
+  var replay = start(shop(), Options { repeat: :times(2), lap_gap: 5s })
+  replay.skip_to(recorded(15s), live(0s), whole_sessions: true)
+  expect counts(replay) == [(0, 5), (0, 0)]
+  expect play(edit replay)
+    == "browse 10s, login 25s, view 35s, poll 45s, browse 50s, buy 55s, tick 60s"
+}
+
+test "with whole sessions, one that has no skipped event goes on" {
+  var replay = start(shop())
+  _ = play(edit replay, until: 12s)
+  replay.skip_to(recorded(15s), live(12s), whole_sessions: true)
+  expect play(edit replay) == "poll 17s, browse 22s, buy 27s, tick 32s"
+  expect counts(replay) == [(5, 0), (1, 0)]
+}
+
+test "with whole sessions, an earlier skip counts, but only in the target's lap" {
+  var replay = start(shop(), Options { repeat: :times(2), lap_gap: 5s })
+  replay.skip_to(recorded(15s), live(0s))
+  expect play(edit replay, until: 5s) == "poll 5s"
+
+  (at, lap) = each((21s, 0), (0s, 1))
+  replay.skip_to(recorded(at), live(5s), lap, whole_sessions: true)
+  expect counts(replay)[0] == (1, 4)
+
+  _ = play(edit replay)
+  expect counts(replay)[0] == (6, 4)
+}
+
 fn searcher() -> List<Event<Text>> {
   [event(0s, "search"), dependent(10s, "buy", think: 8s), event(12s, "leave")]
 }
