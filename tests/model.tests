@@ -2,13 +2,23 @@
 // model's distances are in tenths of a recorded microsecond.
 
 import pace {
-  Event, EventId, Lateness, Plan, RecordedTime, Replay, SessionReport, SessionState, Status,
+  Event, EventId, Lateness, Plan, RecordedTime, Replay, SessionReport, SessionState, SkipRefused,
+  Status,
 }
 import ./recordings {
-  Drawn, DrawnSessions, Few, Mark, Settings, Tenths, recording, speed_of, start,
+  Drawn, DrawnSessions, Few, Leap, Mark, Settings, Tenths, recording, speed_of, start,
 }
 
-data Sent { id: EventId, planned: Int, due: Int, lateness: Lateness, response: Int? = none }
+data Sent {
+  id: EventId,
+  planned: Int,
+  due: Int,
+  lateness: Lateness,
+  is_slip_cleared: Bool = false,
+
+  // The distance that has been played since its response came.
+  thought: Int? = none,
+}
 
 type Model {
   sessions: List<List<Event<(Int, Int)>>>,
@@ -20,13 +30,18 @@ type Model {
   // The live time and the distance covered, after each microsecond that wasn't paused.
   history: List<(Int, Int)> = [(0, 0)],
   sent: List<Sent> = [],
+  skipped: List<EventId> = [],
 }
 
 fn Model.reached(self) -> Int { @history[@history.size - 1].1 }
 
 fn Model.tick(edit self) {
   @now += 1
-  if not @is_paused { @history.push((@now, @reached() + @tenths)) }
+  if @is_paused { return }
+  @history.push((@now, @reached() + @tenths))
+  for edit sent in @sent {
+    sent.thought = sent.thought.map(distance => distance + @tenths)
+  }
 }
 
 // Counts the unpaused microseconds that it took, or will take, to cover a distance.
@@ -57,7 +72,7 @@ fn Model.times(self) -> List<Moment> { @sessions.flat_map(events => events.map(e
 fn Model.distance_to(self, target: Moment) -> Int {
   times = @times()
   var at = times.min() else target, distance = 0, silent = 0
-  while at < target {
+  while at < min(target, times.max() else at) {
     if times.has(at) { silent = 0 }
     silent = if @is_busy(at) { 0 } else { silent + 1 }
     if silent <= (@settings.max_silence else silent) { distance += 10 }
@@ -85,22 +100,38 @@ fn Model.sent_by(self, session: Int) -> List<Sent> {
   @sent.filter(sent => sent.id.session == session)
 }
 
+// A session's events that are neither released nor skipped, in order.
+fn Model.left_in(self, session: Size) -> List<EventId> {
+  size = @sessions[session].size
+  ids = List.filled_by(size * (1 + @settings.more_laps), count => EventId {
+    session,
+    index: count % size,
+    lap: count / size,
+  })
+
+  ids.filter(id => not @skipped.has(id) and not @sent.any(sent => sent.id == id))
+}
+
 data Upcoming { id: EventId, at: Moment, planned: Int, due: Int, is_waiting: Bool }
 
 // A response that's missing is supposed to come now.
 fn Model.upcoming(self, session: Size) -> Upcoming? {
   (events, sent) = (@sessions[session], @sent_by(session))
-  if sent.size == events.size * (1 + @settings.more_laps) { return none }
-  id = EventId { session, index: sent.size % events.size, lap: sent.size / events.size }
+  id = try @left_in(session).first()
   event = events[id.index]
   planned = @planned(event.at, id.lap)
   var due = planned, is_waiting = false
-  if sent.last() is some(last) {
-    if event.wait is some(wait) {
-      response = sent[id.lap * events.size + (wait.request else never)].response
-      think = @distance_to(event.at) - @distance_to(event.at - wait.think)
-      due = max(due, max(last.due, (response else @reached()) + think))
-      is_waiting = response is none
+  if event.wait is some(wait) {
+    request = EventId { ..id, index: wait.request else never }
+    thought = (sent.first_where(each => each.id == request) else never).thought
+    think = @distance_to(event.at) - @distance_to(event.at - wait.think)
+    due = max(due, @reached() + think - (thought else 0))
+    is_waiting = thought is none
+  }
+
+  if sent.last() is some(last) and not last.is_slip_cleared {
+    if event.wait is not none {
+      due = max(due, last.due)
     } else if id.index == 0 {
       due = max(due, last.due + @settings.lap_gap * 10)
     } else {
@@ -133,6 +164,33 @@ fn Model.next(edit self) -> Sent? {
   @sent.last()
 }
 
+// Returns why it's refused, if it is. No target here is too far off.
+fn Model.skip(edit self, target: RecordedTime, whole_sessions: Bool) -> SkipRefused? {
+  if target.lap > @settings.more_laps { return :no_such_lap }
+  place = @planned(target.at, target.lap)
+  if place < @reached() { return :behind }
+  @history[@history.size - 1].1 = place
+  for session, events in @sessions {
+    left = @left_in(session)
+    for edit sent in @sent {
+      if sent.id.session == session and not left.is_empty() { sent.is_slip_cleared = true }
+    }
+
+    for id in left {
+      event = events[id.index]
+      is_before = id.lap < target.lap or (id.lap == target.lap and event.at < target.at)
+      lacks_request = event.wait?.request is some(index) and @skipped.has(EventId { ..id, index })
+      if is_before or lacks_request { @skipped.push(id) }
+    }
+
+    if whole_sessions and @skipped.any(id => id.session == session and id.lap == target.lap) {
+      @skipped.extend(@left_in(session).filter(id => id.lap == target.lap))
+    }
+  }
+
+  none
+}
+
 fn Model.status(self) -> Status {
   if @all_upcoming().is_empty() { return :finished }
   if @is_paused { return :paused }
@@ -146,7 +204,7 @@ fn Model.report(self, session: Size) -> SessionReport {
   if @upcoming(session) is some(next) {
     state = if next.is_waiting { :waiting } else { :scheduled }
     slip = (@ticks_to(next.due) - @ticks_to(next.planned)) * 1us
-  } else if sent.last() is some(last) {
+  } else if sent.last() is some(last) and not last.is_slip_cleared {
     slip = last.lateness.original - last.lateness.slipped
   }
 
@@ -155,11 +213,19 @@ fn Model.report(self, session: Size) -> SessionReport {
     slipped: sent.map(each => each.lateness.slipped).max() else 0s,
   }
 
-  SessionReport { state, released: sent.size, slip, worst }
+  skipped = @skipped.count(id => id.session == session)
+  SessionReport { state, released: sent.size, skipped, slip, worst }
 }
 
 // `answer` picks an event, counting back from the last that was released.
-type Action = release(Few) | answer(u8) | answer_all | set_speed(Tenths) | pause | resume
+type Action =
+  | release(Few)
+  | answer(u8)
+  | answer_all
+  | set_speed(Tenths)
+  | pause
+  | resume
+  | skip(Leap)
 
 fn take_action(edit replay: Replay<(Int, Int)>, edit model: Model, action: Action) {
   now = start + model.now * 1us
@@ -174,7 +240,10 @@ fn take_action(edit replay: Replay<(Int, Int)>, edit model: Model, action: Actio
     :answer(back) => if not model.sent.is_empty() {
       answer(edit replay, edit model, model.sent.size - 1 - Int(back) % model.sent.size)
     }
-    :answer_all => for number in 0..model.sent.size { answer(edit replay, edit model, number) }
+    :answer_all => {
+      for number in 0..model.sent.size { answer(edit replay, edit model, number) }
+      for id in model.skipped { replay.respond(id, now) }
+    }
     :set_speed(tenths) => {
       replay.set_speed(speed_of(tenths), now)
       model.tenths = tenths
@@ -187,12 +256,18 @@ fn take_action(edit replay: Replay<(Int, Int)>, edit model: Model, action: Actio
       replay.resume(now)
       model.is_paused = false
     }
+    :skip(leap) => {
+      target = leap.target(model.recorded_time())
+      var refusal: SkipRefused? = none
+      replay.skip_to(target.at, now, target.lap, leap.whole_sessions) catch e { refusal = e }
+      expect refusal == model.skip(target, leap.whole_sessions)
+    }
   }
 }
 
 fn answer(edit replay: Replay<(Int, Int)>, edit model: Model, number: Int) {
   replay.respond(model.sent[number].id, start + model.now * 1us)
-  model.sent[number].response = model.sent[number].response else model.reached()
+  model.sent[number].thought = model.sent[number].thought else 0
 }
 
 fn compare(drawn: DrawnSessions, settings: Settings, tenths: Tenths, actions: List<(Few, Action)>) {
@@ -237,5 +312,21 @@ test "a replay agrees with the model when think times are shortened" (
   actions: List<(Few, Action)>,
 ) {
   settings = Settings { max_silence: 1, shortens_think_times: true, more_laps: 1, lap_gap: 0 }
+  compare([session.map(((gap, mark)) => Drawn { gap, mark })], settings, tenths, actions)
+}
+
+// Generated actions seldom skip while a session is slow or thinking, so this skips after each
+// round.
+test "a replay agrees with the model through one skip after another" (
+  session: [(Few, Mark?); 6],
+  settings: Settings,
+  tenths: Tenths,
+  rounds: [(Few, u8, Leap); 4],
+) {
+  var actions = List<(Few, Action)>()
+  for (delay, back, leap) in rounds {
+    actions.extend([(delay, :release(6)), (delay, :answer(back)), (delay % 2, :skip(leap))])
+  }
+
   compare([session.map(((gap, mark)) => Drawn { gap, mark })], settings, tenths, actions)
 }
