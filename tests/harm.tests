@@ -1,7 +1,7 @@
 // What must never happen, judged only by what comes out of a replay and when.
 
 import pace { Event, EventId, Lateness, Plan, Replay }
-import ./recordings { DrawnSessions, Few, Settings, Tenths, recording, speed_of, start }
+import ./recordings { DrawnSessions, Few, Leap, Settings, Tenths, recording, speed_of, start }
 
 data Seen { id: EventId, at: MonotonicTime, answered: MonotonicTime, lateness: Lateness }
 
@@ -87,4 +87,80 @@ test "a server that's as quick as the recorded one is blamed for no slip" (
   replay = Replay.new(Plan.new(sessions, settings.options()), start, 0.5)
   seen = play(replay, id => recorded_latency(sessions[id.session], id.index) * 2)
   expect seen.all(each => each.lateness.original == 0s)
+}
+
+// Every lap's live time for each recorded microsecond from just before the recording to after it.
+fn mapping(replay: Replay<(Int, Int)>, settings: Settings) -> List<MonotonicTime> {
+  List.filled_by(40 * (1 + settings.more_laps), count => {
+    replay.live_time(Moment.epoch() + (count % 40 - 1) * 1us, count / 40) else never
+  })
+}
+
+fn skip(edit replay: Replay<(Int, Int)>, settings: Settings, leap: Leap, now: MonotonicTime) {
+  before = copy replay
+  target = leap.target(replay.recorded_time(now))
+  replay.skip_to(target.at, now, target.lap, leap.whole_sessions) catch _ {
+    expect replay.status() == before.status() and replay.report(start) == before.report(start)
+    expect replay.recorded_time(start) == before.recorded_time(start)
+    expect mapping(replay, settings) == mapping(before, settings)
+    return
+  }
+
+  times = mapping(replay, settings)
+  expect times.is_sorted() and replay.live_time(target.at, target.lap) is some(time) and time <= now
+  for count, was in mapping(before, settings) {
+    if was <= now { expect times[count] == was }
+  }
+}
+
+test "through any skips, no event is lost, counted twice, sent without its request or hurried" (
+  drawn: DrawnSessions,
+  settings: Settings,
+  tenths: Tenths,
+  latencies: [Few; 6],
+  skips: [(Few, Leap); 4],
+) {
+  sessions = recording(drawn)
+  var replay = Replay.new(Plan.new(sessions, settings.options()), start, speed_of(tenths))
+  var all = List<Seen>(), now = start, skip_at = start, made = 0
+  while replay.status() is not :finished {
+    while skips.get(made) is some((delay, leap)) and skip_at + delay * 1us <= now {
+      skip(edit replay, settings, leap, now)
+      (skip_at, made) = (now, made + 1)
+    }
+
+    for seen in all {
+      if seen.answered == now { replay.respond(seen.id, now) }
+    }
+
+    if replay.next(now) is some(release) {
+      answered = now + latencies[release.id.index] * 1us
+      all.push(Seen { id: release.id, at: now, answered, lateness: release.lateness })
+    } else {
+      now += 1us
+    }
+  }
+
+  for number, row in replay.report(now) {
+    (events, seen) = (sessions[number], all.filter(each => each.id.session == number))
+    expect row.released == seen.size
+    expect row.released + row.skipped == events.size * (1 + settings.more_laps)
+    for count, each in seen {
+      if seen.get(count - 1) is some(last) {
+        expect (last.id.lap, last.id.index) < (each.id.lap, each.id.index)
+      }
+
+      event = events[each.id.index]
+      expect each.lateness.slipped == 0s
+      expect replay.live_time(event.at, each.id.lap) == each.at - each.lateness.original
+
+      wait = event.wait else continue
+      request = seen.first_where(
+        other => other.id == EventId { ..each.id, index: wait.request else never }
+      ) else panic("an event came out without its request")
+      thought = each.at - request.answered
+      expect thought >= 0s
+      if not settings.shortens_think_times { expect thought * tenths >= wait.think * 10 }
+    }
+  }
 }
