@@ -14,7 +14,7 @@ part pace_rules
 import ./laps
 import ./lineup { Lineup }
 import ./plan as planning
-import ./session { Session, Target, Turn, count_overflowed }
+import ./session { Session, Turn, count_overflowed }
 import ./stopwatch { Stopwatch }
 import ./tempo { Position, Reached, Tempo, farthest_jump }
 import ./timeline
@@ -28,6 +28,7 @@ pub type Plan<T: Owned> = planning.Plan<T>
 pub type Problem = planning.Problem
 pub type Repeat = laps.Repeat
 pub type Speed = tempo.Speed
+pub type Target = session.Target
 pub type Wait = planning.Wait
 
 // A response was reported for an event that this replay has neither released nor skipped.
@@ -428,27 +429,18 @@ pub fn Replay.resume(edit self, now: MonotonicTime) {
 // Jumps to where the original plan has a recorded time, and goes on at the same speed. A paused
 // replay stays paused. It skips each unreleased event that's before the target, and each marked
 // event whose request is skipped. Carried slip is cleared, but skipped time isn't think time.
-//
-// With `whole_sessions`, a session that has a skipped event in the target's lap skips the rest of
-// that lap too.
-pub fn Replay.skip_to(
-  edit self,
-  recorded: Moment,
-  now: MonotonicTime,
-  lap: Size = 0,
-  whole_sessions: Bool = false,
-) fails SkipRefused {
+pub fn Replay.skip_to(edit self, target: Target, now: MonotonicTime) fails SkipRefused {
   from = @reached_by(now)
-  to = @plan.laps.position(lap, @plan.timeline.offset(recorded))
-  if not @plan.laps.has(lap) { fail :no_such_lap }
+  to = @plan.laps.position(target.lap, @plan.timeline.offset(target.at))
+  if not @plan.laps.has(target.lap) { fail :no_such_lap }
   if to < from { fail :behind }
-  if to > farthest_jump or not @lineup.sessions.all(session => session.can_count_to(lap)) {
+  if to > farthest_jump or not @lineup.sessions.all(session => session.can_count_to(target.lap)) {
     fail :too_far
   }
 
   @watch.advance(now)
   @tempo.jump(to, @watch.played)
-  @lineup.skip(Target { at: recorded, lap, whole_sessions }, to - from)
+  @lineup.skip(target, to - from)
 }
 
 // Maps a recorded time to live time by the original plan. For a time that's still to come, it

@@ -7,8 +7,14 @@ import ./tempo { Position, Reached, farthest, position_of }
 // Where an event belongs in the original plan, and where it's due in the slipped one.
 pub data Turn { planned: Position, due: Position } where 0 <= planned <= due
 
-// Where a skip goes to, and whether a session that loses an event of that lap loses the rest too.
-pub data Target { at: Moment, lap: Size, whole_sessions: Bool }
+// Where a skip goes to: a recorded time, in one of the laps.
+pub data Target {
+  at: Moment,
+  lap: Size = 0,
+
+  // Whether a session that has a skipped event in that lap skips the rest of the lap too.
+  whole_sessions: Bool = false,
+}
 
 pub type Session {
   pub readonly steps: Frozen<Steps>,

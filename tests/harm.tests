@@ -99,7 +99,7 @@ fn mapping(replay: Replay<(Int, Int)>, settings: Settings) -> List<MonotonicTime
 fn skip(edit replay: Replay<(Int, Int)>, settings: Settings, leap: Leap, now: MonotonicTime) {
   before = copy replay
   target = leap.target(replay.recorded_time(now))
-  replay.skip_to(target.at, now, target.lap, leap.whole_sessions) catch _ {
+  replay.skip_to(target, now) catch _ {
     expect replay.status() == before.status() and replay.report(start) == before.report(start)
     expect replay.recorded_time(start) == before.recorded_time(start)
     expect mapping(replay, settings) == mapping(before, settings)

@@ -3,7 +3,7 @@
 
 import pace {
   Event, EventId, Lateness, Plan, RecordedTime, Replay, SessionReport, SessionState, SkipRefused,
-  Status,
+  Status, Target,
 }
 import ./recordings {
   Drawn, DrawnSessions, Few, Leap, Mark, Settings, Tenths, recording, speed_of, start,
@@ -165,7 +165,7 @@ fn Model.next(edit self) -> Sent? {
 }
 
 // Returns why it's refused, if it is. No target here is too far off.
-fn Model.skip(edit self, target: RecordedTime, whole_sessions: Bool) -> SkipRefused? {
+fn Model.skip(edit self, target: Target) -> SkipRefused? {
   if target.lap > @settings.more_laps { return :no_such_lap }
   place = @planned(target.at, target.lap)
   if place < @reached() { return :behind }
@@ -183,7 +183,8 @@ fn Model.skip(edit self, target: RecordedTime, whole_sessions: Bool) -> SkipRefu
       if is_before or lacks_request { @skipped.push(id) }
     }
 
-    if whole_sessions and @skipped.any(id => id.session == session and id.lap == target.lap) {
+    if target.whole_sessions
+        and @skipped.any(id => id.session == session and id.lap == target.lap) {
       @skipped.extend(@left_in(session).filter(id => id.lap == target.lap))
     }
   }
@@ -259,8 +260,8 @@ fn take_action(edit replay: Replay<(Int, Int)>, edit model: Model, action: Actio
     :skip(leap) => {
       target = leap.target(model.recorded_time())
       var refusal: SkipRefused? = none
-      replay.skip_to(target.at, now, target.lap, leap.whole_sessions) catch e { refusal = e }
-      expect refusal == model.skip(target, leap.whole_sessions)
+      replay.skip_to(target, now) catch e { refusal = e }
+      expect refusal == model.skip(target)
     }
   }
 }

@@ -1,6 +1,6 @@
 // Turns generated values into small, valid recordings, whose times are a few microseconds.
 
-import pace { Event, Options, RecordedTime, Speed, Wait }
+import pace { Event, Options, RecordedTime, Speed, Target, Wait }
 
 pub type Few = Int where 0 <= it <= 6
 
@@ -55,8 +55,9 @@ pub type Offset = Int where -2 <= it <= 12
 pub type Hop = Int where -1 <= it <= 6
 
 // A later lap is entered some way from its start. Most leaps stay in their lap.
-pub fn Leap.target(self, from: RecordedTime?) -> RecordedTime {
+pub fn Leap.target(self, from: RecordedTime?) -> Target {
   here = from else RecordedTime { at: Moment.epoch(), lap: 0 }
   lap = max(0, here.lap + if @laps <= 2 { @laps } else { 0 })
-  RecordedTime { at: (if lap > here.lap { Moment.epoch() } else { here.at }) + @micros * 1us, lap }
+  at = (if lap > here.lap { Moment.epoch() } else { here.at }) + @micros * 1us
+  Target { at, lap, whole_sessions: @whole_sessions }
 }

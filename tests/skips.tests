@@ -1,6 +1,8 @@
 // Examples of skipping ahead in a replay that the caller drives.
 
-import pace { Event, EventId, Lateness, NotReleased, Options, Plan, Replay, SkipRefused, Speed }
+import pace {
+  Event, EventId, Lateness, NotReleased, Options, Plan, Replay, SkipRefused, Speed, Target,
+}
 import ../helpers { dependent, event, live, recorded }
 
 type Show = Replay<Text>
@@ -45,7 +47,7 @@ test "a skip goes on from its target at the same speed, and the plan follows it"
   var replay = start([List.filled_by(5, index => event(index * 10s, "e{index}"))], speed: 2)
   expect play(edit replay, until: 6s) == "e0 0s, e1 5s" and clock(replay, 6s) == (12s, 0)
 
-  replay.skip_to(recorded(30s), live(6s))
+  replay.skip_to(Target { at: recorded(30s) }, live(6s))
   expect clock(replay, 7s) == (32s, 0) and clock(replay, 12s) == (40s, 0)
   expect play(edit replay) == "e3 6s, e4 11s" and counts(replay) == [(4, 1)]
   expect [10s, 20s, 30s, 40s].map(at => replay.live_time(recorded(at)))
@@ -67,7 +69,7 @@ fn shop() -> List<List<Event<Text>>> {
 
 test "an event whose request is skipped is skipped at once, and a response to it is ignored" {
   var replay = start(shop())
-  replay.skip_to(recorded(15s), live(0s))
+  replay.skip_to(Target { at: recorded(15s) }, live(0s))
   expect counts(replay) == [(0, 3), (0, 0)]
 
   for index in [0, 1, 3] { replay.respond(EventId { ..opening, index }, live(0s)) }
@@ -78,7 +80,7 @@ test "an event whose request is skipped is skipped at once, and a response to it
 
 test "with whole sessions, one that has a skipped event sits out the rest of that lap only" {
   var replay = start(shop(), Options { repeat: :times(2), lap_gap: 5s })
-  replay.skip_to(recorded(15s), live(0s), whole_sessions: true)
+  replay.skip_to(Target { at: recorded(15s), whole_sessions: true }, live(0s))
   expect counts(replay) == [(0, 5), (0, 0)]
   expect play(edit replay)
     == "browse 10s, login 25s, view 35s, poll 45s, browse 50s, buy 55s, tick 60s"
@@ -87,18 +89,18 @@ test "with whole sessions, one that has a skipped event sits out the rest of tha
 test "with whole sessions, one that has no skipped event goes on" {
   var replay = start(shop())
   _ = play(edit replay, until: 12s)
-  replay.skip_to(recorded(15s), live(12s), whole_sessions: true)
+  replay.skip_to(Target { at: recorded(15s), whole_sessions: true }, live(12s))
   expect play(edit replay) == "poll 17s, browse 22s, buy 27s, tick 32s"
   expect counts(replay) == [(5, 0), (1, 0)]
 }
 
 test "with whole sessions, an earlier skip counts, but only in the target's lap" {
   var replay = start(shop(), Options { repeat: :times(2), lap_gap: 5s })
-  replay.skip_to(recorded(15s), live(0s))
+  replay.skip_to(Target { at: recorded(15s) }, live(0s))
   expect play(edit replay, until: 5s) == "poll 5s"
 
   (at, lap) = each((21s, 0), (0s, 1))
-  replay.skip_to(recorded(at), live(5s), lap, whole_sessions: true)
+  replay.skip_to(Target { at: recorded(at), lap, whole_sessions: true }, live(5s))
   expect counts(replay)[0] == (1, 4)
 
   _ = play(edit replay)
@@ -113,7 +115,7 @@ test "skipped time isn't think time" {
   var replay = start([searcher()])
   _ = play(edit replay, slow: "search")
   replay.respond(opening, live(1s))
-  replay.skip_to(recorded(9s), live(3s))
+  replay.skip_to(Target { at: recorded(9s) }, live(3s))
   expect replay.live_time(recorded(10s)) == live(4s)
   expect play(edit replay) == "buy 9s (5s late), leave 11s (5s late)"
 }
@@ -121,7 +123,7 @@ test "skipped time isn't think time" {
 test "a skip doesn't end the wait for a response" {
   var replay = start([searcher()])
   _ = play(edit replay, slow: "search")
-  replay.skip_to(recorded(9s), live(3s))
+  replay.skip_to(Target { at: recorded(9s) }, live(3s))
   expect replay.status() == :waiting and replay.next(live(5s)) is none
 
   replay.respond(opening, live(5s))
@@ -142,7 +144,7 @@ fn slip(edit replay: Show) {
 test "a skip clears carried slip, and keeps the worst lateness" {
   var replay = start([slipper()])
   slip(edit replay)
-  replay.skip_to(recorded(15s), live(8s))
+  replay.skip_to(Target { at: recorded(15s) }, live(8s))
   row = replay.report(live(8s))[0]
   expect row.skipped == 1 and row.slip == 0s and row.worst == Lateness { original: 5s, slipped: 0s }
 
@@ -153,7 +155,7 @@ test "a skip clears carried slip, and keeps the worst lateness" {
 test "an event that's waiting is skipped, and its request's response is still accepted" {
   var replay = start([slipper()])
   _ = play(edit replay, slow: "a")
-  replay.skip_to(recorded(15s), live(8s))
+  replay.skip_to(Target { at: recorded(15s) }, live(8s))
   replay.respond(opening, live(10s))
   expect play(edit replay) == "d 13s" and counts(replay) == [(2, 2)]
 }
@@ -164,14 +166,14 @@ test "a skip clears slip that's carried from the lap before" {
   slip(edit replay)
   expect replay.status() == :due(live(9s))
 
-  replay.skip_to(recorded(0s), live(7s), lap: 1)
+  replay.skip_to(Target { at: recorded(0s), lap: 1 }, live(7s))
   expect play(edit replay, until: 9s) == "a 7s, b 9s"
 }
 
 test "a session that a skip finishes has no slip, and one that had finished keeps its own" {
   var replay = start([copy slipper()[..each(2, 3)], [event(20s, "x")]])
   slip(edit replay)
-  replay.skip_to(recorded(15s), live(8s))
+  replay.skip_to(Target { at: recorded(15s) }, live(8s))
   row = replay.report(live(8s))[0]
   expect row.state == :finished and row.slip == if row.skipped == 0 { 5s } else { 0s }
 }
@@ -188,7 +190,7 @@ test "an unmarked event keeps its distance from the last release, across a skipp
   ])
 
   _ = play(edit replay, until: 0s)
-  replay.skip_to(recorded(4s), live(0s))
+  replay.skip_to(Target { at: recorded(4s) }, live(0s))
   expect play(edit replay) == "b 5s (3s late), c 8s (3s late)"
 }
 
@@ -197,7 +199,7 @@ test "a paused replay stays paused, and a target in a cut silence has the place 
     start([[event(0h, "a"), event(1h, "b"), event(2h, "c")]], Options { max_silence: 2s })
   _ = play(edit replay, until: 1s)
   replay.pause(live(1s))
-  replay.skip_to(recorded(90m), live(5s))
+  replay.skip_to(Target { at: recorded(90m) }, live(5s))
   expect replay.status() == :paused and clock(replay, 5s) == (2h, 0) and counts(replay) == [(1, 1)]
 
   replay.resume(live(9s))
@@ -207,8 +209,8 @@ test "a paused replay stays paused, and a target in a cut silence has the place 
 test "events that share a place are skipped by their recorded times" {
   var replay =
     start([[event(0h, "a"), event(1h, "b"), event(2h, "c")]], Options { max_silence: 0s })
-  replay.skip_to(recorded(1h), live(0s))
-  replay.skip_to(recorded(0h), live(0s))
+  replay.skip_to(Target { at: recorded(1h) }, live(0s))
+  replay.skip_to(Target { at: recorded(0h) }, live(0s))
   expect play(edit replay) == "b 0s, c 0s"
 }
 
@@ -218,38 +220,44 @@ test "a skip can jump a billion laps" {
   var replay = start([three()], Options { repeat: :endless, lap_gap: 1s })
   lap = 1_000_000_000
   _ = play(edit replay, until: 0.5s)
-  replay.skip_to(recorded(1s), live(0.5s), lap)
+  replay.skip_to(Target { at: recorded(1s), lap }, live(0.5s))
   expect counts(replay) == [(1, 3_000_000_000)]
   expect play(edit replay, until: 2s) == "b 500ms, c 1.5s" and clock(replay, 2s) == (2s, lap)
-  expect replay.skip_to(recorded(2s), live(2s), lap) fails :behind
+  expect replay.skip_to(Target { at: recorded(2s), lap }, live(2s)) fails :behind
 }
 
 test "a skip past the last event finishes the replay, but one past the last lap is refused" {
   var replay = start([three()], Options { repeat: :times(3), lap_gap: 1s })
   _ = play(edit replay, until: 0.5s)
-  expect replay.skip_to(recorded(0s), live(0.5s), lap: 3) fails :no_such_lap
+  expect replay.skip_to(Target { at: recorded(0s), lap: 3 }, live(0.5s)) fails :no_such_lap
 
-  replay.skip_to(recorded(1h), live(0.5s), lap: 2)
+  replay.skip_to(Target { at: recorded(1h), lap: 2 }, live(0.5s))
   expect replay.status() == :finished and counts(replay) == [(1, 8)]
 }
 
 test "a refused skip gives the first reason that applies, and doesn't even move the clock" {
   var replay = start([three()], Options { repeat: :times(1 << 55), lap_gap: 1s })
-  expect replay.skip_to(recorded(0s), live(1h), Size.largest()) fails :no_such_lap
-  expect replay.skip_to(recorded(2s), live(2s + 1us)) fails :behind
-  expect replay.skip_to(recorded(0s), live(1h), lap: 1 << 54) fails :too_far
+  expect replay.skip_to(
+    Target { at: recorded(0s), lap: Size.largest() },
+    live(1h),
+  ) fails :no_such_lap
+  expect replay.skip_to(Target { at: recorded(2s) }, live(2s + 1us)) fails :behind
+  expect replay.skip_to(Target { at: recorded(0s), lap: 1 << 54 }, live(1h)) fails :too_far
   expect play(edit replay, until: 2s) == "a 0s, b 1s, c 2s"
 
   fast = Speed.units(Int.max_value())
   replay.set_speed(fast, live(2s))
-  expect replay.skip_to(recorded(0s), live(10h), lap: 1 << 54) fails :behind
+  expect replay.skip_to(Target { at: recorded(0s), lap: 1 << 54 }, live(10h)) fails :behind
 }
 
 test "a skip can go just as far as the counts allow" {
   var replay = start([[], [event(0s, "a"), event(1s, "b")]], Options { repeat: :endless })
-  expect replay.skip_to(recorded(0s), live(0s), each(1 << 54, Size.largest())) fails :too_far
+  expect replay.skip_to(
+    Target { at: recorded(0s), lap: each(1 << 54, Size.largest()) },
+    live(0s),
+  ) fails :too_far
 
-  replay.skip_to(recorded(1s), live(0s), lap: (1 << 54) - 1)
+  replay.skip_to(Target { at: recorded(1s), lap: (1 << 54) - 1 }, live(0s))
   expect play(edit replay, until: 1s) == "b 0s, a 0s, b 1s, a 1s"
   expect counts(replay) == [(0, 0), (4, (1 << 55) - 1)]
 }
@@ -257,18 +265,18 @@ test "a skip can go just as far as the counts allow" {
 test "a skip can go just as far as the clock allows" {
   options = Options { repeat: :endless, lap_gap: (1 << 59) * 1us - 2s }
   var replay = start([three()], options)
-  expect replay.skip_to(recorded(1us), live(0s), lap: 1 << 41) fails :too_far
+  expect replay.skip_to(Target { at: recorded(1us), lap: 1 << 41 }, live(0s)) fails :too_far
 
-  replay.skip_to(recorded(0s), live(0s), lap: 1 << 41)
+  replay.skip_to(Target { at: recorded(0s), lap: 1 << 41 }, live(0s))
   expect play(edit replay) == "a 0s, b 1s, c 2s" and clock(replay, 1h) == (2s, 1 << 41)
 }
 
 test "a skip with an old time acts at the newer one" {
   var replay = start([three()])
   _ = play(edit replay, until: 1s)
-  expect replay.skip_to(recorded(0.5s), live(0s)) fails :behind
+  expect replay.skip_to(Target { at: recorded(0.5s) }, live(0s)) fails :behind
 
-  replay.skip_to(recorded(1.5s), live(0s))
+  replay.skip_to(Target { at: recorded(1.5s) }, live(0s))
   expect play(edit replay) == "c 1.5s"
 }
 
