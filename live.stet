@@ -6,12 +6,15 @@
 //       live.play(Show, release => send(release.payload))
 //     }
 //
-// While it plays, other tasks can call `Show.pause()`, `Show.set_speed(2)` or `Show.report()`.
+// While it plays, other tasks can call `Show.pause()`, `Show.set_speed(2)`, `Show.skip_to(target)`
+// or `Show.report()`.
 
 pub module
 
 import tasks
-import ./pace { EventId, Plan, Release, Replay, SessionReport, Speed, Status }
+import ./pace {
+  EventId, Plan, RecordedTime, Release, Replay, SessionReport, SkipRefused, Speed, Status, Target,
+}
 
 pub port type Player<T: Owned + Copy> {
   replay: Replay<T>,
@@ -86,6 +89,16 @@ pub fn Player.resume(edit self) uses Clock, tasks {
   @is_paused = false
   @update_clock()
   @changed.wake_all()
+}
+
+// Skips as `Replay.skip_to` does. It doesn't start the clock, and sends in flight go on.
+pub fn Player.skip_to(edit self, target: Target) fails SkipRefused uses Clock, tasks {
+  @replay.skip_to(target, @now())
+  @changed.wake_all()
+}
+
+pub fn Player.recorded_time(self) -> RecordedTime? uses Clock, tasks {
+  @replay.recorded_time(@now())
 }
 
 // It's `:paused` while nothing is playing, unless the replay is finished.

@@ -1,4 +1,5 @@
-// What must hold of a player however many tasks or cores call `play`, and whenever they do.
+// What must hold of a player however many tasks or cores call `play` or skip, and whenever they
+// do.
 
 import cores
 import pace { EventId, Plan }
@@ -6,7 +7,7 @@ import sim
 import tasks
 import pace/live
 import ./interruptions { stop_when }
-import ./recordings { DrawnSessions, Few, Settings, recording }
+import ./recordings { DrawnSessions, Few, Leap, Settings, recording }
 
 // Its times are in milliseconds.
 data Caller { delay: Few, send_takes: Few?, ending: Ending }
@@ -74,4 +75,42 @@ test "whoever calls play, plays take turns, and a session's sends begin in order
   }
 
   expect Set.of(Sends.callers()).size == Sends.callers().size
+}
+
+fn play_or_skip(number: Int, callers: [Caller], skips: [(Few, Leap)]) {
+  if number < callers.size { return act(number, callers[number]) }
+  (delay, leap) = skips[number - callers.size]
+  _ = tasks.sleep(delay * 1ms)
+  Show.skip_to(leap.target(Show.recorded_time())) catch _ {}
+}
+
+test "whoever skips while others play, each event is sent once after its request, or is counted" (
+  drawn: DrawnSessions,
+  settings: Settings,
+  callers: [Caller; 2],
+  skips: [(Few, Leap); 3],
+  uses_cores: Bool,
+) with Sends = Ledger {} {
+  sim.allow_panics(callers.size)
+  sessions = recording(drawn)
+  with Show = live.Player.new(Plan.new(sessions, settings.options()), 0.001) {
+    simulate(only: [], () => if uses_cores {
+      cores.each(callers.size + skips.size, number => play_or_skip(number, callers, skips))
+    } else {
+      tasks.each_index(callers.size + skips.size, number => play_or_skip(number, callers, skips))
+    })
+
+    call_play(callers.size, none)
+    for session, row in Show.report() {
+      (events, sent) = (sessions[session], Sends.started().filter(id => id.session == session))
+      expect row.released == sent.size
+      expect row.released + row.skipped == events.size * (1 + settings.more_laps)
+      for count, id in sent {
+        if sent.get(count - 1) is some(last) { expect (last.lap, last.index) < (id.lap, id.index) }
+        if events[id.index].wait?.request is some(index) {
+          expect sent.has(EventId { ..id, index })
+        }
+      }
+    }
+  }
 }
