@@ -29,6 +29,15 @@ pub fn Laps.position(self, lap: Size, offset: Duration) -> Position {
 
 // Returns the latest lap that has begun by a position, and the offset that it has got to.
 pub fn Laps.locate(self, reached: Reached) -> (Size, Duration) {
+  claim @has(result.0) and 0s <= result.1 <= @length and @position(result.0, result.1) <= reached
+  claim every lap: Size {
+    every offset: Duration {
+      if @has(lap) and 0s <= offset <= @length and @position(lap, offset) <= reached {
+        lap < result.0 or (lap == result.0 and offset <= result.1)
+      }
+    }
+  }
+
   micros = reached / position_of(1us)
   period = @length.micros() + @gap.micros()
   last = if @repeat is :times(count) { min(count - 1, Size.largest()) } else { Size.largest() }

@@ -1,7 +1,7 @@
 // All the sessions of a replay, and which of them goes next.
 
 import ./session { Session, Target, Turn }
-import ./tempo { Position, Reached }
+import ./tempo { Position, Reached, farthest }
 
 // Names an event by its session, its place in that session and its lap, which all count from 0.
 pub data EventId { session: Size, index: Size, lap: Size = 0 }
@@ -30,6 +30,10 @@ spec fn lists_each_turn(entries: [Entry], sessions: [Session]) -> Bool {
     and every number, session in sessions {
       entries.count(entry => entry.session == number) == if session.turn() is none { 0 } else { 1 }
     }
+}
+
+pub spec fn Lineup.has_responses_by(self, position: Int) -> Bool {
+  every session in @sessions { session.has_responses_by(position) }
 }
 
 pub fn Lineup.new(take sessions: List<Session>) -> Lineup {
@@ -84,6 +88,8 @@ pub fn Lineup.release(edit self, reached: Reached) -> (EventId, Turn)? {
     (result is some((id, _)) and id.session == number)
       or identical(session, (old @sessions)[number])
   }
+
+  claim if (old self).has_responses_by(reached) { @has_responses_by(reached) }
 
   if (try @soonest()) > reached { return none }
   entry = dequeue(edit @queue)
@@ -140,6 +146,16 @@ pub fn Lineup.respond(edit self, id: EventId, reached: Reached) {
 
 // Every session's turn may change, so they're all queued again.
 pub fn Lineup.skip(edit self, target: Target, distance: Reached) {
+  proved require every session in @sessions {
+    session.laps.has(target.lap)
+      and session.can_count_to(target.lap)
+      and session.has_responses_by(farthest - distance)
+  }
+
+  claim @sessions.size == old @sessions.size and every number, session in @sessions {
+    session.follows_skip((old @sessions)[number], target, distance)
+  }
+
   for edit session in @sessions { session.skip(target, distance) }
   self = Lineup.new(replace(edit @sessions, []))
 }

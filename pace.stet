@@ -111,6 +111,9 @@ pub type Replay<T: Owned> {
     identical(session.steps, @plan.steps[number]) and session.laps == @plan.laps
   }
 
+  // No response is in its future.
+  claim @lineup.has_responses_by(@reached())
+
   // Only `next` releases anything, and only `skip_to` skips anything.
   claim every pub method except [next] {
     @worst == old @worst and every number, session in old @lineup.sessions {
@@ -207,6 +210,12 @@ pub fn Replay.next<T: Owned + Copy>(edit self, now: MonotonicTime) -> Release<T>
   // It settles just the event that it returns.
   claim every id: EventId {
     @has_settled(id) == ((old self).has_settled(id) or result?.id == id)
+  }
+
+  // Its request has been released, and not skipped.
+  claim if result is some(release)
+      and @plan.steps[release.id.session][release.id.index].dependency is some(on) {
+    on.request < release.id.index and not before[release.id.session].has_skipped(on.request)
   }
 
   // It's a session's next event, and neither the original plan nor a think time is cut short.
@@ -430,6 +439,56 @@ pub fn Replay.resume(edit self, now: MonotonicTime) {
 // replay stays paused. It skips each unreleased event that's before the target, and each marked
 // event whose request is skipped. Carried slip is cleared, but skipped time isn't think time.
 pub fn Replay.skip_to(edit self, target: Target, now: MonotonicTime) fails SkipRefused {
+  claim never panics
+  claim terminates
+
+  spec plan = old @plan
+  spec here = (old self).reached_by(now)
+  spec place = plan.laps.position(target.lap, plan.timeline.offset(target.at))
+  spec has_lap = if plan.laps.repeat is :times(count) { target.lap < count }
+  spec is_near = place <= (1 << 100) * 1_000_000
+    and every events in plan.events { (target.lap + 1) * events.size <= 1 << 55 }
+
+  // It's refused just for these reasons, in this order, and then nothing changes.
+  claim if not has_lap {
+    fails :no_such_lap
+  } else if place < here {
+    fails :behind
+  } else if not is_near {
+    fails :too_far
+  } else {
+    succeeds
+  }
+
+  claim if fails { identical(self, old self) }
+  claim if succeeds {
+    @watch.now == max(old @watch.now, now)
+      and @reached() == place
+      and @speed() == (old self).speed()
+  }
+
+  // What's jumped over has the live time of the point that it jumped from.
+  claim if succeeds {
+    every position: Position {
+      if here <= position <= place { @live_time_of(position) == (old self).live_time_of(here) }
+    }
+  }
+
+  // It skips just what the rules say, and clears the slip of each session that wasn't finished. No
+  // response is made up, and none is any longer ago than it was.
+  claim if succeeds {
+    every number, was in old @lineup.sessions {
+      @lineup.sessions[number].follows_skip(was, target, place - here)
+    }
+  }
+
+  // Nothing that's left is overdue, so a skip never causes a burst.
+  claim if succeeds {
+    every id: EventId {
+      if @includes(id) and not @has_settled(id) { @place_of(id) >= place }
+    }
+  }
+
   from = @reached_by(now)
   to = @plan.laps.position(target.lap, @plan.timeline.offset(target.at))
   if not @plan.laps.has(target.lap) { fail :no_such_lap }
@@ -441,6 +500,24 @@ pub fn Replay.skip_to(edit self, target: Target, now: MonotonicTime) fails SkipR
   @watch.advance(now)
   @tempo.jump(to, @watch.played)
   @lineup.skip(target, to - from)
+  prove every id: EventId {
+    if @includes(id) and not @has_settled(id) { @place_of(id) >= place }
+  } by {
+    at = plan.events[id.session][id.index].at
+    prove not (old @lineup.sessions)[id.session].loses(target, id.lap, id.index)
+    prove id.lap > target.lap or (id.lap == target.lap and at >= target.at)
+    if id.lap == target.lap {
+      timeline.offsets_never_run_backward(plan.timeline, target.at, at)
+    }
+
+    laps.positions_never_run_backward(
+      plan.laps,
+      target.lap,
+      plan.timeline.offset(target.at),
+      id.lap,
+      plan.timeline.offset(at),
+    )
+  }
 }
 
 // Maps a recorded time to live time by the original plan. For a time that's still to come, it
@@ -479,6 +556,25 @@ pub fn Replay.live_time(self, recorded: Moment, lap: Size = 0) -> MonotonicTime?
 pub fn Replay.recorded_time(self, now: MonotonicTime) -> RecordedTime? {
   claim never panics
   claim terminates
+
+  // The replay has got there, and to no later time in the recording.
+  claim if result is some(time) {
+    @plan.laps.has(time.lap)
+      and @plan.laps.position(time.lap, @plan.timeline.offset(time.at)) <= @reached_by(now)
+  }
+
+  claim if result is some(time) {
+    every lap: Size {
+      every at: Moment {
+        if @plan.laps.has(lap)
+            and @plan.laps.position(lap, @plan.timeline.offset(at)) <= @reached_by(now) {
+          lap < time.lap
+            or (lap == time.lap
+              and (at <= time.at or @plan.timeline.offset(time.at) == @plan.length()))
+        }
+      }
+    }
+  }
 
   (lap, offset) = @plan.laps.locate(@reached_by(now))
   RecordedTime { at: try @plan.timeline.latest_at(offset), lap }

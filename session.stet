@@ -35,7 +35,7 @@ pub type Session {
   pub readonly released: Int = 0,
   pub readonly skipped: Int = 0,
 }
-  claim @steps.is_empty() or @responses.size < @steps.size
+  claim @responses.size == 0 or @responses.size < @steps.size
   claim fit_in_a_lap(@steps.value, @laps.length)
   claim if @last is some(last) { @previous_place() is some(place) and last.planned <= place }
   claim if @last is some(last) { last.due <= farthest }
@@ -131,6 +131,9 @@ pub fn Session.release(edit self) -> Turn {
 // Skips what's before a target, as the replay jumps `distance` through the plan to get there.
 pub fn Session.skip(edit self, target: Target, distance: Reached) {
   require @laps.has(target.lap), @can_count_to(target.lap)
+  proved require @has_responses_by(farthest - distance)
+
+  claim @follows_skip(old self, target, distance)
 
   if @is_finished() { return }
   @last = none
@@ -150,10 +153,19 @@ pub fn Session.skip(edit self, target: Target, distance: Reached) {
 // Returns which events of the target's lap are skipped, given those that already were, and the
 // index of the next.
 fn skips_after(target: Target, steps: [Step], skips: [Bool], next: Size) -> List<Bool> {
+  proved require next <= steps.size and skips.size <= steps.size and asks_only_earlier(steps)
+
+  claim result.size == steps.size and every index, is_skipped in result {
+    is_skipped == is_lost(target, steps, skips, next, index)
+  }
+
   loses_rest =
     target.whole_sessions and (skips.has(true) or steps[next..].any(step => step.at < target.at))
   var after = List<Bool>()
   for index, step in steps {
+    invariant after.size == index
+      and every i, is_skipped in after { is_skipped == is_lost(target, steps, skips, next, i) }
+
     lacks_request = step.dependency is some(on) and after[on.request]
     after.push(
       is_set(skips, index)
@@ -166,7 +178,12 @@ fn skips_after(target: Target, steps: [Step], skips: [Bool], next: Size) -> List
 
 // Goes past any skipped events, and on to the next lap if none of this one's `size` is left.
 fn move_on(edit lap: Size, edit responses: List<Reached?>, edit skips: List<Bool>, size: Size) {
-  while is_set(skips, responses.size) { responses.push(none) }
+  while is_set(skips, responses.size) {
+    decreases skips.size - responses.size
+
+    responses.push(none)
+  }
+
   if responses.size == size {
     lap = Size.of(lap + 1) else count_overflowed()
     responses.clear()
@@ -178,6 +195,9 @@ fn is_set(skips: [Bool], index: Size) -> Bool { index < skips.size and skips[ind
 
 // Counts a lap's events that are settled: those before the next, and those skipped further on.
 fn settled_count(skips: [Bool], next: Size) -> Int {
+  claim result
+    == range_list(0, max(next, skips.size)).count(index => index < next or skips.get(index) == true)
+
   next + if next < skips.size { skips[next..].count(is_skipped => is_skipped) } else { 0 }
 }
 
@@ -210,6 +230,79 @@ pub fn Session.respond(edit self, lap: Size, index: Size, reached: Reached) {
 spec fn skips_whole_chains(skips: [Bool], steps: [Step]) -> Bool {
   every index, step in steps {
     if step.dependency is some(on) and skips.get(on.request) == true { skips.get(index) == true }
+  }
+}
+
+spec fn asks_only_earlier(steps: [Step]) -> Bool {
+  every index, step in steps {
+    if step.dependency is some(on) { on.request < index }
+  }
+}
+
+// Whether an event of the target's lap is skipped once a skip has been made, given the lap's
+// earlier skips and the index of its next event.
+spec fn is_lost(target: Target, steps: [Step], skips: [Bool], next: Int, index: Int) -> Bool {
+  decreases index
+
+  step = steps.get(index) else return false
+  if skips.get(index) == true { return true }
+  if index < next { return false }
+  step.at < target.at
+    or (step.dependency is some(on)
+      and on.request < index
+      and is_lost(target, steps, skips, next, on.request))
+    or (target.whole_sessions
+      and any i, other in steps { skips.get(i) == true or (i >= next and other.at < target.at) })
+}
+
+// Whether a skip settles an event, if it isn't settled yet.
+pub spec fn Session.loses(self, target: Target, lap: Int, index: Int) -> Bool {
+  if lap != target.lap { return lap < target.lap }
+  if lap == @lap {
+    is_lost(target, @steps.value, @skips, @responses.size, index)
+  } else {
+    is_lost(target, @steps.value, [], 0, index)
+  }
+}
+
+// Whether this session is what a skip of a distance leaves of `before`.
+pub spec fn Session.follows_skip(self, before: Session, target: Target, distance: Int) -> Bool {
+  identical(@steps, before.steps)
+    and @laps == before.laps
+    and @released == before.released
+    and @last == (if before.is_finished() { before.last } else { none })
+    and @keeps_waits_of(before, distance)
+    and (every index in 0..@steps.size {
+      @has_skipped(index)
+        == if @lap == target.lap {
+          before.loses(target, @lap, index)
+        } else {
+          @lap == before.lap and before.has_skipped(index)
+        }
+    })
+    and every lap: Size {
+      every index in 0..@steps.size {
+        @has_settled(lap, index)
+          == (before.has_settled(lap, index) or before.loses(target, lap, index))
+      }
+    }
+}
+
+// Whether it has just the responses that `before` had in this lap, each as long ago as it was
+// before the replay jumped a distance.
+pub spec fn Session.keeps_waits_of(self, before: Session, distance: Int) -> Bool {
+  every index, response in @responses {
+    if @lap == before.lap and before.responses.get(index) is some(some(was)) {
+      response is some(moved) and moved == was + distance
+    } else {
+      response is none
+    }
+  }
+}
+
+pub spec fn Session.has_responses_by(self, position: Int) -> Bool {
+  every response in @responses {
+    if response is some(reached) { reached <= position }
   }
 }
 

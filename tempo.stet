@@ -44,7 +44,9 @@ pub type Tempo { legs: List<Leg> } where legs.size > 0
   claim @legs[0].played == 0s and @legs[0].position == 0
   claim every i, leg in @legs {
     every earlier in @legs[..i] {
-      earlier.played <= leg.played and earlier.position <= leg.position
+      earlier.played <= leg.played
+        and earlier.position <= leg.position
+        and (earlier.played == leg.played or earlier.position < leg.position)
     }
   }
   claim every i in 1..@legs.size { is_ahead(@legs[i - 1], @legs[i].played, @legs[i].position) }
@@ -85,9 +87,11 @@ pub fn Tempo.jump(edit self, to: Position, played: Duration) {
   // What has already been played doesn't move, and what's jumped over takes no time.
   spec from = (old self).position_at(played)
   claim every position: Position {
-    if position <= to {
-      @time_of(position) == (old self).time_of(min(position, from))
-    }
+    if position <= from { @time_of(position) == (old self).time_of(position) }
+  }
+
+  claim every position: Position {
+    if from <= position <= to { @time_of(position) == played }
   }
 
   @legs.push(Leg { played, position: to, speed: @speed() })

@@ -109,6 +109,13 @@ pub fn Timeline.offset(self, at: Moment) -> Duration {
 pub fn Timeline.latest_at(self, offset: Duration) -> Moment? {
   require 0s <= offset <= @length()
 
+  claim if result is some(at) { @offset(at) == offset }
+  claim if result is some(at) and offset < @length() {
+    every later: Moment {
+      if later > at { @offset(later) > offset }
+    }
+  }
+
   count = @stretches.partition_point(stretch => stretch.offset <= offset)
   stretch = try @stretches[..count].last()
   stretch.from + (offset - stretch.offset)
