@@ -178,7 +178,19 @@ fn skips_after(target: Target, steps: [Step], skips: [Bool], next: Size) -> List
 
 // Goes past any skipped events, and on to the next lap if none of this one's `size` is left.
 fn move_on(edit lap: Size, edit responses: List<Reached?>, edit skips: List<Bool>, size: Size) {
+  proved require responses.size <= size and (skips.size == 0 or skips.size == size)
+
+  // It settles nothing more.
+  spec settled = settled_count(old skips, old responses.size)
+  claim lap * size + settled_count(skips, responses.size) == old lap * size + settled
+
   while is_set(skips, responses.size) {
+    invariant settled_count(skips, responses.size) == settled
+    invariant (old responses).is_prefix_of(responses)
+      and every index in old responses.size..responses.size {
+        responses[index] is none and is_set(skips, index)
+      }
+
     decreases skips.size - responses.size
 
     responses.push(none)
