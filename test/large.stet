@@ -1,7 +1,7 @@
 // Plays a large recording by hand, and a smaller one on the real clock, and checks that each
-// session's events all come out in order.
+// session's events all come out in order. It also skips through the large one.
 
-import pace { Event, EventId, Options, Plan, Replay, Wait }
+import pace { Event, EventId, Options, Plan, Replay, Target, Wait }
 import tasks
 import pace/live
 
@@ -51,6 +51,28 @@ fn play_by_hand(sessions: Size, events: Size) {
   )
 }
 
+// Skips into the middle of a lap, and plays the rest of it. That's the second half of each session,
+// less the one event whose request was skipped.
+fn skip_to_lap(sessions: Size, events: Size, lap: Size) {
+  began = Clock.monotonic()
+  plan = Plan.new(recording(sessions, events), Options { repeat: :times(lap + 1) })
+  var replay = Replay.new(plan, began)
+  planned = Clock.monotonic()
+  replay.skip_to(Target { at: Moment.epoch() + events / 4 * 1m, lap }, began)
+  Console.print("skipped to lap {lap} in {Clock.monotonic() - planned}")
+
+  while replay.status() is :due(now) {
+    release = replay.next(now) else panic("the status said that an event was due")
+    replay.respond(release.id, now)
+  }
+
+  left = events / 2 - 1
+  if replay.report(began)
+      .any(row => row.released != left or row.skipped != (lap + 1) * events - left) {
+    panic("a skip lost an event, or miscounted")
+  }
+}
+
 fn play_live(sessions: Size, events: Size) {
   began = Clock.monotonic()
   with Show = live.Player.new(Plan.new(recording(sessions, events)), speed: 200),
@@ -68,5 +90,7 @@ fn play_live(sessions: Size, events: Size) {
 
 fn main() {
   play_by_hand(10_000, 100)
+  skip_to_lap(10_000, 100, 0)
+  skip_to_lap(10_000, 100, 1_000_000_000_000)
   play_live(2000, 10)
 }
