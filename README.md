@@ -33,12 +33,12 @@ fn main() {
 ```
 The server was recorded answering in 1s, which is 100ms at this speed. It now takes 500ms, so Ann slips by about 400ms, and Bob stays on plan.
 
-While it plays, other tasks can call `Show.pause()`, `resume()`, `set_speed(0.5)`, `status()` and `report()`. To stop early, cancel `play`, as with `tasks.within`. Each event gets a task, with no limit on how many, so give your requests a timeout. The tasks share one core, so a `send` that computes or blocks for long holds up every session. demo/main.stet is a longer example.
+While it plays, other tasks can call `Show.pause()`, `resume()`, `set_speed(0.5)`, `skip_to(target)`, `recorded_time()`, `status()` and `report()`. To stop early, cancel `play`, as with `tasks.within`. Each event gets a task, with no limit on how many, so give your requests a timeout. The tasks share one core, so a `send` that computes or blocks for long holds up every session. demo/main.stet is a longer example.
 
 A player has one `play` at a time. Another call, from any task or core, fails at once with `AlreadyPlaying` and changes nothing. A `play` is running until it returns, fails or is stopped from outside, which includes its wait for its last sends. After that, the next one carries on with the rest.
 
 The player's clock runs only during `play`. It stands until the first call, and again from a cancel or a panic in a `send`, even while other sends are still to return. That time counts as a pause does: it's never lateness or slip, and `status` says `:paused` unless the replay is finished. Your own `pause` is separate, and lasts until your `resume`. There are two limits:
-- A `play` that's stopped from outside, as by a panic beside it, can't note the time. Its clock may stand from any time between the last send that it began and the stop.
+- A `play` that's stopped from outside, as by a panic beside it, can't note the time. Its clock may stand from any time between the last send that it began and the stop, so `recorded_time` may then give an earlier time than it did just before. A skip is never undone.
 - While a `send` computes or blocks, `play` can't notice a cancel or another send's panic, so the clock stands only once that `send` waits or returns. A deadline, as from `tasks.within`, is known in advance, so the clock stands from it even then.
 
 ## Driving it yourself
@@ -79,7 +79,9 @@ fn main() {
 | `respond(id, now)` | Reports a response. Call it for a failed request too, or its session may wait forever. |
 | `status()` | Returns `:due(time)`, `:waiting` for responses, `:paused` or `:finished`. |
 | `set_speed(speed, now)`, `pause(now)`, `resume(now)` | Change the pace from now on. |
-| `report(now)` | Gives each session's state, events released, slip and worst lateness. |
+| `skip_to(target, now)` | Skips ahead to a recorded time, as described below. |
+| `recorded_time(now)` | Gives the lap and recorded time that the original plan has reached. |
+| `report(now)` | Gives each session's state, events released and skipped, slip and worst lateness. |
 | `live_time(recorded, lap)` | Maps a recorded time to live time, by the original plan. |
 
 A call that changes the replay moves its clock forward to `now`, so make it when the thing happens, and not in advance.
@@ -101,7 +103,49 @@ These are recorded times, so the speed scales them. No event goes ahead of the o
 
 `lateness.original` is measured against the plan in which no response was slow. `lateness.slipped` is against the time that those rules give, so it shows that the sender itself is falling behind. Neither counts time spent paused.
 
-A release takes about a microsecond with 10,000 to 100,000 sessions. A recording takes about 115 bytes an event while it's being planned, and a replay keeps a few dozen bytes for each pause or change of speed.
+A release takes about a microsecond with 10,000 to 100,000 sessions. A recording takes about 115 bytes an event while it's being planned, and a replay keeps a few dozen bytes for each pause, change of speed or skip.
+
+## Skipping ahead
+```stet
+import local/pace { Event, Plan, Replay, Target }
+
+fn main() {
+  noon = Moment.from_seconds(1_800_014_400)
+  ann: List<Event<Text>> = [
+    Event { at: noon, payload: "lunch" },
+    Event { at: noon + 3h, payload: "tea" },
+  ]
+
+  now = Clock.monotonic()
+  var replay = Replay.new(Plan.new([ann]), now)
+  replay.skip_to(Target { at: noon + 2h }, now)
+  if replay.recorded_time(now) is some(here) {
+    replay.skip_to(Target { at: here.at + 10m, lap: here.lap }, now)  // Ten minutes on
+  }
+
+  Console.print("skipped {replay.report(now)[0].skipped}")  // 1
+}
+```
+The replay jumps to where the original plan has the target, and goes on at the same speed, or stays paused. These events are skipped at once, and never released:
+- Each unreleased event of an earlier lap, or recorded before the target in its `lap`, which is 0 by default. An event exactly at the target is kept.
+- Each marked event whose request is skipped, and so on down the chain.
+- With `whole_sessions: true` in the target, all the rest of its lap, in any session that has a skipped event in that lap.
+
+All the time that's jumped over maps to the live time of the point that the replay jumped from. Carried slip is cleared, so each session's next event is due at its place in the original plan, and after that "the event before" is the session's last release. Skipped time isn't think time, though. A marked event that's kept still waits for its response and its whole think time, and any delay from that is slip. A response to a skipped event is ignored.
+
+A skip that's refused changes nothing. It fails with the first `SkipRefused` that applies:
+
+| Failure | When |
+|-|-|
+| `:no_such_lap` | The replay ends before the target's lap. |
+| `:behind` | The target's place in the plan is behind where the replay has got to. The same place is accepted. |
+| `:too_far` | The target is more than 2^100 microseconds into the plan, counting laps and their gaps. Or some session has more than 2^55 events from the start of the replay to the end of the target's lap. |
+
+`recorded_time` gives the latest lap and recorded time that the original plan has reached, rounded down to a microsecond. Between laps and after the end it stays at the lap's last event, and it's none if there are no events. So a skip to just that time may be refused as behind.
+
+With `live`, any task can skip or ask, whether or not anything is playing. A skip doesn't start the player's clock. Sends in flight go on, and `play` still waits for them.
+
+A skip makes one pass over the recording, however many laps it jumps. That takes 10 to 50ms for a million events, during which a player releases nothing.
 
 ## What's proved
 Of a `Plan`:
@@ -110,20 +154,23 @@ Of a `Plan`:
 - A recorded wait for a response is never cut. A think time is cut only with `shortens_think_times`, and never to less than `max_silence`.
 
 Of a `Replay`:
-- **Order.** It starts with nothing released. Each release is the first event of its session that hasn't come out, with that event's payload. It's `:finished` just when every event of every lap has come out.
+- **Order.** It starts with nothing released. Each release is the first event of its session that has neither come out nor been skipped, with that event's payload, and never one whose request was skipped. Each event that has come out or been skipped is counted once, as the one or the other. It's `:finished` just when that's every event of every lap.
 - **Never early.** Nothing is released during a pause, ahead of the original plan, or before its response plus its scaled think time.
-- **Never held too long.** An event is due at the first time that the rules under "The plan" allow. `next` returns the most overdue event whenever one is due, unless the replay is paused or `now` is out of date, and `status` says exactly when that will be.
-- **Slip.** In recorded time, an event slips no more than the one before it did, or than its own response came late. So a session whose responses all come by their time in the original plan never slips. Live times are rounded up to a microsecond, which can make a response that much late. A response or a release changes no other session.
-- **Time.** The first event is mapped to `start`. The replay moves forward at its speed, stands still in a pause, and never goes back. `live_time` gives the time at which it gets to a recorded time, and never runs backward, within a lap or from one to the next. No call changes it for what has been played, and only a change of pace does for what hasn't.
-- **Lateness.** A release's lateness is the unpaused time since it was due in each plan. The two differ by its slip, and 0 ≤ `slipped` ≤ `original`. `report` gives each session's own state, count, slip and worst lateness.
+- **Never held too long.** An event is due at the first time that the rules under "The plan" and "Skipping ahead" allow. `next` returns the most overdue event whenever one is due, unless the replay is paused or `now` is out of date, and `status` says exactly when that will be.
+- **Slip.** In recorded time, an event slips no more than the one before it did, or than its own response came late. A skip counts as making the responses that had come later by the time that it jumps. So without skips, a session whose responses all come by their time in the original plan never slips. Live times are rounded up to a microsecond, which can make a response that much late. A response or a release changes no other session.
+- **Time.** The first event is mapped to `start`. Apart from skips, the replay moves forward at its speed and stands still in a pause. It never goes back. `live_time` gives the time at which it gets to a recorded time, and never runs backward, within a lap or from one to the next. No call changes it for what has been played, and only a change of pace or a skip does for what hasn't.
+- **Lateness.** A release's lateness is the unpaused time since it was due in each plan. The two differ by its slip, and 0 ≤ `slipped` ≤ `original`. `report` gives each session's own state, counts, slip and worst lateness.
+- **Skips.** A skip is refused just for the three reasons above, in that order, and then changes nothing. Otherwise it lands on the target's place, skips just the events listed above, clears carried slip and leaves nothing overdue. It makes up no response, and adds nothing to the time that a session has been thinking. What's jumped over has the live time of the point that it jumped from.
+- **Where it is.** The original plan has reached the time that `recorded_time` gives, and no later lap. Short of the lap's end, it has reached no later time either.
 
 `Plan.new` and every call on a `Replay` come to an end without a panic.
 
 Where the proofs stop:
-- A session's counts of laps and releases are checked at run time. `next` or `report` panics if one overflows, which takes 2^56 releases or more. Running out of memory isn't covered.
+- A session's counts of laps and releases are checked at run time. `next` panics if one overflows, which takes 2^55 releases or more, even after the farthest skip. Running out of memory isn't covered.
 - `status` gives the distant future for a time beyond the clock's range, and nothing says that the event is due even then.
 - They're checked for payloads of Int, and most of them for Text too. The code never looks inside a payload.
+- That `recorded_time` stops at a lap's last event, and is none just when there are no events, is only tested.
 - The order of different sessions' events that are due together is only tested.
-- All of `live` is only tested: by examples, by simulation with panics and cancels, and on the real clock. There one session has to finish, and keep to time, while 20,000 others wait for their responses, a release has to cost about as much CPU time with 50,000 sends in flight as with one, and events have to come as promptly as the machine's timer allows.
+- All of `live` is only tested: by examples, by simulation with panics, cancels and skips, and on the real clock. There one session has to finish, and keep to time, while 20,000 others wait for their responses, a release has to cost about as much CPU time with 50,000 sends in flight as with one, and events have to come as promptly as the machine's timer allows.
 
-A whole replay is also tested against a model that counts every microsecond. The claims are at the top of each function and below each type, with more in plan_rules.stet and pace_rules.stet. `stet prove --list-claims` prints them, and `stet doc pace.stet --code` prints the code without them.
+A whole replay, with skips, is also tested against a model that counts every microsecond. The claims are at the top of each function and below each type, with more in plan_rules.stet and pace_rules.stet. `stet prove --list-claims` prints them, and `stet doc pace.stet --code` prints the code without them.
