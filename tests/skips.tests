@@ -1,47 +1,12 @@
 // Examples of skipping ahead in a replay that the caller drives.
 
-import pace {
-  Event, EventId, Lateness, NotReleased, Options, Plan, Replay, SkipRefused, Speed, Target,
-}
+import pace { Event, EventId, Lateness, NotReleased, Options, SkipRefused, Speed, Target }
 import ../helpers { dependent, event, live, recorded }
-
-type Show = Replay<Text>
-
-fn start(
-  take sessions: List<List<Event<Text>>>,
-  options: Options = Options {},
-  speed: Speed = 1,
-) -> Show {
-  Replay.new(Plan.new(sessions, options), live(0s), speed)
-}
-
-// Releases each event just when it's due, up to a time, and says when each came out, and any slip.
-// Each is answered at once, except for `slow`.
-fn play(edit replay: Show, until: Duration = 1000h, slow: Str = "") -> Text {
-  var lines = List<Text>()
-  while replay.status() is :due(time) and time <= live(until) {
-    release = replay.next(time) else panic("the status said that an event was due")
-    expect release.lateness.slipped == 0s
-    if release.payload != slow { replay.respond(release.id, time) }
-    late = release.lateness.original
-    lines.push(
-      "{release.payload} {time - live(0s)}" + if late == 0s { "" } else { " ({late} late)" }
-    )
-  }
-
-  lines.join(", ")
-}
-
-// How many events each session has released and skipped.
-fn counts(replay: Show) -> List<(Int, Int)> {
-  replay.report(live(0s)).map(row => (row.released, row.skipped))
-}
+import ./driving { Show, counts, opening, play, slip, slipper, start }
 
 fn clock(replay: Show, now: Duration) -> (Duration, Size)? {
   replay.recorded_time(live(now)).map(time => (time.at - recorded(0s), time.lap))
 }
-
-const opening = EventId { session: 0, index: 0 }
 
 test "a skip goes on from its target at the same speed, and the plan follows it" {
   var replay = start([List.filled_by(5, index => event(index * 10s, "e{index}"))], speed: 2)
@@ -128,17 +93,6 @@ test "a skip doesn't end the wait for a response" {
 
   replay.respond(opening, live(5s))
   expect play(edit replay) == "buy 13s (9s late), leave 15s (9s late)"
-}
-
-fn slipper() -> List<Event<Text>> {
-  [event(0s, "a"), dependent(2s, "b", think: 1s), event(4s, "c"), event(20s, "d")]
-}
-
-// Answers "a" at 6s, so that "b" goes 5s late.
-fn slip(edit replay: Show) {
-  _ = play(edit replay, until: 6s, slow: "a")
-  replay.respond(opening, live(6s))
-  expect play(edit replay, until: 7s) == "b 7s (5s late)"
 }
 
 test "a skip clears carried slip, and keeps the worst lateness" {
