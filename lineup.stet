@@ -160,6 +160,19 @@ pub fn Lineup.skip(edit self, target: Target, distance: Reached) {
   self = Lineup.new(replace(edit @sessions, []))
 }
 
+// Skips a session's next event, and returns which that was.
+pub fn Lineup.drop_next(edit self, number: Size, reached: Reached) -> EventId {
+  require number < @sessions.size and not @sessions[number].is_finished()
+
+  edit session = @sessions[number]
+  id = EventId { session: number, index: session.index(), lap: session.lap }
+  if session.turn() is not none { @queue.retain(entry => entry.session != number, comes_first) }
+  session.drop_next(reached)
+  if session.is_finished() { @unfinished -= 1 }
+  enqueue(edit @queue, session, number)
+  id
+}
+
 fn dequeue(edit queue: Heap<Entry>) -> Entry {
   require not queue.is_empty()
 

@@ -57,6 +57,20 @@ SkipRefused is Shown {
   }
 }
 
+// Why a drop was refused.
+// - `no_such_session`: the recording has no session of that number.
+// - `finished`: every event of the session has been released or skipped.
+pub type DropRefused = no_such_session | finished
+
+DropRefused is Shown {
+  fn text(self) -> Text {
+    match self {
+      :no_such_session => "the replay has no such session"
+      :finished => "the session is finished"
+    }
+  }
+}
+
 // How late an event is against the original plan, and against its session's slipped one. The second
 // is the caller's own doing, by asking late. Neither counts time spent paused.
 pub data Lateness { original: Duration, slipped: Duration }
@@ -81,13 +95,13 @@ pub type SessionState = scheduled | waiting | finished
 pub data SessionReport {
   state: SessionState,
 
-  // How many events it has released, and how many have been skipped, in all laps.
+  // How many events it has released, and how many have been skipped or dropped, in all laps.
   released: Int,
   skipped: Int = 0,
 
   // How far behind the original plan its next event is due, in live time. While it waits, this is
   // what the slip would be if the response came now. Once it's finished, it's the last event's, or
-  // 0s if a skip finished it.
+  // 0s if a skip or a drop finished it.
   slip: Duration,
 
   // The most that any of its events was late against each plan.
@@ -518,6 +532,17 @@ pub fn Replay.skip_to(edit self, target: Target, now: MonotonicTime) fails SkipR
       plan.timeline.offset(at),
     )
   }
+}
+
+// Skips a session's next event, whether it's waiting, overdue or not yet due, and returns which
+// that was. Each marked event whose request is skipped goes with it. Carried slip is cleared, so
+// the following event is due at its place in the original plan, or now if that has passed. If it's
+// marked, it still waits for its response and its think time. A paused replay stays paused.
+pub fn Replay.drop_next(edit self, session: Size, now: MonotonicTime) -> EventId fails DropRefused {
+  if session >= @lineup.sessions.size { fail :no_such_session }
+  if @lineup.sessions[session].is_finished() { fail :finished }
+  @watch.advance(now)
+  @lineup.drop_next(session, @reached())
 }
 
 // Maps a recorded time to live time by the original plan. For a time that's still to come, it

@@ -25,11 +25,16 @@ pub type Session {
   // A skip moves these on by its own distance, so that skipped time isn't think time.
   pub readonly responses: List<Reached?> = [],
 
-  // Whether each of this lap's events is skipped. It's empty until a skip lands in the lap.
+  // Whether each of this lap's events is skipped. It's empty until a skip or a drop in the lap.
   pub readonly skips: List<Bool> = [],
 
-  // The turn of the event that was released last, unless a skip has cleared its slip since.
+  // The turn of the event that was released last, unless a skip or a drop has cleared its slip
+  // since.
   pub readonly last: Turn? = none,
+
+  // How far the replay had got at the latest drop, or 0 if there has been none since a skip. While
+  // there's no `last`, the next event is due no sooner than this.
+  pub readonly dropped_at: Reached = 0,
 
   // How many events it has released and skipped, in all laps.
   pub readonly released: Int = 0,
@@ -65,8 +70,8 @@ pub fn Session.index(self) -> Size { @responses.size }
 // Whether a skip to a lap would leave its counts room to grow.
 pub fn Session.can_count_to(self, lap: Size) -> Bool { (i128(lap) + 1) * @steps.size <= 1 << 55 }
 
-// It takes 2^55 releases to get here, which is 1,000 years at one a microsecond.
-pub fn count_overflowed() -> never { panic("a session has released too many events to count") }
+// It takes 2^55 events released or dropped to get here, which is 1,000 years at one a microsecond.
+pub fn count_overflowed() -> never { panic("a session has had too many events to count") }
 
 pub fn Session.is_finished(self) -> Bool { @steps.is_empty() or not @laps.has(@lap) }
 
@@ -103,6 +108,8 @@ pub fn Session.turn_supposing(self, supposed: Reached?) -> Turn? {
     }
 
     due = max(due, last.due + spacing)
+  } else {
+    due = max(due, @dropped_at)
   }
 
   if step.dependency is some(on) {
@@ -137,6 +144,7 @@ pub fn Session.skip(edit self, target: Target, distance: Reached) {
 
   if @is_finished() { return }
   @last = none
+  @dropped_at = 0
   for edit response in @responses { response = response.map(reached => reached + distance) }
   if target.lap < @lap { return }
   if target.lap > @lap {
@@ -174,6 +182,33 @@ fn skips_after(target: Target, steps: [Step], skips: [Bool], next: Size) -> List
   }
 
   after
+}
+
+// Skips the next event, and goes on from `reached` with no slip carried.
+pub fn Session.drop_next(edit self, reached: Reached) {
+  require not @is_finished()
+
+  @last = none
+  @dropped_at = reached
+  @skips.grow_to(@steps.size, false)
+  lost = skip_chain(edit @skips, @steps.value, @responses.size)
+  @skipped = @skipped.checked_add(lost) else count_overflowed()
+  move_on(edit @lap, edit @responses, edit @skips, @steps.size)
+}
+
+// Skips an event, and each one that would be left waiting for a response that can't come. Returns
+// how many that is.
+fn skip_chain(edit skips: [Bool], steps: [Step], first: Size) -> Int {
+  skips[first] = true
+  var count = 1
+  for index in first + 1..steps.size {
+    if steps[index].dependency is some(on) and skips[on.request] and not skips[index] {
+      skips[index] = true
+      count += 1
+    }
+  }
+
+  count
 }
 
 // Goes past any skipped events, and on to the next lap if none of this one's `size` is left.
