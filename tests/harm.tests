@@ -96,13 +96,17 @@ fn mapping(replay: Replay<(Int, Int)>, settings: Settings) -> List<MonotonicTime
   })
 }
 
+fn expect_unchanged(replay: Replay<(Int, Int)>, before: Replay<(Int, Int)>, settings: Settings) {
+  expect replay.status() == before.status() and replay.report(start) == before.report(start)
+  expect replay.recorded_time(start) == before.recorded_time(start)
+  expect mapping(replay, settings) == mapping(before, settings)
+}
+
 fn skip(edit replay: Replay<(Int, Int)>, settings: Settings, leap: Leap, now: MonotonicTime) {
   before = copy replay
   target = leap.target(replay.recorded_time(now))
   replay.skip_to(target, now) catch _ {
-    expect replay.status() == before.status() and replay.report(start) == before.report(start)
-    expect replay.recorded_time(start) == before.recorded_time(start)
-    expect mapping(replay, settings) == mapping(before, settings)
+    expect_unchanged(replay, before, settings)
     return
   }
 
@@ -113,20 +117,60 @@ fn skip(edit replay: Replay<(Int, Int)>, settings: Settings, leap: Leap, now: Mo
   }
 }
 
-test "through any skips, no event is lost, counted twice, sent without its request or hurried" (
+// Returns the event that's dropped, or none if the drop is refused.
+fn drop_next(
+  edit replay: Replay<(Int, Int)>,
+  settings: Settings,
+  session: Size,
+  now: MonotonicTime,
+) -> EventId? {
+  before = copy replay
+  id = replay.drop_next(session, now) catch _ {
+    expect_unchanged(replay, before, settings)
+    return none
+  }
+
+  expect id.session == session and mapping(replay, settings) == mapping(before, settings)
+  for number, was in before.report(now) {
+    row = replay.report(now)[number]
+    expect if number == session {
+      row.skipped > was.skipped and row.worst == was.worst
+    } else {
+      row == was
+    }
+  }
+
+  id
+}
+
+type Cut = skip(Leap) | drop_next(Few)
+
+// Plays to the end, and makes each cut some microseconds after the one before.
+fn check_cuts(
   drawn: DrawnSessions,
   settings: Settings,
   tenths: Tenths,
   latencies: [Few; 6],
-  skips: [(Few, Leap); 4],
+  cuts: [(Few, Cut)],
 ) {
   sessions = recording(drawn)
   var replay = Replay.new(Plan.new(sessions, settings.options()), start, speed_of(tenths))
-  var all = List<Seen>(), now = start, skip_at = start, made = 0
+  var all = List<Seen>(), dropped = List<EventId>(), now = start, cut_at = start, made = 0
   while replay.status() is not :finished {
-    while skips.get(made) is some((delay, leap)) and skip_at + delay * 1us <= now {
-      skip(edit replay, settings, leap, now)
-      (skip_at, made) = (now, made + 1)
+    while cuts.get(made) is some((delay, cut)) and cut_at + delay * 1us <= now {
+      match cut {
+        :skip(leap) => skip(edit replay, settings, leap, now)
+        :drop_next(session) => if drop_next(
+          edit replay,
+          settings,
+          session % (sessions.size + 1),
+          now,
+        ) is some(id) {
+          dropped.push(id)
+        }
+      }
+
+      (cut_at, made) = (now, made + 1)
     }
 
     for seen in all {
@@ -141,6 +185,7 @@ test "through any skips, no event is lost, counted twice, sent without its reque
     }
   }
 
+  expect Set.of(dropped).size == dropped.size and not all.any(each => dropped.has(each.id))
   for number, row in replay.report(now) {
     (events, seen) = (sessions[number], all.filter(each => each.id.session == number))
     expect row.released == seen.size
@@ -163,4 +208,30 @@ test "through any skips, no event is lost, counted twice, sent without its reque
       if not settings.shortens_think_times { expect thought * tenths >= wait.think * 10 }
     }
   }
+}
+
+test "through any skips, no event is lost, counted twice, sent without its request or hurried" (
+  drawn: DrawnSessions,
+  settings: Settings,
+  tenths: Tenths,
+  latencies: [Few; 6],
+  skips: [(Few, Leap); 4],
+) {
+  check_cuts(
+    drawn,
+    settings,
+    tenths,
+    latencies,
+    skips.map(((delay, leap)) => (delay, Cut.skip(leap))),
+  )
+}
+
+test "drops among the skips do no such harm either, and no dropped event comes out" (
+  drawn: DrawnSessions,
+  settings: Settings,
+  tenths: Tenths,
+  latencies: [Few; 6],
+  cuts: [(Few, Cut); 8],
+) {
+  check_cuts(drawn, settings, tenths, latencies, cuts)
 }

@@ -2,8 +2,8 @@
 // model's distances are in tenths of a recorded microsecond.
 
 import pace {
-  Event, EventId, Lateness, Plan, RecordedTime, Replay, SessionReport, SessionState, SkipRefused,
-  Status, Target,
+  DropRefused, Event, EventId, Lateness, Plan, RecordedTime, Replay, SessionReport, SessionState,
+  SkipRefused, Status, Target,
 }
 import ./recordings {
   Drawn, DrawnSessions, Few, Leap, Mark, Settings, Tenths, recording, speed_of, start,
@@ -31,6 +31,9 @@ type Model {
   history: List<(Int, Int)> = [(0, 0)],
   sent: List<Sent> = [],
   skipped: List<EventId> = [],
+
+  // Each event that followed a drop, with the distance that had been covered then.
+  after_drops: Map<EventId, Int> = Map(),
 }
 
 fn Model.reached(self) -> Int { @history[@history.size - 1].1 }
@@ -120,7 +123,7 @@ fn Model.upcoming(self, session: Size) -> Upcoming? {
   id = try @left_in(session).first()
   event = events[id.index]
   planned = @planned(event.at, id.lap)
-  var due = planned, is_waiting = false
+  var due = max(planned, @after_drops.get(id) else planned), is_waiting = false
   if event.wait is some(wait) {
     request = EventId { ..id, index: wait.request else never }
     thought = (sent.first_where(each => each.id == request) else never).thought
@@ -192,6 +195,25 @@ fn Model.skip(edit self, target: Target) -> SkipRefused? {
   none
 }
 
+fn Model.drop_next(edit self, session: Size) -> EventId {
+  if session >= @sessions.size { fail DropRefused.no_such_session }
+  left = @left_in(session)
+  dropped = left.first() else fail DropRefused.finished
+  for edit sent in @sent {
+    if sent.id.session == session { sent.is_slip_cleared = true }
+  }
+
+  for id in left {
+    request = @sessions[session][id.index].wait?.request
+    if id == dropped or (request is some(index) and @skipped.has(EventId { ..id, index })) {
+      @skipped.push(id)
+    }
+  }
+
+  if @left_in(session).first() is some(following) { @after_drops[following] = @reached() }
+  dropped
+}
+
 fn Model.status(self) -> Status {
   if @all_upcoming().is_empty() { return :finished }
   if @is_paused { return :paused }
@@ -227,6 +249,7 @@ type Action =
   | pause
   | resume
   | skip(Leap)
+  | drop_next(Few)
 
 fn take_action(edit replay: Replay<(Int, Int)>, edit model: Model, action: Action) {
   now = start + model.now * 1us
@@ -262,6 +285,18 @@ fn take_action(edit replay: Replay<(Int, Int)>, edit model: Model, action: Actio
       var refusal: SkipRefused? = none
       replay.skip_to(target, now) catch e { refusal = e }
       expect refusal == model.skip(target)
+    }
+    :drop_next(session) => {
+      expected = model.drop_next(session) catch refusal {
+        _ = replay.drop_next(session, now) catch e {
+          expect e == refusal
+          return
+        }
+
+        panic("a drop wasn't refused, though {refusal}")
+      }
+
+      expect replay.drop_next(session, now) == expected
     }
   }
 }
@@ -330,4 +365,21 @@ test "a replay agrees with the model through one skip after another" (
   }
 
   compare([session.map(((gap, mark)) => Drawn { gap, mark })], settings, tenths, actions)
+}
+
+// Generated actions seldom drop in a session that has slipped, or skip soon after a drop.
+test "a replay agrees with the model through one drop after another" (
+  session: [(Few, Mark?); 6],
+  settings: Settings,
+  tenths: Tenths,
+  rounds: [(Few, u8, Leap?); 5],
+) {
+  var actions = List<(Few, Action)>()
+  for (delay, back, leap) in rounds {
+    actions.extend([(delay, :answer(back)), (delay, :release(3)), (delay % 3, :drop_next(0))])
+    if leap is some(ahead) { actions.push((delay % 2, :skip(ahead))) }
+  }
+
+  events = session.map(((gap, mark)) => Drawn { gap, mark })
+  compare([events, events], settings, tenths, actions)
 }
