@@ -6,14 +6,15 @@
 //       live.play(Show, release => send(release.payload))
 //     }
 //
-// While it plays, other tasks can call `Show.pause()`, `Show.set_speed(2)`, `Show.skip_to(target)`
-// or `Show.report()`.
+// While it plays, other tasks can call `Show.pause()`, `Show.set_speed(2)`, `Show.skip_to(target)`,
+// `Show.drop_next(session)` or `Show.report()`.
 
 pub module
 
 import tasks
 import ./pace {
-  EventId, Plan, RecordedTime, Release, Replay, SessionReport, SkipRefused, Speed, Status, Target,
+  DropRefused, EventId, Plan, RecordedTime, Release, Replay, SessionReport, SkipRefused, Speed,
+  Status, Target,
 }
 
 pub port type Player<T: Owned + Copy> {
@@ -95,6 +96,13 @@ pub fn Player.resume(edit self) uses Clock, tasks {
 pub fn Player.skip_to(edit self, target: Target) fails SkipRefused uses Clock, tasks {
   @replay.skip_to(target, @now())
   @changed.wake_all()
+}
+
+// Drops as `Replay.drop_next` does. It doesn't start the clock, and sends in flight go on.
+pub fn Player.drop_next(edit self, session: Size) -> EventId fails DropRefused uses Clock, tasks {
+  id = @replay.drop_next(session, @now())
+  @changed.wake_all()
+  id
 }
 
 pub fn Player.recorded_time(self) -> RecordedTime? uses Clock, tasks {

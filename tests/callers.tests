@@ -1,5 +1,5 @@
-// What must hold of a player however many tasks or cores call `play` or skip, and whenever they
-// do.
+// What must hold of a player however many tasks or cores call `play`, skip or drop, and whenever
+// they do.
 
 import cores
 import pace { EventId, Plan }
@@ -7,7 +7,7 @@ import sim
 import tasks
 import pace/live
 import ./interruptions { stop_when }
-import ./recordings { DrawnSessions, Few, Leap, Settings, recording }
+import ./recordings { Cut, DrawnSessions, Few, Leap, Settings, recording }
 
 // Its times are in milliseconds.
 data Caller { delay: Few, send_takes: Few?, ending: Ending }
@@ -15,9 +15,9 @@ data Caller { delay: Few, send_takes: Few?, ending: Ending }
 type Ending = finish | cancel(Few) | stop(Few)
 
 locked port Show = live.Player<(Int, Int)>
-locked port Sends = Ledger { note_start, started, callers }
+locked port Sends = Ledger { note_start, started, callers, note_drop, dropped }
 
-type Ledger { starts: List<EventId> = [], senders: List<Int> = [] }
+type Ledger { starts: List<EventId> = [], senders: List<Int> = [], drops: List<EventId> = [] }
 
 fn Ledger.note_start(edit self, id: EventId, caller: Int) {
   @starts.push(id)
@@ -28,6 +28,10 @@ fn Ledger.started(self) -> List<EventId> { @starts }
 
 // Has an entry for each time that another caller began to send.
 fn Ledger.callers(self) -> List<Int> { @senders }
+
+fn Ledger.note_drop(edit self, id: EventId) { @drops.push(id) }
+
+fn Ledger.dropped(self) -> List<EventId> { @drops }
 
 fn call_play(number: Int, send_takes: Few?) {
   live.play(Show, release => {
@@ -77,27 +81,32 @@ test "whoever calls play, plays take turns, and a session's sends begin in order
   expect Set.of(Sends.callers()).size == Sends.callers().size
 }
 
-fn play_or_skip(number: Int, callers: [Caller], skips: [(Few, Leap)]) {
+fn play_or_cut(number: Int, callers: [Caller], cuts: [(Few, Cut)]) {
   if number < callers.size { return act(number, callers[number]) }
-  (delay, leap) = skips[number - callers.size]
+  (delay, cut) = cuts[number - callers.size]
   _ = tasks.sleep(delay * 1ms)
-  Show.skip_to(leap.target(Show.recorded_time())) catch _ {}
+  match cut {
+    :skip(leap) => Show.skip_to(leap.target(Show.recorded_time())) catch _ {}
+
+    // With two sessions to choose from, drops often meet in one.
+    :drop_next(session) => Sends.note_drop(Show.drop_next(session % 2)) catch _ {}
+  }
 }
 
-test "whoever skips while others play, each event is sent once after its request, or is counted" (
+fn check_cuts(
   drawn: DrawnSessions,
   settings: Settings,
-  callers: [Caller; 2],
-  skips: [(Few, Leap); 3],
+  callers: [Caller],
+  cuts: [(Few, Cut)],
   uses_cores: Bool,
-) with Sends = Ledger {} {
+) {
   sim.allow_panics(callers.size)
   sessions = recording(drawn)
   with Show = live.Player.new(Plan.new(sessions, settings.options()), 0.001) {
     simulate(only: [], () => if uses_cores {
-      cores.each(callers.size + skips.size, number => play_or_skip(number, callers, skips))
+      cores.each(callers.size + cuts.size, number => play_or_cut(number, callers, cuts))
     } else {
-      tasks.each_index(callers.size + skips.size, number => play_or_skip(number, callers, skips))
+      tasks.each_index(callers.size + cuts.size, number => play_or_cut(number, callers, cuts))
     })
 
     call_play(callers.size, none)
@@ -113,4 +122,27 @@ test "whoever skips while others play, each event is sent once after its request
       }
     }
   }
+}
+
+test "whoever skips while others play, each event is sent once after its request, or is counted" (
+  drawn: DrawnSessions,
+  settings: Settings,
+  callers: [Caller; 2],
+  skips: [(Few, Leap); 3],
+  uses_cores: Bool,
+) with Sends = Ledger {} {
+  cuts = skips.map(((delay, leap)) => (delay, Cut.skip(leap)))
+  check_cuts(drawn, settings, callers, cuts, uses_cores)
+}
+
+test "whoever drops while others play or skip, no event is dropped twice, or dropped and sent" (
+  drawn: DrawnSessions,
+  settings: Settings,
+  callers: [Caller; 2],
+  cuts: [(Few, Cut); 4],
+  uses_cores: Bool,
+) with Sends = Ledger {} {
+  check_cuts(drawn, settings, callers, cuts, uses_cores)
+  ids = Sends.started() + Sends.dropped()
+  expect Set.of(ids).size == ids.size
 }

@@ -1,7 +1,7 @@
 // What must never happen, judged only by what comes out of a replay and when.
 
 import pace { Event, EventId, Lateness, Plan, Replay }
-import ./recordings { DrawnSessions, Few, Leap, Settings, Tenths, recording, speed_of, start }
+import ./recordings { Cut, DrawnSessions, Few, Leap, Settings, Tenths, recording, speed_of, start }
 
 data Seen { id: EventId, at: MonotonicTime, answered: MonotonicTime, lateness: Lateness }
 
@@ -142,8 +142,6 @@ fn drop_next(
 
   id
 }
-
-type Cut = skip(Leap) | drop_next(Few)
 
 // Plays to the end, and makes each cut some microseconds after the one before.
 fn check_cuts(

@@ -51,6 +51,9 @@ pub fn recording(sessions: DrawnSessions) -> List<List<Event<(Int, Int)>>> {
 // A skip's target is given from where the replay is, so that most are accepted.
 pub data Leap { micros: Offset, laps: Hop, whole_sessions: Bool }
 
+// The two ways to get past an event without releasing it.
+pub type Cut = skip(Leap) | drop_next(Few)
+
 pub type Offset = Int where -2 <= it <= 12
 pub type Hop = Int where -1 <= it <= 6
 
