@@ -1,5 +1,5 @@
 // Plays a large recording by hand, and a smaller one on the real clock, and checks that each
-// session's events all come out in order. It also skips through the large one.
+// session's events all come out in order. It also skips and drops through the large one.
 
 import pace { Event, EventId, Options, Plan, Replay, Target, Wait }
 import tasks
@@ -73,6 +73,32 @@ fn skip_to_lap(sessions: Size, events: Size, lap: Size) {
   }
 }
 
+// No response ever comes. Each session's first event is dropped while it's scheduled, and each
+// marked one once it's waiting.
+fn drop_when_stalled(sessions: Size, events: Size) {
+  var now = Clock.monotonic()
+  var replay = Replay.new(Plan.new(recording(sessions, events)), now)
+  planned = Clock.monotonic()
+  for session in 0..sessions { _ = replay.drop_next(session, now) }
+  dropped = Clock.monotonic()
+  while replay.status() is not :finished {
+    if replay.status() is :due(time) {
+      now = time
+      _ = replay.next(now) else panic("the status said that an event was due")
+    } else {
+      for session in 0..sessions { _ = replay.drop_next(session, now) }
+    }
+  }
+
+  if replay.report(now).any(row => row.released != events / 2 or row.skipped != events / 2) {
+    panic("a drop lost an event, or miscounted")
+  }
+
+  Console.print(
+    "dropped {sessions} in {dropped - planned}, and got to the end in {Clock.monotonic() - dropped}"
+  )
+}
+
 fn play_live(sessions: Size, events: Size) {
   began = Clock.monotonic()
   with Show = live.Player.new(Plan.new(recording(sessions, events)), speed: 200),
@@ -92,5 +118,6 @@ fn main() {
   play_by_hand(10_000, 100)
   skip_to_lap(10_000, 100, 0)
   skip_to_lap(10_000, 100, 1_000_000_000_000)
+  drop_when_stalled(10_000, 100)
   play_live(2000, 10)
 }
