@@ -164,12 +164,40 @@ pub fn Lineup.skip(edit self, target: Target, distance: Reached) {
 pub fn Lineup.drop_next(edit self, number: Size, reached: Reached) -> EventId {
   require number < @sessions.size and not @sessions[number].is_finished()
 
+  spec was = old @sessions[number]
+  claim result == EventId { session: number, index: was.index(), lap: was.lap }
+  claim @sessions.size == old @sessions.size and @sessions[number].follows_drop(was, reached)
+  claim every other, session in @sessions {
+    other == number or identical(session, (old @sessions)[other])
+  }
+
   edit session = @sessions[number]
   id = EventId { session: number, index: session.index(), lap: session.lap }
-  if session.turn() is not none { @queue.retain(entry => entry.session != number, comes_first) }
+  if session.turn() is not none { withdraw(edit @queue, number) }
+
+  // The queue now lists every session but this one.
+  prove @queue.items().count(entry => entry.session == number) == 0
+  prove every entry in @queue.items() {
+    entry.session != number
+      and entry.session < @sessions.size
+      and @sessions[entry.session].turn()?.due == entry.due
+  }
+
+  prove every other, each in @sessions {
+    other == number
+      or @queue.items().count(entry => entry.session == other)
+        == if each.turn() is none { 0 } else { 1 }
+  }
+
   session.drop_next(reached)
   if session.is_finished() { @unfinished -= 1 }
   enqueue(edit @queue, session, number)
+  prove @queue.items().count(entry => entry.session == number)
+    == if session.turn() is none { 0 } else { 1 }
+  prove every other, each in @sessions {
+    other == number or identical(each, (old @sessions)[other])
+  }
+
   id
 }
 
@@ -186,6 +214,22 @@ fn dequeue(edit queue: Heap<Entry>) -> Entry {
   }
 
   queue.pop(comes_first) else never
+}
+
+// This takes a pass over the queue. Keeping each entry's place would slow every release instead.
+fn withdraw(edit queue: Heap<Entry>, number: Size) {
+  claim if is_heap((old queue).items(), comes_first) { is_heap(queue.items(), comes_first) }
+  claim every entry in queue.items() { (old queue).items().has(entry) }
+  claim every other: Int {
+    queue.items().count(entry => entry.session == other)
+      == if other == number {
+        0
+      } else {
+        (old queue).items().count(entry => entry.session == other)
+      }
+  }
+
+  queue.retain(entry => entry.session != number, comes_first)
 }
 
 fn enqueue(edit queue: Heap<Entry>, session: Session, number: Size) {

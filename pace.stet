@@ -128,24 +128,26 @@ pub type Replay<T: Owned> {
   // No response is in its future.
   claim @lineup.has_responses_by(@reached())
 
-  // Only `next` releases anything, and only `skip_to` skips anything.
+  // Only `next` releases anything, and only `skip_to` and `drop_next` skip anything.
   claim every pub method except [next] {
     @worst == old @worst and every number, session in old @lineup.sessions {
       @lineup.sessions[number].released == session.released
     }
   }
 
-  claim every pub method except [skip_to] {
+  claim every pub method except [skip_to, drop_next] {
     every number, session in old @lineup.sessions {
       @lineup.sessions[number].skipped == session.skipped
     }
   }
 
-  claim every pub method except [next, skip_to] {
+  claim every pub method except [next, skip_to, drop_next] {
     every id: EventId { @has_settled(id) == (old self).has_settled(id) }
   }
 
-  claim every pub method except [next, respond, skip_to] { identical(@lineup, old @lineup) }
+  claim every pub method except [next, respond, skip_to, drop_next] {
+    identical(@lineup, old @lineup)
+  }
 
   claim every pub method except [pause, resume] { @watch.is_paused == old @watch.is_paused }
   claim every pub method except [set_speed, skip_to] { identical(@tempo, old @tempo) }
@@ -182,7 +184,7 @@ pub fn Replay.new(take plan: Plan<T>, start: MonotonicTime, speed: Speed = 1) ->
   claim identical(result.plan, plan) and result.speed() == speed and not result.watch.is_paused
   claim result.watch.now == start and result.reached() == 0 and result.live_time_of(0) == start
   claim every id: EventId { not result.has_settled(id) }
-  claim every session in result.lineup.sessions { session.last is none }
+  claim every session in result.lineup.sessions { session.last is none and session.dropped_at == 0 }
   claim every worst in result.worst { worst.original == 0s and worst.slipped == 0s }
 
   Replay {
@@ -251,7 +253,7 @@ pub fn Replay.next<T: Owned + Copy>(edit self, now: MonotonicTime) -> Release<T>
   }
 
   // The original plan is where the recording has this event. The slipped one is the first chance
-  // that its session's rules give it, and only a slow response makes that later.
+  // that its session's rules give it, and only a slow response or a drop makes that later.
   claim if result is some(release) {
     session = before[release.id.session]
     session.turn() is some(turn)
@@ -334,10 +336,12 @@ pub fn Replay.respond(edit self, id: EventId, now: MonotonicTime) fails NotRelea
   // It stands in for no other event's response, and leaves the slip that's being carried alone.
   claim if succeeds {
     (was, session) = ((old @lineup.sessions)[id.session], @lineup.sessions[id.session])
-    identical(session.last, was.last) and every index, response in was.responses {
-      (index == id.index and was.lap == id.lap and not was.has_skipped(index))
-        or session.responses.get(index) == some(response)
-    }
+    identical(session.last, was.last)
+      and session.dropped_at == was.dropped_at
+      and every index, response in was.responses {
+        (index == id.index and was.lap == id.lap and not was.has_skipped(index))
+          or session.responses.get(index) == some(response)
+      }
   }
 
   if not @lineup.has_settled(id) { fail NotReleased { id } }
@@ -539,6 +543,75 @@ pub fn Replay.skip_to(edit self, target: Target, now: MonotonicTime) fails SkipR
 // the following event is due at its place in the original plan, or now if that has passed. If it's
 // marked, it still waits for its response and its think time. A paused replay stays paused.
 pub fn Replay.drop_next(edit self, session: Size, now: MonotonicTime) -> EventId fails DropRefused {
+  claim never panics except [count_overflowed]
+  claim terminates
+
+  spec before = old @lineup.sessions
+
+  // It's refused just for these reasons, and then nothing changes.
+  claim if session >= @plan.events.size {
+    fails :no_such_session
+  } else if before[session].is_finished() {
+    fails :finished
+  } else {
+    succeeds
+  }
+
+  claim if fails { identical(self, old self) }
+  claim if succeeds { @watch.now == max(old @watch.now, now) }
+
+  // It names the session's first event that hadn't come out or been skipped. That's now settled, so
+  // `next` never returns it.
+  claim if succeeds {
+    result.session == session
+      and @includes(result)
+      and not (old self).has_settled(result)
+      and @has_settled(result)
+  }
+
+  claim if succeeds {
+    every id: EventId {
+      if id.session == session
+          and @includes(id)
+          and (id.lap, id.index) < (result.lap, result.index) {
+        (old self).has_settled(id)
+      }
+    }
+  }
+
+  // It skips just that event and those that hang on it, and the session goes on from now with no
+  // slip carried. No response is made up or moved.
+  claim if succeeds {
+    @lineup.sessions[session].follows_drop(before[session], @reached())
+  }
+
+  // An unmarked event that follows is due at its place in the original plan, or now if that has
+  // passed.
+  claim if succeeds and not @lineup.sessions[session].is_finished() {
+    after = @lineup.sessions[session]
+    following = EventId { session, index: after.index(), lap: after.lap }
+    if @plan.events[session][following.index].wait is none {
+      after.turn() is some(turn) and turn.due == max(@place_of(following), @reached())
+    }
+  }
+
+  // It never leaves the session overdue, or waiting for the response to an event that wasn't sent.
+  claim if succeeds and not @lineup.sessions[session].is_finished() {
+    after = @lineup.sessions[session]
+    if after.turn() is some(turn) {
+      turn.due >= @reached()
+    } else {
+      after.steps[after.index()].dependency is some(on)
+        and on.request < after.index()
+        and not after.has_skipped(on.request)
+    }
+  }
+
+  // It changes no other session.
+  claim every number, was in before {
+    number == session or identical(@lineup.sessions[number], was)
+  }
+
   if session >= @lineup.sessions.size { fail :no_such_session }
   if @lineup.sessions[session].is_finished() { fail :finished }
   @watch.advance(now)

@@ -188,6 +188,8 @@ fn skips_after(target: Target, steps: [Step], skips: [Bool], next: Size) -> List
 pub fn Session.drop_next(edit self, reached: Reached) {
   require not @is_finished()
 
+  claim @follows_drop(old self, reached)
+
   @last = none
   @dropped_at = reached
   @skips.grow_to(@steps.size, false)
@@ -199,9 +201,21 @@ pub fn Session.drop_next(edit self, reached: Reached) {
 // Skips an event, and each one that would be left waiting for a response that can't come. Returns
 // how many that is.
 fn skip_chain(edit skips: [Bool], steps: [Step], first: Size) -> Int {
+  proved require first < steps.size and skips.size == steps.size and not skips[first]
+  proved require asks_only_earlier(steps) and skips_whole_chains(skips, steps)
+
+  claim every index, was in old skips { skips[index] == (was or hangs_on(steps, first, index)) }
+  claim result >= 1 and settled_count(skips, first) == settled_count(old skips, first) + result
+
   skips[first] = true
   var count = 1
   for index in first + 1..steps.size {
+    invariant every i, was in old skips {
+      skips[i] == (was or (i < index and hangs_on(steps, first, i)))
+    }
+
+    invariant settled_count(skips, first) == settled_count(old skips, first) + count
+
     if steps[index].dependency is some(on) and skips[on.request] and not skips[index] {
       skips[index] = true
       count += 1
@@ -318,6 +332,7 @@ pub spec fn Session.follows_skip(self, before: Session, target: Target, distance
     and @laps == before.laps
     and @released == before.released
     and @last == (if before.is_finished() { before.last } else { none })
+    and (before.is_finished() or @dropped_at == 0)
     and @keeps_waits_of(before, distance)
     and (every index in 0..@steps.size {
       @has_skipped(index)
@@ -331,6 +346,42 @@ pub spec fn Session.follows_skip(self, before: Session, target: Target, distance
       every index in 0..@steps.size {
         @has_settled(lap, index)
           == (before.has_settled(lap, index) or before.loses(target, lap, index))
+      }
+    }
+}
+
+// Whether an event is `first`, or waits for it through a chain of marks.
+spec fn hangs_on(steps: [Step], first: Int, index: Int) -> Bool {
+  decreases index
+
+  claim if result { index >= first }
+
+  step = steps.get(index) else return false
+  index == first
+    or (step.dependency is some(on) and on.request < index and hangs_on(steps, first, on.request))
+}
+
+// Whether a drop settles an event, if it isn't settled yet.
+pub spec fn Session.drops(self, lap: Int, index: Int) -> Bool {
+  lap == @lap and hangs_on(@steps.value, @responses.size, index)
+}
+
+// Whether this session is what a drop at a position leaves of `before`.
+pub spec fn Session.follows_drop(self, before: Session, reached: Int) -> Bool {
+  identical(@steps, before.steps)
+    and @laps == before.laps
+    and @released == before.released
+    and @skipped > before.skipped
+    and @last is none
+    and @dropped_at == reached
+    and @keeps_waits_of(before, 0)
+    and (every index in 0..@steps.size {
+      @has_skipped(index)
+        == (@lap == before.lap and (before.has_skipped(index) or before.drops(@lap, index)))
+    })
+    and every lap: Size {
+      every index in 0..@steps.size {
+        @has_settled(lap, index) == (before.has_settled(lap, index) or before.drops(lap, index))
       }
     }
 }
@@ -406,9 +457,10 @@ spec fn Session.previous_place(self) -> Position? {
 }
 
 // Whether a position is far enough from the last event's turn: `lap_gap` at the start of a lap, and
-// the plan's own distance for an event that isn't marked.
+// the plan's own distance for an event that isn't marked. After a drop, it just can't be before
+// that.
 spec fn Session.leaves_room(self, position: Int) -> Bool {
-  last = @last else return true
+  last = @last else return @dropped_at <= position
   step = @steps.get(@responses.size) else return false
   if @responses.size == 0 { return last.due + @laps.gap.micros() * 1_000_000 <= position }
   room = if step.dependency is none { @laps.position(@lap, step.offset) - last.planned } else { 0 }
@@ -430,9 +482,10 @@ spec fn Session.response_delay(self) -> Int {
   max(0, response - @laps.position(@lap, step.offset - on.think))
 }
 
-// Whether a turn has slipped no more than the last one had, or than its own response was slow. So a
-// session whose responses are all on time never slips.
+// Whether a turn has slipped no more than the last one had, than its own response was slow, or than
+// a drop came after its place. So without drops, a session whose responses are all on time never
+// slips.
 pub spec fn Session.explains_slip(self, turn: Turn) -> Bool {
-  carried = if @last is some(last) { last.due - last.planned } else { 0 }
+  carried = if @last is some(last) { last.due - last.planned } else { @dropped_at - turn.planned }
   turn.due - turn.planned <= max(carried, @response_delay())
 }
