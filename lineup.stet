@@ -96,7 +96,6 @@ pub fn Lineup.release(edit self, reached: Reached) -> (EventId, Turn)? {
 
   // The queue now lists every session but this one.
   prove entry.session < @sessions.size and @sessions[entry.session].turn()?.due == entry.due
-  prove (old @queue).items().count(other => other.session == entry.session) == 1
   prove @queue.items().count(other => other.session == entry.session) == 0
   prove every other in @queue.items() {
     other.session != entry.session

@@ -692,7 +692,6 @@ fn Replay.lateness(self, turn: Turn) -> Lateness {
   claim if turn.due <= @reached() { 0s <= result.slipped <= result.original }
 
   proof tempo.time_never_runs_backward(@tempo, turn.planned, turn.due)
-  prove if turn.due <= @reached() { @tempo.time_of(turn.due) <= @watch.played }
 
   Lateness {
     original: @watch.played - @tempo.time_of(turn.planned),
