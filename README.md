@@ -33,12 +33,12 @@ fn main() {
 ```
 The server was recorded answering in 1s, which is 100ms at this speed. It now takes 500ms, so Ann slips by about 400ms, and Bob stays on plan.
 
-While it plays, other tasks can call `Show.pause()`, `resume()`, `set_speed(0.5)`, `skip_to(target)`, `recorded_time()`, `status()` and `report()`. To stop early, cancel `play`, as with `tasks.within`. Each event gets a task, with no limit on how many, so give your requests a timeout. The tasks share one core, so a `send` that computes or blocks for long holds up every session. demo/main.stet is a longer example.
+While it plays, other tasks can call `Show.pause()`, `resume()`, `set_speed(0.5)`, `skip_to(target)`, `drop_next(session)`, `recorded_time()`, `status()` and `report()`. To stop early, cancel `play`, as with `tasks.within`. Each event gets a task, with no limit on how many, so give your requests a timeout. The tasks share one core, so a `send` that computes or blocks for long holds up every session. demo/main.stet is a longer example.
 
 A player has one `play` at a time. Another call, from any task or core, fails at once with `AlreadyPlaying` and changes nothing. A `play` is running until it returns, fails or is stopped from outside, which includes its wait for its last sends. After that, the next one carries on with the rest.
 
 The player's clock runs only during `play`. It stands until the first call, and again from a cancel or a panic in a `send`, even while other sends are still to return. That time counts as a pause does: it's never lateness or slip, and `status` says `:paused` unless the replay is finished. Your own `pause` is separate, and lasts until your `resume`. There are two limits:
-- A `play` that's stopped from outside, as by a panic beside it, can't note the time. Its clock may stand from any time between the last send that it began and the stop, so `recorded_time` may then give an earlier time than it did just before. A skip is never undone.
+- A `play` that's stopped from outside, as by a panic beside it, can't note the time. Its clock may stand from any time between the last send that it began and the stop, so `recorded_time` may then give an earlier time than it did just before. A skip or a drop is never undone.
 - While a `send` computes or blocks, `play` can't notice a cancel or another send's panic, so the clock stands only once that `send` waits or returns. A deadline, as from `tasks.within`, is known in advance, so the clock stands from it even then.
 
 ## Driving it yourself
@@ -80,6 +80,7 @@ fn main() {
 | `status()` | Returns `:due(time)`, `:waiting` for responses, `:paused` or `:finished`. |
 | `set_speed(speed, now)`, `pause(now)`, `resume(now)` | Change the pace from now on. |
 | `skip_to(target, now)` | Skips ahead to a recorded time, as described below. |
+| `drop_next(session, now)` | Drops one session's next event, as described below. |
 | `recorded_time(now)` | Gives the lap and recorded time that the original plan has reached. |
 | `report(now)` | Gives each session's state, events released and skipped, slip and worst lateness. |
 | `live_time(recorded, lap)` | Maps a recorded time to live time, by the original plan. |
@@ -133,6 +134,8 @@ The replay jumps to where the original plan has the target, and goes on at the s
 
 All the time that's jumped over maps to the live time of the point that the replay jumped from. Carried slip is cleared, so each session's next event is due at its place in the original plan, and after that "the event before" is the session's last release. Skipped time isn't think time, though. A marked event that's kept still waits for its response and its whole think time, and any delay from that is slip. A response to a skipped event is ignored.
 
+A session that a skip finishes reports a slip of 0s. One that had already finished keeps its figure.
+
 A skip that's refused changes nothing. It fails with the first `SkipRefused` that applies:
 
 | Failure | When |
@@ -147,6 +150,39 @@ With `live`, any task can skip or ask, whether or not anything is playing. A ski
 
 A skip makes one pass over the recording, however many laps it jumps. That takes 10 to 50ms for a million events, during which a player releases nothing.
 
+## Dropping an event
+One lost response stalls its session. `drop_next` gets it going again, and leaves the other sessions and the original plan alone:
+```stet
+import local/pace { Event, Plan, Replay, Wait }
+
+fn main() {
+  noon = Moment.from_seconds(1_800_014_400)
+  ann: List<Event<Text>> = [
+    Event { at: noon, payload: "search" },
+    Event { at: noon + 10s, payload: "buy", wait: Wait { think: 8s } },
+    Event { at: noon + 12s, payload: "leave" },
+  ]
+
+  start = Clock.monotonic()
+  var replay = Replay.new(Plan.new([ann]), start)
+  _ = replay.next(start)  // "search" is never answered.
+  id = replay.drop_next(0, start + 30s)
+  Console.print("dropped {ann[id.index].payload} of lap {id.lap}")  // buy of lap 0
+  if replay.next(start + 30s) is some(release) {
+    Console.print("{release.payload} slipped {release.lateness.slip()}")  // leave slipped 18s
+  }
+}
+```
+It drops the session's next event, whether that's waiting, overdue or not yet due, and returns its `EventId`. From then on it's a skipped event: it's never released, the report counts it, a response to it is ignored, and a later skip with `whole_sessions` takes it as a skipped event of its lap. As with a skip, each marked event whose request is dropped is skipped too, and so on down the chain. So `skipped` may grow by more than one.
+
+Carried slip is cleared, and worst lateness is kept. The following event, in that lap or the next, is due at its place in the original plan, or at once if that has passed. If it's marked, it still waits for its response and its think time. Any delay is slip, and from there the rules under "The plan" go on. A session that a drop finishes reports a slip of 0s, and a paused replay stays paused.
+
+A drop that's refused changes nothing. It fails with a `DropRefused`, which is `:no_such_session`, or `:finished` if the session has no event left.
+
+With `live`, any task can drop, whether or not anything is playing. A drop takes effect at once, but doesn't start the player's clock. Sends in flight go on, and `play` still waits for them.
+
+A drop makes one pass over the rest of the session's lap, which takes about 0.2ms for 100,000 events. Unless the session was waiting, it also makes one over the sessions, which takes about 0.03ms for 10,000.
+
 ## What's proved
 Of a `Plan`:
 - It has every event, with its payload and its mark. A recording is refused if its times go backward or a mark is impossible, and the failure names an event with that fault. The only other refusal is an endless loop that takes no time.
@@ -156,21 +192,22 @@ Of a `Plan`:
 Of a `Replay`:
 - **Order.** It starts with nothing released. Each release is the first event of its session that has neither come out nor been skipped, with that event's payload, and never one whose request was skipped. Each event that has come out or been skipped is counted once, as the one or the other. It's `:finished` just when that's every event of every lap.
 - **Never early.** Nothing is released during a pause, ahead of the original plan, or before its response plus its scaled think time.
-- **Never held too long.** An event is due at the first time that the rules under "The plan" and "Skipping ahead" allow. `next` returns the most overdue event whenever one is due, unless the replay is paused or `now` is out of date, and `status` says exactly when that will be.
-- **Slip.** In recorded time, an event slips no more than the one before it did, or than its own response came late. A skip counts as making the responses that had come later by the time that it jumps. So without skips, a session whose responses all come by their time in the original plan never slips. Live times are rounded up to a microsecond, which can make a response that much late. A response or a release changes no other session.
+- **Never held too long.** An event is due at the first time that the rules under "The plan", "Skipping ahead" and "Dropping an event" allow. `next` returns the most overdue event whenever one is due, unless the replay is paused or `now` is out of date, and `status` says exactly when that will be.
+- **Slip.** In recorded time, an event slips no more than the one before it did, or than its own response came late. A skip counts as making the responses that had come later by the time that it jumps. After a drop, the time by which the drop came after the following event's place stands for the slip before it. So without skips or drops, a session whose responses all come by their time in the original plan never slips. Live times are rounded up to a microsecond, which can make a response that much late. A response or a release changes no other session.
 - **Time.** The first event is mapped to `start`. Apart from skips, the replay moves forward at its speed and stands still in a pause. It never goes back. `live_time` gives the time at which it gets to a recorded time, and never runs backward, within a lap or from one to the next. No call changes it for what has been played, and only a change of pace or a skip does for what hasn't.
 - **Lateness.** A release's lateness is the unpaused time since it was due in each plan. The two differ by its slip, and 0 ≤ `slipped` ≤ `original`. `report` gives each session's own state, counts, slip and worst lateness.
 - **Skips.** A skip is refused just for the three reasons above, in that order, and then changes nothing. Otherwise it lands on the target's place, skips just the events listed above, clears carried slip and leaves nothing overdue. It makes up no response, and adds nothing to the time that a session has been thinking. What's jumped over has the live time of the point that it jumped from.
+- **Drops.** A drop is refused just for the two reasons above, and then changes nothing. Otherwise it names the session's first event that had neither come out nor been skipped, and skips just that one and its chain. So they're never released, and each is counted once. It clears carried slip, makes up no response, and leaves the session neither overdue nor waiting on a skipped request. It changes no other session, no worst lateness, no pause and no time in the original plan.
 - **Where it is.** The original plan has reached the time that `recorded_time` gives, and no later lap. Short of the lap's end, it has reached no later time either.
 
 `Plan.new` and every call on a `Replay` come to an end without a panic.
 
 Where the proofs stop:
-- A session's counts of laps and releases are checked at run time. `next` panics if one overflows, which takes 2^55 releases or more, even after the farthest skip. Running out of memory isn't covered.
+- A session's counts of laps and events are checked at run time. `next` or `drop_next` panics if one overflows, which takes 2^55 events or more released or dropped, even after the farthest skip. Running out of memory isn't covered.
 - `status` gives the distant future for a time beyond the clock's range, and nothing says that the event is due even then.
 - They're checked for payloads of Int, and most of them for Text too. The code never looks inside a payload.
 - That `recorded_time` stops at a lap's last event, and is none just when there are no events, is only tested.
 - The order of different sessions' events that are due together is only tested.
-- All of `live` is only tested: by examples, by simulation with panics, cancels and skips, and on the real clock. There one session has to finish, and keep to time, while 20,000 others wait for their responses, a release has to cost about as much CPU time with 50,000 sends in flight as with one, and events have to come as promptly as the machine's timer allows.
+- All of `live` is only tested: by examples, by simulation with panics, cancels, skips and drops, and on the real clock. There one session has to finish, and keep to time, while 20,000 others wait for their responses, a release has to cost about as much CPU time with 50,000 sends in flight as with one, and events have to come as promptly as the machine's timer allows.
 
-A whole replay, with skips, is also tested against a model that counts every microsecond. The claims are at the top of each function and below each type, with more in plan_rules.stet and pace_rules.stet. `stet prove --list-claims` prints them, and `stet doc pace.stet --code` prints the code without them.
+A whole replay, with skips and drops, is also tested against a model that counts every microsecond. The claims are at the top of each function and below each type, with more in plan_rules.stet and pace_rules.stet. `stet prove --list-claims` prints them, and `stet doc pace.stet --code` prints the code without them.
