@@ -184,30 +184,35 @@ With `live`, any task can drop, whether or not anything is playing. A drop takes
 A drop makes one pass over the rest of the session's lap, which takes about 0.2ms for 100,000 events. Unless the session was waiting, it also makes one over the sessions, which takes about 0.03ms for 10,000.
 
 ## What's proved
+The proofs cover `Plan` and `Replay`. The player in `live` is only tested.
+
 Of a `Plan`:
 - It has every event, with its payload and its mark. A recording is refused if its times go backward or a mark is impossible, and the failure names an event with that fault. The only other refusal is an endless loop that takes no time.
 - Only silence is shortened, and just what's beyond `max_silence` goes. A lap runs from the first event to the last.
 - A recorded wait for a response is never cut. A think time is cut only with `shortens_think_times`, and never to less than `max_silence`.
 
 Of a `Replay`:
-- **Order.** It starts with nothing released. Each release is the first event of its session that has neither come out nor been skipped, with that event's payload, and never one whose request was skipped. Each event that has come out or been skipped is counted once, as the one or the other. It's `:finished` just when that's every event of every lap.
+- **Order.** It starts with nothing released. Each release is the first event of its session that has neither come out nor been skipped, with that event's payload, and never one whose request was skipped. Each event that's released or skipped is counted once, as the one or the other. The replay is `:finished` just when no lap has an event left.
 - **Never early.** Nothing is released during a pause, ahead of the original plan, or before its response plus its scaled think time.
-- **Never held too long.** An event is due at the first time that the rules under "The plan", "Skipping ahead" and "Dropping an event" allow. `next` returns the most overdue event whenever one is due, unless the replay is paused or `now` is out of date, and `status` says exactly when that will be.
-- **Slip.** In recorded time, an event slips no more than the one before it did, or than its own response came late. A skip counts as making the responses that had come later by the time that it jumps. After a drop, the time by which the drop came after the following event's place stands for the slip before it. So without skips or drops, a session whose responses all come by their time in the original plan never slips. Live times are rounded up to a microsecond, which can make a response that much late. A response or a release changes no other session.
-- **Time.** The first event is mapped to `start`. Apart from skips, the replay moves forward at its speed and stands still in a pause. It never goes back. `live_time` gives the time at which it gets to a recorded time, and never runs backward, within a lap or from one to the next. No call changes it for what has been played, and only a change of pace or a skip does for what hasn't.
+- **Never held too long.** An event is due at the first time that the rules under "The plan", "Skipping ahead" and "Dropping an event" allow. Whenever events are due, `next` returns the one that has been due longest, unless the replay is paused or `now` is older than an earlier call's. `status` says exactly when the next is due.
+- **Slip.** A response or a release changes no other session. Without skips or drops, a session never slips if each response comes by its time in the original plan. Live times are rounded up to a microsecond, which can make a response that much late. In recorded time, an event's slip is at most the larger of:
+  - the slip of the event before it or, after a drop, how far the replay was past this event's place in the plan when the drop came
+  - how late its own response came, counting any time that has been skipped since as more lateness.
+- **Time.** The first event is mapped to `start`. Apart from skips, the replay moves forward at its speed and stands still in a pause. It never goes back. `live_time` gives the time at which it gets to a recorded time, and never runs backward, within a lap or from one to the next. What has been played keeps its live time. Only a change of speed, a pause, a resume or a skip moves what's still to come.
 - **Lateness.** A release's lateness is the unpaused time since it was due in each plan. The two differ by its slip, and 0 ≤ `slipped` ≤ `original`. `report` gives each session's own state, counts, slip and worst lateness.
-- **Skips.** A skip is refused just for the three reasons above, in that order, and then changes nothing. Otherwise it lands on the target's place, skips just the events listed above, clears carried slip and leaves nothing overdue. It makes up no response, and adds nothing to the time that a session has been thinking. What's jumped over has the live time of the point that it jumped from.
-- **Drops.** A drop is refused just for the two reasons above, and then changes nothing. Otherwise it names the session's first event that had neither come out nor been skipped, and skips just that one and its chain. So they're never released, and each is counted once. It clears carried slip, makes up no response, and leaves the session neither overdue nor waiting on a skipped request. It changes no other session, no worst lateness, no pause and no time in the original plan.
-- **Where it is.** The original plan has reached the time that `recorded_time` gives, and no later lap. Short of the lap's end, it has reached no later time either.
+- **Skips.** A skip is refused just for the three reasons under "Skipping ahead", in that order, and then changes nothing. Otherwise it lands on the target's place, skips just the events listed there, clears carried slip and leaves nothing overdue. It makes up no response, and adds nothing to the time that a session has been thinking. What's jumped over has the live time of the point that it jumped from.
+- **Drops.** A drop is refused just when there's no such session or it's finished, and then changes nothing. Otherwise it names the session's first event that had neither come out nor been skipped, and skips just that one and those that wait for it, directly or through others. So they're never released, and each is counted once. It clears carried slip, makes up no response, and leaves the session neither overdue nor waiting on a skipped request. It changes no other session, no worst lateness, no pause and no time in the original plan.
+- **Where it is.** When `recorded_time` answers, the original plan has reached that lap and time. It has reached no later lap and, short of the lap's end, no later time.
 
-`Plan.new` and every call on a `Replay` come to an end without a panic.
+`Plan.new` and every call on a `Replay` come to an end without a panic, unless a count overflows or memory runs out.
 
 Where the proofs stop:
-- A session's counts of laps and events are checked at run time. `next` or `drop_next` panics if one overflows, which takes 2^55 events or more released or dropped, even after the farthest skip. Running out of memory isn't covered.
-- `status` gives the distant future for a time beyond the clock's range, and nothing says that the event is due even then.
-- They're checked for payloads of Int, and most of them for Text too. The code never looks inside a payload.
+- `next` and `drop_next` check a session's counts of laps and events on every call, and panic if one overflows. That should take at least 2^55 events released or dropped, even after the farthest skip, but the figure isn't proved.
+- `status` gives the distant future for an event that's due beyond the clock's range, and `next` may not release it even then.
+- The proofs are checked for payloads of Int, and most of them for Text too. The code never looks inside a payload.
 - That `recorded_time` stops at a lap's last event, and is none just when there are no events, is only tested.
 - The order of different sessions' events that are due together is only tested.
-- All of `live` is only tested: by examples, by simulation with panics, cancels, skips and drops, and on the real clock. There one session has to finish, and keep to time, while 20,000 others wait for their responses, a release has to cost about as much CPU time with 50,000 sends in flight as with one, and events have to come as promptly as the machine's timer allows.
+
+`live` is tested by examples, by simulation with panics, cancels, skips and drops, and on the real clock. There one session has to finish, and keep to time, while 20,000 others wait for their responses, a release has to cost about as much CPU time with 50,000 sends in flight as with one, and events have to come as promptly as the machine's timer allows.
 
 A whole replay, with skips and drops, is also tested against a model that counts every microsecond. The claims are at the top of each function and below each type, with more in plan_rules.stet and pace_rules.stet. `stet prove --list-claims` prints them, and `stet doc pace.stet --code` prints the code without them.
