@@ -1,0 +1,73 @@
+// Checks that every event is sent once, in its session's order, when the sends in flight fill the
+// process's memory. A test can't do this job, since it has no memory limit.
+
+import pace { Event, EventId, Options, Plan }
+import tasks
+import pace/live
+
+// Each session plays its events for some laps, `spacing` apart, and each send `takes` a time.
+pub data Load {
+  payload_bytes: Size,
+  sessions: Size = 1,
+  events: Size = 1,
+  laps: Size,
+  spacing: Duration,
+  takes: Duration,
+}
+
+shared port Show = live.Player<Text>
+shared port Sends = Ledger { note_start, begun }
+
+// Its room is set aside in advance, so that a send needs no memory to say that it began.
+type Ledger { load: Load, counts: List<Int> }
+
+fn Ledger.new(load: Load) -> Ledger { Ledger { load, counts: List.filled(load.sessions, 0) } }
+
+fn Ledger.place_of(self, id: EventId) -> Int { id.lap * @load.events + id.index }
+
+fn Ledger.note_start(edit self, id: EventId) {
+  if @place_of(id) != @counts[id.session] { panic("an event was lost, repeated or out of order") }
+  @counts[id.session] += 1
+}
+
+fn Ledger.begun(self, session: Size) -> Int { @counts[session] }
+
+fn plan_for(load: Load) -> Plan<Text> {
+  events = List.filled_by(load.events, index => Event {
+    at: Moment.epoch() + index * load.spacing,
+    payload: "x".repeat(load.payload_bytes),
+  })
+
+  options = Options { repeat: :times(load.laps), lap_gap: load.spacing }
+  Plan.new(List.filled(load.sessions, events), options)
+}
+
+fn play_to_the_end(load: Load) {
+  while Show.status() is not :finished {
+    live.play(Show, release => {
+      Sends.note_start(release.id)
+      _ = tasks.sleep(load.takes)
+    }) catch _ {}
+
+    for session, row in Show.report() {
+      if row.released != Sends.begun(session) or row.skipped != 0 {
+        panic("the report counts an event that wasn't sent")
+      }
+    }
+  }
+}
+
+pub fn check(load: Load) {
+  Console.print("playing {load}")
+  with Show = live.Player.new(plan_for(load)), Sends = Ledger(load) {
+    play_to_the_end(load)
+    if Show.report().any(row => row.released != load.laps * load.events) {
+      panic("the replay finished early")
+    }
+  }
+}
+
+fn main() {
+  tasks.set_process_memory_limit(64 << 20)
+  check(Load { payload_bytes: 112_000, laps: 1200, spacing: 100us, takes: 300ms })
+}
