@@ -1,7 +1,9 @@
-// Checks that every event is sent once, in its session's order, when the sends in flight fill the
-// process's memory. A test can't do this job, since it has no memory limit.
+// Checks that every event is sent once, in its session's order, whenever the process runs out of
+// memory, and whether its sends or other work used that up. A test can't do this job, since it has
+// no memory limit.
 
 import pace { Event, EventId, Options, Plan }
+import random
 import tasks
 import pace/live
 
@@ -13,10 +15,13 @@ pub data Load {
   laps: Size,
   spacing: Duration,
   takes: Duration,
+
+  // How many bytes a task beside the play takes each millisecond.
+  squeeze: Size = 0,
 }
 
 shared port Show = live.Player<Text>
-shared port Sends = Ledger { note_start, begun }
+shared port Sends = Ledger { note_start, begun, total }
 
 // Its room is set aside in advance, so that a send needs no memory to say that it began.
 type Ledger { load: Load, counts: List<Int> }
@@ -31,6 +36,8 @@ fn Ledger.note_start(edit self, id: EventId) {
 }
 
 fn Ledger.begun(self, session: Size) -> Int { @counts[session] }
+
+fn Ledger.total(self) -> Int { @counts.sum() }
 
 fn plan_for(load: Load) -> Plan<Text> {
   events = List.filled_by(load.events, index => Event {
@@ -57,10 +64,20 @@ fn play_to_the_end(load: Load) {
   }
 }
 
+// Takes more and more memory until no send can begin, and then frees it and starts again.
+fn squeeze(bytes: Size) {
+  var hoard = List<Text>(), total = 0, idle_rounds = 0
+  while tasks.sleep(1ms) is :woke {
+    idle_rounds = if replace(edit total, Sends.total()) == total { idle_rounds + 1 } else { 0 }
+    if idle_rounds == 0 { hoard.push("x".repeat(bytes)) }
+    if idle_rounds == 10 { hoard.clear() }
+  }
+}
+
 pub fn check(load: Load) {
   Console.print("playing {load}")
   with Show = live.Player.new(plan_for(load)), Sends = Ledger(load) {
-    play_to_the_end(load)
+    tasks.cancel_when(() => play_to_the_end(load), () => squeeze(load.squeeze))
     if Show.report().any(row => row.released != load.laps * load.events) {
       panic("the replay finished early")
     }
@@ -70,4 +87,30 @@ pub fn check(load: Load) {
 fn main() {
   tasks.set_process_memory_limit(64 << 20)
   check(Load { payload_bytes: 112_000, laps: 1200, spacing: 100us, takes: 300ms })
+
+  // Which step runs out depends on the sizes, so they're drawn.
+  var rng = random.new(1)
+  for _ in 0..8 {
+    (sessions, events) = (1 + rng.below(3), 1 + rng.below(3))
+    payload_bytes = (1000 + rng.below(1000)) << rng.below(7)
+    count = 100_000_000 / (payload_bytes + 3000) / sessions
+    filling = Load {
+      payload_bytes,
+      sessions,
+      events,
+      laps: count / events,
+      spacing: 200ms / count,
+      takes: 200ms,
+    }
+
+    check(filling)
+    check(Load {
+      ..filling,
+      payload_bytes: rng.below(1_000_000),
+      laps: 300 / events,
+      spacing: 1ms,
+      takes: rng.below(5) * 1ms,
+      squeeze: 300_000 + rng.below(700_000),
+    })
+  }
 }
