@@ -15,6 +15,7 @@
 8. Time during which nothing is playing makes no event overdue, and never moves what has been played.
 9. A refused skip or drop changes nothing, and nor does asking where the replay is.
 10. A drop changes no other session, and doesn't move the original plan.
+11. Once playing has finished the replay, every event counted as released has had its send begun exactly once, in its session's order, even at the memory limit.
 
 ## Other rules that a user would notice
 - A think time is an idle gap only with `shortens_think_times`.

@@ -69,6 +69,16 @@ pub fn Lineup.soonest(self) -> Position? {
   @queue.peek()?.due
 }
 
+// Returns the event that's most overdue, if any is due.
+pub fn Lineup.peek(self, reached: Reached) -> EventId? {
+  entry = try @queue.peek()
+  if entry.due > reached { return none }
+  session = @sessions[entry.session]
+  EventId { session: entry.session, index: session.index(), lap: session.lap }
+}
+
+pub fn Lineup.reserve_release(edit self, number: Size) { @sessions[number].reserve_release() }
+
 // Releases the event that's most overdue, if any is due.
 pub fn Lineup.release(edit self, reached: Reached) -> (EventId, Turn)? {
   claim @sessions.size == old @sessions.size

@@ -13,15 +13,15 @@ pub module
 
 import tasks
 import ./pace {
-  DropRefused, EventId, Plan, RecordedTime, Release, Replay, SessionReport, SkipRefused, Speed,
-  Status, Target,
+  DropRefused, EventId, Lateness, Plan, RecordedTime, Release, Replay, SessionReport, SkipRefused,
+  Speed, Status, Target,
 }
 
 pub port type Player<T: Owned + Copy> {
   replay: Replay<T>,
   changed: tasks.Notify,
   run: Run? = none,
-  in_flight: Map<EventId, Sending> = Map(),
+  in_flight: Map<tasks.UnitId, Sending> = Map(),
 
   // The caller's own pause. The replay is also paused while nothing is playing.
   is_paused: Bool = false,
@@ -45,10 +45,10 @@ type Run {
   first_stopped: EventId? = none,
 }
 
-// A call of `send` that hasn't returned. A pool only logs a panic, so the player watches for the
-// end of the call's task. A cleanup wouldn't do: it runs after other sends have begun, and not at
-// all if `play` is stopped too.
-type Sending { task: tasks.UnitId, end_wake: tasks.EndWake }
+// A task that's about to send, or has begun to send `id`. A pool only logs a panic, so the player
+// watches for the task's end. A cleanup wouldn't do: it runs after other sends have begun, and not
+// at all if `play` is stopped too.
+type Sending { id: EventId? = none, end_wake: tasks.EndWake }
 
 // Sending this event panicked.
 pub data SendPanicked { id: EventId }
@@ -130,7 +130,7 @@ fn Player.now(self) -> MonotonicTime {
   if @was_stopped() { MonotonicTime.distant_past() } else { min(now, run.deadline) }
 }
 
-fn Player.update_clock(edit self) {
+internal fn Player.update_clock(edit self) uses Clock, tasks {
   if @run is some(run) and not run.is_ending and not @is_paused {
     @replay.resume(@now())
   } else {
@@ -148,7 +148,7 @@ internal fn Player.begin_run(edit self) fails AlreadyPlaying uses Clock, tasks {
 
   // A run that was stopped didn't stand the clock or answer its sends, which mustn't fail this one.
   @wind_down()
-  for id in @in_flight.keys() { @respond(id) }
+  for task in @in_flight.keys() { @end_send(task) }
   @run = Run { task: tasks.current_unit(), deadline: Clock.monotonic() + tasks.deadline_left() }
   @update_clock()
 }
@@ -167,21 +167,39 @@ internal fn Player.end_run(edit self) -> EventId? uses Clock, tasks {
   first_stopped
 }
 
-// The task that calls this has to be the one that sends the event.
-internal fn Player.next(edit self) -> Release<T>? uses Clock, tasks {
-  release = try @replay.next(@now())
-  @in_flight[release.id] = Sending {
-    task: tasks.current_unit(),
-    end_wake: @changed.wake_one_at_end(),
-  }
-
-  release
+// Returns the event that's to go now, if any, with a copy of its payload. Making that can stop the
+// caller for lack of memory, so the event isn't released until `begin_send`.
+internal fn Player.peek(self) -> (EventId, T)? uses Clock, tasks {
+  id = try @replay.peek(@now())
+  (id, @replay.payload(id))
 }
 
-internal fn Player.respond(edit self, id: EventId) uses Clock, tasks {
-  sending = @in_flight.swap_remove(id) else panic("each send is answered once")
+// Takes all the memory that `begin_send` will need in this task. If that call took the last of it,
+// the send would be stopped at its first step.
+internal fn Player.prepare_send(edit self, id: EventId) uses tasks {
+  @in_flight[tasks.current_unit()] = Sending { end_wake: @changed.wake_one_at_end() }
+  @replay.reserve_release(id.session)
+}
+
+// Releases an event, unless it's no longer the one to go. The task that calls this has to send it
+// at once.
+internal fn Player.begin_send(edit self, id: EventId) -> Lateness? uses Clock, tasks {
+  now = @now()
+  if @replay.peek(now) != id { return none }
+  (_, lateness) = @replay.release_due(now) else panic("an event that's due is released")
+  edit sending = @in_flight.get(tasks.current_unit()) else panic("each send is prepared")
+  sending.id = id
+  lateness
+}
+
+// Answers a task's send, if that began.
+internal fn Player.end_send(edit self, task: tasks.UnitId) uses Clock, tasks {
+  sending = @in_flight.swap_remove(task) else panic("each send is answered once")
   sending.end_wake.cancel()
-  @replay.respond(id, @now()) catch _ { panic("play answers only what it was given") }
+  if sending.id is some(id) {
+    @replay.respond(id, @now()) catch _ { panic("play answers only what it was given") }
+  }
+
   @changed.wake_all()
 }
 
@@ -191,9 +209,9 @@ internal fn Player.answer_stopped(edit self) -> EventId? uses Clock, tasks {
   ends = tasks.end_wake_count()
   if ends != @ends_seen {
     @ends_seen = ends
-    for id, _ in @in_flight.filter((_, sending) => sending.task.has_ended()) {
-      if edit @run is some(run) and run.first_stopped is none { run.first_stopped = id }
-      @respond(id)
+    for task, sending in @in_flight.filter((task, _) => task.has_ended()) {
+      if edit @run is some(run) and run.first_stopped is none { run.first_stopped = sending.id }
+      @end_send(task)
     }
   }
 
@@ -228,17 +246,28 @@ fn send_releases<T: Owned + Copy>(player: port Player<T>, send: concurrent fn(Re
   // With a limit on tasks, slow responses in some sessions would hold up the others.
   tasks.workers(
     max_tasks: tasks.unlimited,
-    () => wait_for_release(player),
-    release => {
-      send(release)
-      player.respond(release.id)
-    },
+    () => wait_for_event(player),
+    event => send_event(player, event, send),
   )
 }
 
-fn wait_for_release<T: Owned + Copy>(player: port Player<T>) -> tasks.Next<Release<T>> {
+fn send_event<T: Owned + Copy>(
+  player: port Player<T>,
+  take event: (EventId, T),
+  send: concurrent fn(Release<T>),
+) {
+  (id, payload) = take event
+  player.prepare_send(id)
+  if player.begin_send(id) is some(lateness) { send(Release { id, payload, lateness }) }
+  player.end_send(tasks.current_unit())
+}
+
+fn wait_for_event<T: Owned + Copy>(player: port Player<T>) -> tasks.Next<(EventId, T)> {
   while tasks.may_wait() and player.answer_stopped() is none {
-    if player.next() is some(release) { return :ok(release) }
+    if player.peek() is some(event) { return :ok(event) }
+
+    // A stop from outside leaves the clock where it was last noted.
+    player.update_clock()
     timeout = match player.status() {
       :due(time) => time - Clock.monotonic()
       :waiting | :paused => forever

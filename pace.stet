@@ -301,6 +301,12 @@ pub fn Replay.next<T: Owned + Copy>(edit self, now: MonotonicTime) -> Release<T>
     result?.id.session == number or identical(@lineup.sessions[number], session)
   }
 
+  (id, lateness) = try @release_due(now)
+  Release { id, payload: @payload(id), lateness }
+}
+
+// Does all of `next` but copy the payload.
+internal fn Replay.release_due(edit self, now: MonotonicTime) -> (EventId, Lateness)? {
   @watch.advance(now)
   if @watch.is_paused or now < @watch.now { return none }
   (id, turn) = try @lineup.release(@reached())
@@ -308,7 +314,20 @@ pub fn Replay.next<T: Owned + Copy>(edit self, now: MonotonicTime) -> Release<T>
   edit worst = @worst[id.session]
   worst.original = max(worst.original, lateness.original)
   worst.slipped = max(worst.slipped, lateness.slipped)
-  Release { id, payload: @plan.events[id.session][id.index].payload, lateness }
+  (id, lateness)
+}
+
+// Returns the event that `next` would release.
+internal fn Replay.peek(self, now: MonotonicTime) -> EventId? {
+  if @watch.is_paused or now < @watch.now { return none }
+  @lineup.peek(@reached_by(now))
+}
+
+// Sets aside the memory that it takes to release a session's next event.
+internal fn Replay.reserve_release(edit self, session: Size) { @lineup.reserve_release(session) }
+
+internal fn Replay.payload<T: Owned + Copy>(self, id: EventId) -> T {
+  @plan.events[id.session][id.index].payload
 }
 
 // Reports that an event's response has come. Call it too for a request that failed or timed out, or

@@ -120,6 +120,9 @@ pub fn Session.turn_supposing(self, supposed: Reached?) -> Turn? {
   Turn { planned, due }
 }
 
+// Makes room for the next event's response.
+pub fn Session.reserve_release(edit self) { @responses.reserve(1) }
+
 // Moves past the next event, and returns its turn.
 pub fn Session.release(edit self) -> Turn {
   require @turn() is some(next) and next.due <= farthest
