@@ -1,0 +1,88 @@
+// Checks on the real clock that a crowd of sends in flight never freezes the core. It counts CPU
+// time, which leaves out a busy machine's other work.
+// A test can't do this job, since work takes no time on its clock.
+
+import pace { Event, EventId, Plan, Wait }
+import tasks
+import unix { Process }
+import pace/live
+
+const crowd = 60_000
+
+// Ending a play may take this much CPU time for each send in flight, which is about ten times what
+// it needs.
+const allowance = 15us
+
+// The ways to end a play while its sends are in flight.
+type Ending = stop
+
+// What each send holds while it waits.
+type Holding = nothing
+
+shared port Show = live.Player<Int>
+shared port Sends = Tally { note_start, begun, cpu_since_full }
+
+type Tally { count: Int = 0, full_at: Duration = 0s }
+
+fn cpu_time() -> Duration { Process.read_clock(:thread) / 1000 * 1us }
+
+fn Tally.note_start(edit self, id: EventId) {
+  if id.index != @count { panic("an event was lost, repeated or out of order") }
+  @count += 1
+  if @count == crowd { @full_at = cpu_time() }
+}
+
+fn Tally.begun(self) -> Int { @count }
+
+fn Tally.cpu_since_full(self) -> Duration { cpu_time() - @full_at }
+
+// The crowd's events are all due at once, and one more waits for the last of them.
+fn recording() -> List<Event<Int>> {
+  List.filled_by(crowd + 1, index => Event {
+    at: Moment.epoch(),
+    payload: index,
+    wait: if index == crowd { Wait { think: 0s } } else { none },
+  })
+}
+
+fn hold(holding: Holding, wait: concurrent fn()) {
+  match holding {
+    :nothing => wait()
+  }
+}
+
+fn play_until_full(ending: Ending, holding: Holding) {
+  full = tasks.Notify.new()
+  tasks.cancel_when(
+    () => live.play(Show, release => {
+      Sends.note_start(release.id)
+      if Sends.begun() == crowd { full.wake_all() }
+      hold(holding, () => { _ = tasks.sleep(1h) })
+    }),
+    () => {
+      _ = full.wait_until(forever, () => Sends.begun() == crowd)
+      match ending {
+        :stop => panic("a bug beside the replay")
+      }
+    },
+  )
+}
+
+fn check_ending(ending: Ending, holding: Holding) {
+  with Show = live.Player.new(Plan.new([recording()])), Sends = Tally {} {
+    tasks.isolated(() => play_until_full(ending, holding)) catch _ {}
+    if Show.status() is not :paused { panic("the clock didn't stand") }
+    live.play(Show, release => Sends.note_start(release.id))
+    if Sends.begun() != crowd + 1 { panic("the next play didn't send the rest") }
+
+    cost = Sends.cpu_since_full()
+    Console.print("{ending}, holding {holding}: {cost} to end the play and finish the next")
+    if cost > allowance * crowd { panic("ending a play froze the core") }
+  }
+}
+
+fn main() {
+  for ending in Ending.all {
+    for holding in Holding.all { check_ending(ending, holding) }
+  }
+}
