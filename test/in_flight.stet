@@ -9,15 +9,18 @@ import pace/live
 
 const crowd = 60_000
 
-// Ending a play may take this much CPU time for each send in flight, which is about ten times what
-// it needs.
-const allowance = 15us
+// Ending a play may take this much CPU time for each send in flight. It needs 2 to 10us.
+const allowance = 40us
 
 // The ways to end a play while its sends are in flight.
-type Ending = stop
+type Ending = stop | cancel | every_send_panics
 
-// What each send holds while it waits.
-type Holding = nothing
+// What each send holds while it waits. A semaphore's permit comes with an `end_wake`.
+type Holding = nothing | end_wake | cleanup | child_task | isolated_call
+
+unique type Connection { closed: tasks.Notify } cleanup close(closed)
+
+fn close(closed: tasks.Notify) { closed.wake_all() }
 
 shared port Show = live.Player<Int>
 shared port Sends = Tally { note_start, begun, cpu_since_full }
@@ -48,21 +51,35 @@ fn recording() -> List<Event<Int>> {
 fn hold(holding: Holding, wait: concurrent fn()) {
   match holding {
     :nothing => wait()
+    :end_wake => {
+      end_wake = tasks.Notify.new().wake_one_at_end()
+      wait()
+      end_wake.cancel()
+    }
+    :cleanup => {
+      _connection = Connection { closed: tasks.Notify.new() }
+      wait()
+    }
+    :child_task => tasks.each_index(1, _ => wait())
+    :isolated_call => tasks.isolated(() => wait()) catch tasks.StopReport(_) {}
   }
 }
 
 fn play_until_full(ending: Ending, holding: Holding) {
-  full = tasks.Notify.new()
+  (full, failed) = (tasks.Notify.new(), tasks.Notify.new())
   tasks.cancel_when(
     () => live.play(Show, release => {
       Sends.note_start(release.id)
       if Sends.begun() == crowd { full.wake_all() }
-      hold(holding, () => { _ = tasks.sleep(1h) })
+      hold(holding, () => { _ = failed.wait(1h) })
+      if ending is :every_send_panics { panic("a bug in the caller") }
     }),
     () => {
       _ = full.wait_until(forever, () => Sends.begun() == crowd)
       match ending {
         :stop => panic("a bug beside the replay")
+        :cancel => {}
+        :every_send_panics => while tasks.sleep(10ms) is :woke { failed.wake_all() }
       }
     },
   )
