@@ -12,6 +12,7 @@
 pub module
 
 import tasks
+import ./alarm { Alarm }
 import ./pace {
   DropRefused, EventId, Lateness, Plan, RecordedTime, Release, Replay, SessionReport, SkipRefused,
   Speed, Status, Target,
@@ -21,7 +22,9 @@ pub port type Player<T: Owned + Copy> {
   replay: Replay<T>,
   changed: tasks.Notify,
   run: Run? = none,
-  in_flight: Map<tasks.UnitId, Sending> = Map(),
+
+  // Each task that's about to send, or has begun to send an event and isn't yet answered.
+  in_flight: Map<tasks.UnitId, EventId?> = Map(),
 
   // The caller's own pause. The replay is also paused while nothing is playing.
   is_paused: Bool = false,
@@ -44,11 +47,6 @@ type Run {
   // The first of its sends that was stopped.
   first_stopped: EventId? = none,
 }
-
-// A task that's about to send, or has begun to send `id`. A pool only logs a panic, so the player
-// watches for the task's end. A cleanup wouldn't do: it runs after other sends have begun, and not
-// at all if `play` is stopped too.
-type Sending { id: EventId? = none, end_wake: tasks.EndWake }
 
 // Sending this event panicked.
 pub data SendPanicked { id: EventId }
@@ -177,7 +175,7 @@ internal fn Player.peek(self) -> (EventId, T)? uses Clock, tasks {
 // Takes all the memory that `begin_send` will need in this task. If that call took the last of it,
 // the send would be stopped at its first step.
 internal fn Player.prepare_send(edit self, id: EventId) uses tasks {
-  @in_flight[tasks.current_unit()] = Sending { end_wake: @changed.wake_one_at_end() }
+  @in_flight[tasks.current_unit()] = none
   @replay.reserve_release(id.session)
 }
 
@@ -187,16 +185,14 @@ internal fn Player.begin_send(edit self, id: EventId) -> Lateness? uses Clock, t
   now = @now()
   if @replay.peek(now) != id { return none }
   (_, lateness) = @replay.release_due(now) else panic("an event that's due is released")
-  edit sending = @in_flight.get(tasks.current_unit()) else panic("each send is prepared")
-  sending.id = id
+  @in_flight[tasks.current_unit()] = id
   lateness
 }
 
 // Answers a task's send, if that began.
 internal fn Player.end_send(edit self, task: tasks.UnitId) uses Clock, tasks {
-  sending = @in_flight.swap_remove(task) else panic("each send is answered once")
-  sending.end_wake.cancel()
-  if sending.id is some(id) {
+  begun = @in_flight.swap_remove(task) else panic("each send is answered once")
+  if begun is some(id) {
     @replay.respond(id, @now()) catch _ { panic("play answers only what it was given") }
   }
 
@@ -209,8 +205,8 @@ internal fn Player.answer_stopped(edit self) -> EventId? uses Clock, tasks {
   ends = tasks.end_wake_count()
   if ends != @ends_seen {
     @ends_seen = ends
-    for task, sending in @in_flight.filter((task, _) => task.has_ended()) {
-      if edit @run is some(run) and run.first_stopped is none { run.first_stopped = sending.id }
+    for task, begun in @in_flight.filter((task, _) => task.has_ended()) {
+      if edit @run is some(run) and run.first_stopped is none { run.first_stopped = begun }
       @end_send(task)
     }
   }
@@ -257,9 +253,12 @@ fn send_event<T: Owned + Copy>(
   send: concurrent fn(Release<T>),
 ) {
   (id, payload) = take event
+  seed = u64(id.session) ^ (u64(id.index) <<% 20) ^ (u64(id.lap) <<% 40)
+  alarm = Alarm.new(player.changes(), seed)
   player.prepare_send(id)
   if player.begin_send(id) is some(lateness) { send(Release { id, payload, lateness }) }
   player.end_send(tasks.current_unit())
+  alarm.cancel()
 }
 
 fn wait_for_event<T: Owned + Copy>(player: port Player<T>) -> tasks.Next<(EventId, T)> {
