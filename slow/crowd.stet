@@ -2,6 +2,7 @@
 // are for an idle machine.
 
 import pace { Event, EventId, Plan }
+import semaphore
 import tasks
 import pace/live
 
@@ -9,6 +10,7 @@ const sessions = 10_000
 const events = 60
 
 shared port Show = live.Player<Int>
+shared port Gate = semaphore.Semaphore
 shared port Sends = Ledger { note_start, verify }
 
 type Ledger { counts: List<Int> = List.filled(sessions, 0) }
@@ -52,7 +54,26 @@ fn check_stop(after: Duration) {
   }
 }
 
+fn check_caught_panics() {
+  with Show = live.Player.new(crowd()), Sends = Ledger {}, Gate = semaphore.Semaphore.new(8) {
+    live.play(Show, release => {
+      Sends.note_start(release.id)
+      if release.id.session % 10 == 0 {
+        tasks.isolated(() => semaphore.with_permit(Gate, () => panic("a bad reply"))) catch _ {}
+      } else if release.id.session != 1 {
+        _ = tasks.sleep(30s)
+      }
+    })
+
+    Sends.verify()
+    late = Show.report()[1].worst.original
+    Console.print("beside caught panics, the quick session was at most {late} late")
+    if late > 200ms { panic("slow responses delayed another session") }
+  }
+}
+
 fn main() {
+  check_caught_panics()
   check_stop(10s)
   check_stop(29s)
 }

@@ -3,6 +3,7 @@
 // A test can't do this job, since work takes no time on its clock.
 
 import pace { Event, Plan, Wait }
+import semaphore
 import tasks
 import unix { Process }
 import pace/live
@@ -19,17 +20,20 @@ const attempts = 5
 // - `timed`: each also has a think time, so `play` sleeps until it's due.
 // - `rolling`: each send ends the oldest one in flight, and takes its place. In a crowd, that one
 //   has left the processor's caches, which about doubles the cost by itself.
+// - `panicking`: they're answered, after catching a panic that came while they held a permit.
 table Traffic | allowed_ratio: Int {
   overdue     | 3
   answered    | 3
   timed       | 3
   rolling     | 8
+  panicking   | 3
 }
 
 // The slow sends either hold up a session each, or are all in the measured session.
 type Layout = apart | together
 
 shared port Show = live.Player<Int>
+shared port Gate = semaphore.Semaphore
 shared port Meter = Readings { read, cost }
 
 type Readings { times: List<Int> = [] }
@@ -41,7 +45,7 @@ fn Readings.cost(self) -> Int { @times[1] - @times[0] }
 // The payloads count up in the order of release, and the slow sends come first.
 fn recording(traffic: Traffic, layout: Layout, in_flight: Size) -> List<List<Event<Int>>> {
   think = if traffic is :timed { 20us } else { 0s }
-  is_marked = traffic is :answered | :timed
+  is_marked = traffic is not (:overdue | :rolling)
   slow = List.filled_by(in_flight, number => Event { at: Moment.epoch(), payload: number })
   quick = List.filled_by(releases + 1, index => Event {
     at: Moment.epoch() + index * think,
@@ -62,7 +66,7 @@ fn measure(traffic: Traffic, layout: Layout, in_flight: Size) -> Int {
   ends = List.filled_by(last, _ => tasks.Notify.new())
   done = tasks.Notify.new()
   plan = Plan.new(recording(traffic, layout, in_flight))
-  with Show = live.Player.new(plan), Meter = Readings {} {
+  with Show = live.Player.new(plan), Meter = Readings {}, Gate = semaphore.Semaphore.new(8) {
     tasks.cancel_on_wake(done, () => live.play(Show, release => {
       number = release.payload
       if number == in_flight or number == last { Meter.read() }
@@ -73,6 +77,8 @@ fn measure(traffic: Traffic, layout: Layout, in_flight: Size) -> Int {
       } else if traffic is :rolling {
         ends[number - in_flight].wake_all()
         _ = ends[number].wait()
+      } else if traffic is :panicking {
+        tasks.isolated(() => semaphore.with_permit(Gate, () => panic("a bad reply"))) catch _ {}
       } else if traffic is not :overdue {
         _ = tasks.sleep(0s)
       }
