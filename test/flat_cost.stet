@@ -2,6 +2,7 @@
 // cost delays every session. It counts CPU time, which leaves out a busy machine's other work.
 // A test can't do this job, since work takes no time on its clock.
 
+import cores
 import pace { Event, Plan, Wait }
 import semaphore
 import tasks
@@ -21,24 +22,33 @@ const attempts = 5
 // - `rolling`: each send ends the oldest one in flight, and takes its place. In a crowd, that one
 //   has left the processor's caches, which about doubles the cost by itself.
 // - `panicking`: they're answered, after catching a panic that came while they held a permit.
+// - `flooded`: the same, once another core has sent so many wakes that some went astray.
+// - `nested`: they're answered, after playing a player of their own whose send panics.
+// - `beside`: they're answered, while a task beside the play catches such panics without a break.
 table Traffic | allowed_ratio: Int {
   overdue     | 3
   answered    | 3
   timed       | 3
   rolling     | 8
   panicking   | 3
+  flooded     | 3
+  nested      | 3
+  beside      | 3
 }
 
 // The slow sends either hold up a session each, or are all in the measured session.
 type Layout = apart | together
 
 shared port Show = live.Player<Int>
+shared port Inner = live.Player<Int>
 shared port Gate = semaphore.Semaphore
-shared port Meter = Readings { read, cost }
+shared port Meter = Readings { read, readings, cost }
 
 type Readings { times: List<Int> = [] }
 
 fn Readings.read(edit self) { @times.push(Process.read_clock(:thread)) }
+
+fn Readings.readings(self) -> Size { @times.size }
 
 fn Readings.cost(self) -> Int { @times[1] - @times[0] }
 
@@ -60,6 +70,36 @@ fn recording(traffic: Traffic, layout: Layout, in_flight: Size) -> List<List<Eve
   }
 }
 
+fn catch_panic() {
+  tasks.isolated(() => semaphore.with_permit(Gate, () => panic("a bad reply"))) catch _ {}
+}
+
+fn play_inner() {
+  with Inner = live.Player.new(Plan.new([[Event { at: Moment.epoch(), payload: 0 }]])) {
+    live.play(Inner, _ => panic("a bad reply"))
+  }
+}
+
+fn flood() {
+  key = tasks.Notify.new()
+  cores.each(2, core => if core == 0 {
+    _ = key.wait_until(50ms, () => false)
+  } else {
+    for _ in 0..100_000 { key.wake_all() }
+  })
+}
+
+fn disturb(traffic: Traffic) {
+  if traffic is :flooded {
+    flood()
+    Show.resume()
+  }
+
+  while traffic is :beside and Meter.readings() < 2 and tasks.sleep(0s) is :woke {
+    if Meter.readings() == 1 { catch_panic() }
+  }
+}
+
 // Returns the nanoseconds of CPU time that a release takes, with this many slow sends in flight.
 fn measure(traffic: Traffic, layout: Layout, in_flight: Size) -> Int {
   last = in_flight + releases
@@ -67,22 +107,35 @@ fn measure(traffic: Traffic, layout: Layout, in_flight: Size) -> Int {
   done = tasks.Notify.new()
   plan = Plan.new(recording(traffic, layout, in_flight))
   with Show = live.Player.new(plan), Meter = Readings {}, Gate = semaphore.Semaphore.new(8) {
-    tasks.cancel_on_wake(done, () => live.play(Show, release => {
-      number = release.payload
-      if number == in_flight or number == last { Meter.read() }
-      if number == last {
-        done.wake_all()
-      } else if number < in_flight {
-        _ = ends[number].wait()
-      } else if traffic is :rolling {
-        ends[number - in_flight].wake_all()
-        _ = ends[number].wait()
-      } else if traffic is :panicking {
-        tasks.isolated(() => semaphore.with_permit(Gate, () => panic("a bad reply"))) catch _ {}
-      } else if traffic is not :overdue {
-        _ = tasks.sleep(0s)
-      }
-    }))
+    if traffic is :flooded { Show.pause() }
+    tasks.cancel_when(
+      () => {
+        disturb(traffic)
+        _ = done.wait_until(forever, () => Meter.readings() == 2)
+      },
+      () => live.play(Show, release => {
+        number = release.payload
+        if number == in_flight or number == last { Meter.read() }
+        if number == last { return done.wake_all() }
+        if number < in_flight {
+          _ = ends[number].wait()
+          return
+        }
+
+        match traffic {
+          :overdue => {}
+          :answered | :timed | :beside => _ = tasks.sleep(0s)
+          :rolling => {
+            ends[number - in_flight].wake_all()
+            _ = ends[number].wait()
+          }
+          :panicking | :flooded => catch_panic()
+          :nested => play_inner() catch _ {}
+        }
+      }) catch _ {
+        panic("the play failed")
+      },
+    )
 
     Meter.cost() / releases
   }
