@@ -20,7 +20,7 @@ import ./pace {
 
 pub port type Player<T: Owned + Copy> {
   replay: Replay<T>,
-  changed: tasks.Notify,
+  keys: Signals,
   run: Run? = none,
 
   // Each task that's about to send, or has begun to send an event and isn't yet answered.
@@ -29,8 +29,24 @@ pub port type Player<T: Owned + Copy> {
   // The caller's own pause. The replay is also paused while nothing is playing.
   is_paused: Bool = false,
 
-  // What `tasks.end_wake_count` was when the sends in flight were last looked at.
+  // What `tasks.end_wake_count` was at the latest `look`.
   ends_seen: Int = 0,
+}
+
+// What wakes the tasks of a `play`.
+internal data Signals {
+  // Something has changed in the player.
+  changed: tasks.Notify,
+
+  // A send's task was stopped.
+  stopped: tasks.Notify,
+
+  // The lookout is asked whether one was.
+  asked: tasks.Notify,
+}
+
+fn Signals.new() -> Signals {
+  Signals { changed: tasks.Notify.new(), stopped: tasks.Notify.new(), asked: tasks.Notify.new() }
 }
 
 // A call of `play` that hasn't returned or failed. If its task has ended, it was stopped from
@@ -69,12 +85,12 @@ pub fn Player.new(take plan: Plan<T>, speed: Speed = 1) -> Player<T> uses Clock,
   now = Clock.monotonic()
   var replay = Replay.new(plan, now, speed)
   replay.pause(now)
-  Player { replay, changed: tasks.Notify.new() }
+  Player { replay, keys: Signals.new() }
 }
 
 pub fn Player.set_speed(edit self, speed: Speed) uses Clock, tasks {
   @replay.set_speed(speed, @now())
-  @changed.wake_all()
+  @keys.changed.wake_all()
 }
 
 // This lasts until `resume`, through any calls of `play`.
@@ -87,19 +103,19 @@ pub fn Player.pause(edit self) uses Clock, tasks {
 pub fn Player.resume(edit self) uses Clock, tasks {
   @is_paused = false
   @update_clock()
-  @changed.wake_all()
+  @keys.changed.wake_all()
 }
 
 // Skips as `Replay.skip_to` does. It doesn't start the clock, and sends in flight go on.
 pub fn Player.skip_to(edit self, target: Target) fails SkipRefused uses Clock, tasks {
   @replay.skip_to(target, @now())
-  @changed.wake_all()
+  @keys.changed.wake_all()
 }
 
 // Drops as `Replay.drop_next` does. It doesn't start the clock, and sends in flight go on.
 pub fn Player.drop_next(edit self, session: Size) -> EventId fails DropRefused uses Clock, tasks {
   id = @replay.drop_next(session, @now())
-  @changed.wake_all()
+  @keys.changed.wake_all()
   id
 }
 
@@ -136,7 +152,9 @@ internal fn Player.update_clock(edit self) uses Clock, tasks {
   }
 }
 
-internal fn Player.changes(self) -> tasks.Notify { @changed }
+internal fn Player.signals(self) -> Signals { @keys }
+
+internal fn Player.is_ending(self) -> Bool { @run is some(run) and run.is_ending }
 
 internal fn Player.is_sending(self) -> Bool { not @in_flight.is_empty() }
 
@@ -159,7 +177,8 @@ internal fn Player.wind_down(edit self) uses Clock, tasks {
 
 // Returns the first of the run's sends that was stopped.
 internal fn Player.end_run(edit self) -> EventId? uses Clock, tasks {
-  first_stopped = @answer_stopped()
+  @answer_stopped()
+  first_stopped = @run?.first_stopped
   @run = none
   @update_clock()
   first_stopped
@@ -196,23 +215,33 @@ internal fn Player.end_send(edit self, task: tasks.UnitId) uses Clock, tasks {
     @replay.respond(id, @now()) catch _ { panic("play answers only what it was given") }
   }
 
-  @changed.wake_all()
+  @keys.changed.wake_all()
 }
 
-// Answers each send that was stopped, since its session would wait forever. Returns the first that
-// was stopped in this run.
-internal fn Player.answer_stopped(edit self) -> EventId? uses Clock, tasks {
-  ends = tasks.end_wake_count()
-  if ends != @ends_seen {
-    @ends_seen = ends
-    for task, begun in @in_flight.filter((task, _) => task.has_ended()) {
-      if edit @run is some(run) and run.first_stopped is none { run.first_stopped = begun }
-      @end_send(task)
+// Answers each send that was stopped, since its session would wait forever, and winds down if there
+// was one. It takes a pass over those in flight.
+fn Player.answer_stopped(edit self) {
+  for task, begun in @in_flight.filter((task, _) => task.has_ended()) {
+    if begun is some(id) and edit @run is some(run) and run.first_stopped is none {
+      run.first_stopped = id
+      @wind_down()
     }
-  }
 
-  @run?.first_stopped
+    @end_send(task)
+  }
 }
+
+// The caller says whether a send may have been stopped since the last look. Once the run is ending,
+// those are left to `end_run`, so that many stops don't take a pass each.
+internal fn Player.look(edit self, may_have_stopped: Bool) uses Clock, tasks {
+  ends = tasks.end_wake_count()
+  if ends == @ends_seen { return }
+  @ends_seen = ends
+  if may_have_stopped and not @is_ending() { @answer_stopped() }
+  @keys.changed.wake_all()
+}
+
+internal fn Player.last_look(self) -> Int { @ends_seen }
 
 // Calls `send` for each event as it falls due, and takes its return as that event's response. A
 // session's calls begin in order, but one that isn't marked as waiting may overlap those before it.
@@ -230,12 +259,47 @@ pub fn play<T: Owned + Copy>(player: port Player<T>, send: concurrent fn(Release
   tasks.cancel_when(
     () => send_releases(player, send),
     () => {
-      _ = tasks.sleep(forever)
+      keep_lookout(player)
       player.wind_down()
     },
   )
 
   if player.end_run() is some(id) { fail SendPanicked { id } }
+}
+
+// Looks for stopped sends until it's canceled. At the memory limit a look can stop the task that
+// makes it, so that's a pool's, which is then replaced.
+fn keep_lookout<T: Owned + Copy>(player: port Player<T>) {
+  signals = player.signals()
+  tasks.workers(
+    () => {
+      player.look(true)  // Nobody was watching until now.
+
+      // A watch can be set off by a stray wake, and then stays set. So each look has a new one.
+      while not tasks.is_canceled() {
+        signals.stopped.watch(stopped => {
+          _ = tasks.cancel_on_wake(signals.asked, () => stopped.wait())
+          player.look(stopped.was_woken())
+        })
+      }
+
+      tasks.Next<Bool>.done
+    },
+    _ => {},
+  )
+}
+
+// Has the lookout deal with any send that has been stopped, and returns whether it's up to date.
+// Any work in the process can change `tasks.end_wake_count`, so that alone isn't worth a pass.
+fn check_for_stops<T: Owned + Copy>(player: port Player<T>) -> Bool {
+  seen = player.last_look()
+  if seen == tasks.end_wake_count() { return true }
+  signals = player.signals()
+  signals.stopped.watch(stopped => {
+    signals.asked.wake_all()
+    _ = signals.changed.wait_until(forever, () => player.last_look() != seen)
+    not tasks.is_canceled() and not stopped.was_woken()
+  })
 }
 
 fn send_releases<T: Owned + Copy>(player: port Player<T>, send: concurrent fn(Release<T>)) {
@@ -254,7 +318,7 @@ fn send_event<T: Owned + Copy>(
 ) {
   (id, payload) = take event
   seed = u64(id.session) ^ (u64(id.index) <<% 20) ^ (u64(id.lap) <<% 40)
-  alarm = Alarm.new(player.changes(), seed)
+  alarm = Alarm.new(player.signals().stopped, seed)
   player.prepare_send(id)
   if player.begin_send(id) is some(lateness) { send(Release { id, payload, lateness }) }
   player.end_send(tasks.current_unit())
@@ -262,7 +326,9 @@ fn send_event<T: Owned + Copy>(
 }
 
 fn wait_for_event<T: Owned + Copy>(player: port Player<T>) -> tasks.Next<(EventId, T)> {
-  while tasks.may_wait() and player.answer_stopped() is none {
+  while tasks.may_wait() {
+    if not check_for_stops(player) { continue }
+    if player.is_ending() { break }
     if player.peek() is some(event) { return :ok(event) }
 
     // A stop from outside leaves the clock where it was last noted.
@@ -273,7 +339,7 @@ fn wait_for_event<T: Owned + Copy>(player: port Player<T>) -> tasks.Next<(EventI
       :finished => if player.is_sending() { forever } else { break }
     }
 
-    nap(player.changes(), timeout)
+    nap(player.signals().changed, timeout)
   }
 
   player.wind_down()
