@@ -20,6 +20,8 @@ pub data Load {
   squeeze: Size = 0,
 }
 
+const limit = 64 << 20
+
 shared port Show = live.Player<Text>
 shared port Sends = Ledger { note_start, begun, total }
 
@@ -84,9 +86,34 @@ pub fn check(load: Load) {
   }
 }
 
+// A send returns while other work has all the memory, so its task can't tell the player.
+fn check_return_at_the_limit() {
+  load = Load { payload_bytes: 1, laps: 1, spacing: 1ms, takes: 1h }
+  (begun, full) = (tasks.Notify.new(), tasks.Notify.new())
+  with Show = live.Player.new(plan_for(load)), Sends = Ledger(load) {
+    _ = tasks.all(
+      () => live.play(Show, release => {
+        Sends.note_start(release.id)
+        begun.wake_all()
+        _ = full.wait(load.takes)
+      }) catch failure {
+        if failure is live.SendPanicked(_) { panic("a send that returned was blamed") }
+      },
+      () => {
+        _ = begun.wait_until(forever, () => Sends.total() == 1)
+        hoard = List.filled_by(64, _ => "x".repeat(limit / 64))
+        full.wake_all()
+        _ = tasks.sleep(50ms)
+        Console.print("a send returned beside {hoard.sum(text => text.size)} bytes")
+      },
+    )
+  }
+}
+
 fn main() {
-  tasks.set_process_memory_limit(64 << 20)
+  tasks.set_process_memory_limit(limit)
   check(Load { payload_bytes: 112_000, laps: 1200, spacing: 100us, takes: 300ms })
+  check_return_at_the_limit()
 
   // Which step runs out depends on the sizes, so they're drawn.
   var rng = random.new(1)
