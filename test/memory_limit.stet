@@ -1,6 +1,6 @@
-// Checks that every event is sent once, in its session's order, whenever the process runs out of
-// memory, and whether its sends or other work used that up. A test can't do this job, since it has
-// no memory limit.
+// Checks that every event is sent once, in its session's order, and that no send is wrongly blamed,
+// whenever the process runs out of memory, and whether its sends or other work used that up.
+// A test can't do this job, since it has no memory limit.
 
 import pace { Event, EventId, Options, Plan }
 import random
@@ -18,15 +18,18 @@ pub data Load {
 
   // How many bytes a task beside the play takes each millisecond.
   squeeze: Size = 0,
+
+  // The sends of this lap panic.
+  bad_lap: Size? = none,
 }
 
 const limit = 64 << 20
 
 shared port Show = live.Player<Text>
-shared port Sends = Ledger { note_start, begun, total }
+shared port Sends = Ledger { note_start, begun, total, note_stop, take_stops }
 
 // Its room is set aside in advance, so that a send needs no memory to say that it began.
-type Ledger { load: Load, counts: List<Int> }
+type Ledger { load: Load, counts: List<Int>, stops: List<EventId> = [] }
 
 fn Ledger.new(load: Load) -> Ledger { Ledger { load, counts: List.filled(load.sessions, 0) } }
 
@@ -41,6 +44,20 @@ fn Ledger.begun(self, session: Size) -> Int { @counts[session] }
 
 fn Ledger.total(self) -> Int { @counts.sum() }
 
+fn Ledger.note_stop(edit self, id: EventId) { @stops.push(id) }
+
+fn Ledger.take_stops(edit self) -> List<EventId> { replace(edit @stops, []) }
+
+unique type Unreturned { id: EventId } cleanup Sends.note_stop(id)
+
+fn send(id: EventId, load: Load) {
+  Sends.note_start(id)
+  unreturned = Unreturned { id }
+  _ = tasks.sleep(load.takes)
+  if id.lap == load.bad_lap { panic("a bug in the caller") }
+  unreturned.cancel_cleanup()
+}
+
 fn plan_for(load: Load) -> Plan<Text> {
   events = List.filled_by(load.events, index => Event {
     at: Moment.epoch() + index * load.spacing,
@@ -53,11 +70,15 @@ fn plan_for(load: Load) -> Plan<Text> {
 
 fn play_to_the_end(load: Load) {
   while Show.status() is not :finished {
-    live.play(Show, release => {
-      Sends.note_start(release.id)
-      _ = tasks.sleep(load.takes)
-    }) catch _ {}
+    var has_failed = false, blamed: EventId? = none
+    live.play(Show, release => send(release.id, load)) catch failure {
+      has_failed = true
+      if failure is live.SendPanicked(panicked) { blamed = panicked.id }
+    }
 
+    stops = Sends.take_stops()
+    if blamed is some(id) and not stops.has(id) { panic("a send was wrongly blamed") }
+    if not has_failed and not stops.is_empty() { panic("a send was stopped, and play didn't fail") }
     for session, row in Show.report() {
       if row.released != Sends.begun(session) or row.skipped != 0 {
         panic("the report counts an event that wasn't sent")
@@ -138,6 +159,7 @@ fn main() {
       spacing: 1ms,
       takes: rng.below(5) * 1ms,
       squeeze: 300_000 + rng.below(700_000),
+      bad_lap: rng.below(300),
     })
   }
 }
