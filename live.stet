@@ -38,15 +38,21 @@ internal data Signals {
   // Something has changed in the player.
   changed: tasks.Notify,
 
-  // A send's task was stopped.
+  // A send's task was stopped. The second is woken too if the send had already returned.
   stopped: tasks.Notify,
+  had_returned: tasks.Notify,
 
   // The lookout is asked whether one was.
   asked: tasks.Notify,
 }
 
 fn Signals.new() -> Signals {
-  Signals { changed: tasks.Notify.new(), stopped: tasks.Notify.new(), asked: tasks.Notify.new() }
+  Signals {
+    changed: tasks.Notify.new(),
+    stopped: tasks.Notify.new(),
+    had_returned: tasks.Notify.new(),
+    asked: tasks.Notify.new(),
+  }
 }
 
 // A call of `play` that hasn't returned or failed. If its task has ended, it was stopped from
@@ -60,17 +66,29 @@ type Run {
   // Whether it will begin no more sends, and only waits for those in flight.
   is_ending: Bool = false,
 
-  // The first of its sends that was stopped.
-  first_stopped: EventId? = none,
+  // The first stop of a task that had begun one of its sends.
+  first_stop: Stop? = none,
 }
 
-// Sending this event panicked.
+// A task can't say which it is as it's stopped. So if any of those that are found together may have
+// been stopped after its send returned, none of them is blamed.
+internal type Stop = in_send(EventId) | blameless
+
+// Sending this event began and didn't return, as it panicked or was stopped for lack of memory.
 pub data SendPanicked { id: EventId }
 
 SendPanicked is Shown {
   fn text(self) -> Text {
     "sending event {@id.index} of session {@id.session} panicked"
   }
+}
+
+// A send's task was stopped, but the send may have returned first, as can happen at the memory
+// limit. It counts as answered.
+pub data TaskStopped {}
+
+TaskStopped is Shown {
+  fn text(self) -> Text { "a send's task was stopped, probably for lack of memory" }
 }
 
 // `play` was called while another call of it was running on the same player.
@@ -175,13 +193,13 @@ internal fn Player.wind_down(edit self) uses Clock, tasks {
   @update_clock()
 }
 
-// Returns the first of the run's sends that was stopped.
-internal fn Player.end_run(edit self) -> EventId? uses Clock, tasks {
-  @answer_stopped()
-  first_stopped = @run?.first_stopped
+// Returns the run's first stop.
+internal fn Player.end_run(edit self, may_have_returned: Bool) -> Stop? uses Clock, tasks {
+  @answer_stopped(may_have_returned)
+  first_stop = @run?.first_stop
   @run = none
   @update_clock()
-  first_stopped
+  first_stop
 }
 
 // Returns the event that's to go now, if any, with a copy of its payload. Making that can stop the
@@ -220,10 +238,14 @@ internal fn Player.end_send(edit self, task: tasks.UnitId) uses Clock, tasks {
 
 // Answers each send that was stopped, since its session would wait forever, and winds down if there
 // was one. It takes a pass over those in flight.
-fn Player.answer_stopped(edit self) {
-  for task, begun in @in_flight.filter((task, _) => task.has_ended()) {
-    if begun is some(id) and edit @run is some(run) and run.first_stopped is none {
-      run.first_stopped = id
+fn Player.answer_stopped(edit self, may_have_returned: Bool) {
+  stopped = @in_flight.filter((task, _) => task.has_ended())
+
+  // One that had returned makes two wakes. So with just one each, it was a stray wake that said so.
+  is_blameless = may_have_returned and tasks.end_wake_count() - @ends_seen != stopped.size
+  for task, begun in stopped {
+    if begun is some(id) and edit @run is some(run) and run.first_stop is none {
+      run.first_stop = if is_blameless { :blameless } else { :in_send(id) }
       @wind_down()
     }
 
@@ -231,13 +253,14 @@ fn Player.answer_stopped(edit self) {
   }
 }
 
-// The caller says whether a send may have been stopped since the last look. Once the run is ending,
-// those are left to `end_run`, so that many stops don't take a pass each.
-internal fn Player.look(edit self, may_have_stopped: Bool) uses Clock, tasks {
+// The caller says what may have happened since the last look. Stops after the first are left to
+// `end_run`, so that they don't take a pass each.
+internal fn Player.look(edit self, may_have_stopped: Bool, may_have_returned: Bool)
+    uses Clock, tasks {
   ends = tasks.end_wake_count()
   if ends == @ends_seen { return }
+  if may_have_stopped and @run?.first_stop is none { @answer_stopped(may_have_returned) }
   @ends_seen = ends
-  if may_have_stopped and not @is_ending() { @answer_stopped() }
   @keys.changed.wake_all()
 }
 
@@ -250,37 +273,48 @@ internal fn Player.last_look(self) -> Int { @ends_seen }
 // as by `tasks.within`. If a call panics, no more are begun, and this fails. The player's
 // clock stands from the cancel or the panic until the next call of this.
 //
+// At the memory limit, an event waits until there's room to begin its call. If a call's task is
+// stopped after that, this fails as it does for a panic.
+//
 // While it runs, any other call on the same player fails at once, and changes nothing.
 pub fn play<T: Owned + Copy>(player: port Player<T>, send: concurrent fn(Release<T>))
-    fails AlreadyPlaying | SendPanicked uses Clock, tasks {
+    fails AlreadyPlaying | SendPanicked | TaskStopped uses Clock, tasks {
   player.begin_run()
 
-  // A pool that's canceled may never ask for another release, so a task of its own notes the time.
-  tasks.cancel_when(
-    () => send_releases(player, send),
-    () => {
-      keep_lookout(player)
-      player.wind_down()
-    },
-  )
+  first_stop = player.signals().had_returned.watch(ever_returned => {
+    // A canceled pool may never ask for another release, so a task of its own notes the time.
+    tasks.cancel_when(
+      () => send_releases(player, send),
+      () => {
+        keep_lookout(player, ever_returned)
+        player.wind_down()
+      },
+    )
 
-  if player.end_run() is some(id) { fail SendPanicked { id } }
+    player.end_run(ever_returned.was_woken())
+  })
+
+  match first_stop {
+    some(:in_send(id)) => fail SendPanicked { id }
+    some(:blameless) => fail TaskStopped {}
+    none => {}
+  }
 }
 
 // Looks for stopped sends until it's canceled. At the memory limit a look can stop the task that
 // makes it, so that's a pool's, which is then replaced.
-fn keep_lookout<T: Owned + Copy>(player: port Player<T>) {
+fn keep_lookout<T: Owned + Copy>(player: port Player<T>, ever_returned: tasks.Watch) {
   signals = player.signals()
   tasks.workers(
     () => {
-      player.look(true)  // Nobody was watching until now.
+      player.look(true, ever_returned.was_woken())  // Nobody was watching until now.
 
       // A watch can be set off by a stray wake, and then stays set. So each look has a new one.
       while not tasks.is_canceled() {
-        signals.stopped.watch(stopped => {
+        signals.stopped.watch(stopped => signals.had_returned.watch(returned => {
           _ = tasks.cancel_on_wake(signals.asked, () => stopped.wait())
-          player.look(stopped.was_woken())
-        })
+          player.look(stopped.was_woken(), returned.was_woken())
+        }))
       }
 
       tasks.Next<Bool>.done
@@ -318,10 +352,15 @@ fn send_event<T: Owned + Copy>(
 ) {
   (id, payload) = take event
   seed = u64(id.session) ^ (u64(id.index) <<% 20) ^ (u64(id.lap) <<% 40)
-  alarm = Alarm.new(player.signals().stopped, seed)
+  signals = player.signals()
+  alarm = Alarm.new(signals.stopped, seed)
   player.prepare_send(id)
   if player.begin_send(id) is some(lateness) { send(Release { id, payload, lateness }) }
+
+  // At the memory limit, any edit of the player can stop this task. Asking for a wake can't.
+  end_wake = signals.had_returned.wake_one_at_end()
   player.end_send(tasks.current_unit())
+  end_wake.cancel()
   alarm.cancel()
 }
 

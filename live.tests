@@ -202,6 +202,7 @@ test "a play is refused until the running one has returned" with Calls = Diary()
 }
 
 expect "{AlreadyPlaying {}}" == "the player is already playing"
+expect "{TaskStopped {}}" == "a send's task was stopped, probably for lack of memory"
 
 test "a play is refused while one that was canceled or had a panic waits for its sends"
     with Calls = Diary() {
