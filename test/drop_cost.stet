@@ -3,6 +3,7 @@
 // A test can't do this job, since work takes no time on its clock.
 
 import pace { Event, EventId, Options, Plan, Replay, Wait }
+import random
 import tasks
 import unix { Process }
 import pace/live
@@ -103,7 +104,61 @@ fn drop_while_playing() {
   }
 }
 
+// Which earlier event each one waits for, if any.
+type Marks = unmarked | pairs | one_chain | all_on_first | far_back | scattered
+
+fn request_of(marks: Marks, index: Size, events: Size, edit rng: random.Rng) -> Size? {
+  if index == 0 { return none }
+  match marks {
+    :unmarked => none
+    :pairs => if index % 2 == 1 { index - 1 } else { none }
+    :one_chain => index - 1
+    :all_on_first => 0
+    :far_back => Size.of(index - events / 2)
+    :scattered => if rng.below(2) == 0 { rng.below(index) } else { none }
+  }
+}
+
+// Returns the time that it takes to get through a plan, by releases and some drops between each
+// two. The drops go round the sessions.
+fn cost_to_finish(plan: Plan<Int>, sessions: Size, drops_per_release: Size) -> Duration {
+  var replay = Replay.new(plan, start), session = 0
+  began = cpu_time()
+  while replay.status() is :due(now) {
+    for _ in 0..drops_per_release {
+      session = (session + 7919) % sessions
+      _ = replay.drop_next(session, now) catch :finished { break }
+    }
+
+    if replay.next(now) is some(release) { replay.respond(release.id, now) }
+  }
+
+  if replay.status() is not :finished { panic("a session was left waiting") }
+  cpu_time() - began
+}
+
+fn drop_through(marks: Marks, sessions: Size, events: Size) {
+  var rng = random.new(1)
+  plan = Plan.new(List.filled_by(sessions, session => List.filled_by(events, i => {
+    event(i * 1s + session * 1us, request_of(marks, i, events, edit rng))
+  })))
+
+  // The fixed part is for noise.
+  allowance = cost_to_finish(plan, sessions, 0) * 5 + 50ms
+  for drops_per_release in [1, sessions * events] {
+    check_cost(
+      "{sessions} x {events}, {marks}, with {drops_per_release} drops a release,",
+      cost_to_finish(plan, sessions, drops_per_release),
+      allowance,
+    )
+  }
+}
+
 fn main() {
+  for marks in Marks.all {
+    for sessions in [1, 250, 50_000] { drop_through(marks, sessions, 100_000 / sessions) }
+  }
+
   drop_in_many_sessions()
   drop_in_a_long_lap()
   tasks.isolated(limits: tasks.Limits { memory: 1 << 20 }, drop_through_many_laps)

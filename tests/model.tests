@@ -383,3 +383,20 @@ test "a replay agrees with the model through one drop after another" (
   events = session.map(((gap, mark)) => Drawn { gap, mark })
   compare([events, events], settings, tenths, actions)
 }
+
+// Generated actions seldom drop many times between two releases.
+test "a replay agrees with the model through runs of drops in several sessions" (
+  sessions: [[(Few, Mark?); 5]; 3],
+  settings: Settings,
+  tenths: Tenths,
+  rounds: [(Few, Few, Few); 6],
+) {
+  var actions = List<(Few, Action)>()
+  for (delay, session, drops) in rounds {
+    for _ in 0..drops { actions.push((0, :drop_next(session % 3))) }
+    actions.extend([(delay, :release(delay % 2)), (0, :answer_all)])
+  }
+
+  drawn = sessions.map(events => events.map(((gap, mark)) => Drawn { gap, mark }))
+  compare([drawn[0], drawn[1], drawn[2]], settings, tenths, actions)
+}
