@@ -8,7 +8,13 @@ pub data EventId { session: Size, index: Size, lap: Size = 0 }
 
 // A session whose next event has a known turn. It holds no live time, so a change of speed or a
 // pause leaves the queue as it is.
-type Entry { due: Position, lap: Size, at: Moment, session: Size }
+type Entry { due: Position, lap: Size, at: Moment, session: Size, skipped: Int }
+
+// Finding an entry would take a pass over the queue, so a drop leaves its session's old one there.
+// It's known by its count of skipped events, which each drop adds to.
+fn Entry.is_current(self, sessions: [Session]) -> Bool {
+  sessions.get(@session)?.skipped == @skipped
+}
 
 // Shortening and looping can put different times on one position, and ties keep those in order.
 fn comes_first(a: Entry, b: Entry) -> Bool {
@@ -21,15 +27,25 @@ pub type Lineup { pub readonly sessions: List<Session>, queue: Heap<Entry>, unfi
   claim @unfinished == @sessions.count(session => not session.is_finished())
   claim is_heap(@queue.items(), comes_first)
   claim lists_each_turn(@queue.items(), @sessions)
+  claim if @queue.peek() is some(entry) { entry.is_current(@sessions) }
 
-// Each session that has a turn is in the queue once, at that turn, and no other is.
+// Each session that has a turn has one current entry, at that turn, and no other has any.
 spec fn lists_each_turn(entries: [Entry], sessions: [Session]) -> Bool {
-  (every entry in entries {
-    entry.session < sessions.size and sessions[entry.session].turn()?.due == entry.due
-  })
-    and every number, session in sessions {
-      entries.count(entry => entry.session == number) == if session.turn() is none { 0 } else { 1 }
-    }
+  (every entry in entries { is_true_to(entry, sessions) }) and every number, session in sessions {
+    count_of(entries, number, session.skipped) == if session.turn() is none { 0 } else { 1 }
+  }
+}
+
+// Whether an entry either has its session's turn, or is from before a drop.
+spec fn is_true_to(entry: Entry, sessions: [Session]) -> Bool {
+  entry.session < sessions.size
+    and entry.skipped <= sessions[entry.session].skipped
+    and (entry.skipped < sessions[entry.session].skipped
+      or sessions[entry.session].turn()?.due == entry.due)
+}
+
+spec fn count_of(entries: [Entry], number: Int, skipped: Int) -> Int {
+  entries.count(entry => entry.session == number and entry.skipped == skipped)
 }
 
 pub spec fn Lineup.has_responses_by(self, position: Int) -> Bool {
@@ -43,6 +59,7 @@ pub fn Lineup.new(take sessions: List<Session>) -> Lineup {
   for number, session in sessions {
     invariant is_heap(queue.items(), comes_first)
     invariant lists_each_turn(queue.items(), sessions[..number])
+    invariant every entry in queue.items() { entry.is_current(sessions) }
 
     enqueue(edit queue, session, number)
   }
@@ -106,16 +123,15 @@ pub fn Lineup.release(edit self, reached: Reached) -> (EventId, Turn)? {
 
   // The queue now lists every session but this one.
   prove entry.session < @sessions.size and @sessions[entry.session].turn()?.due == entry.due
-  prove @queue.items().count(other => other.session == entry.session) == 0
+  prove count_of(@queue.items(), entry.session, entry.skipped) == 0
   prove every other in @queue.items() {
-    other.session != entry.session
-      and other.session < @sessions.size
-      and @sessions[other.session].turn()?.due == other.due
+    (other.session != entry.session or other.skipped < entry.skipped)
+      and is_true_to(other, @sessions)
   }
 
   prove every number, session in @sessions {
     number == entry.session
-      or @queue.items().count(other => other.session == number)
+      or count_of(@queue.items(), number, session.skipped)
         == if session.turn() is none { 0 } else { 1 }
   }
 
@@ -124,12 +140,13 @@ pub fn Lineup.release(edit self, reached: Reached) -> (EventId, Turn)? {
   turn = session.release()
   if session.is_finished() { @unfinished -= 1 }
   enqueue(edit @queue, session, id.session)
-  prove @queue.items().count(other => other.session == id.session)
+  prove count_of(@queue.items(), id.session, session.skipped)
     == if session.turn() is none { 0 } else { 1 }
   prove every number, other in @sessions {
     number == id.session or identical(other, (old @sessions)[number])
   }
 
+  discard_stale(edit @queue, @sessions)
   (id, turn)
 }
 
@@ -150,7 +167,10 @@ pub fn Lineup.respond(edit self, id: EventId, reached: Reached) {
   edit session = @sessions[id.session]
   was_queued = session.turn() is not none
   session.respond(id.lap, id.index, reached)
-  if not was_queued { enqueue(edit @queue, session, id.session) }
+  if not was_queued {
+    enqueue(edit @queue, session, id.session)
+    discard_stale(edit @queue, @sessions)
+  }
 }
 
 // Every session's turn may change, so they're all queued again.
@@ -182,31 +202,17 @@ pub fn Lineup.drop_next(edit self, number: Size, reached: Reached) -> EventId {
 
   edit session = @sessions[number]
   id = EventId { session: number, index: session.index(), lap: session.lap }
-  if session.turn() is not none { withdraw(edit @queue, number) }
-
-  // The queue now lists every session but this one.
-  prove @queue.items().count(entry => entry.session == number) == 0
-  prove every entry in @queue.items() {
-    entry.session != number
-      and entry.session < @sessions.size
-      and @sessions[entry.session].turn()?.due == entry.due
-  }
-
-  prove every other, each in @sessions {
-    other == number
-      or @queue.items().count(entry => entry.session == other)
-        == if each.turn() is none { 0 } else { 1 }
-  }
-
   session.drop_next(reached)
+  prove count_of(@queue.items(), number, session.skipped) == 0
   if session.is_finished() { @unfinished -= 1 }
   enqueue(edit @queue, session, number)
-  prove @queue.items().count(entry => entry.session == number)
+  prove count_of(@queue.items(), number, session.skipped)
     == if session.turn() is none { 0 } else { 1 }
   prove every other, each in @sessions {
     other == number or identical(each, (old @sessions)[other])
   }
 
+  discard_stale(edit @queue, @sessions)
   id
 }
 
@@ -217,38 +223,51 @@ fn dequeue(edit queue: Heap<Entry>) -> Entry {
   claim if is_heap((old queue).items(), comes_first) { is_heap(queue.items(), comes_first) }
   claim every entry in queue.items() { (old queue).items().has(entry) }
   claim every number: Int {
-    queue.items().count(entry => entry.session == number)
-      == (old queue).items().count(entry => entry.session == number)
-        - if number == result.session { 1 } else { 0 }
+    every skipped: Int {
+      count_of(queue.items(), number, skipped)
+        == count_of((old queue).items(), number, skipped)
+          - if number == result.session and skipped == result.skipped { 1 } else { 0 }
+    }
   }
 
   queue.pop(comes_first) else never
 }
 
-// This takes a pass over the queue. Keeping each entry's place would slow every release instead.
-fn withdraw(edit queue: Heap<Entry>, number: Size) {
-  claim if is_heap((old queue).items(), comes_first) { is_heap(queue.items(), comes_first) }
-  claim every entry in queue.items() { (old queue).items().has(entry) }
-  claim every other: Int {
-    queue.items().count(entry => entry.session == other)
-      == if other == number {
-        0
-      } else {
-        (old queue).items().count(entry => entry.session == other)
-      }
+// Leaves a current entry first. It makes a pass only when over half of the entries are stale, so
+// that drops share its cost, and can't fill memory.
+fn discard_stale(edit queue: Heap<Entry>, sessions: [Session]) {
+  proved require is_heap(queue.items(), comes_first) and lists_each_turn(queue.items(), sessions)
+
+  claim is_heap(queue.items(), comes_first) and lists_each_turn(queue.items(), sessions)
+  claim if queue.peek() is some(entry) { entry.is_current(sessions) }
+
+  if queue.size > 2 * sessions.size {
+    queue.retain(entry => entry.is_current(sessions), comes_first)
   }
 
-  queue.retain(entry => entry.session != number, comes_first)
+  while queue.peek() is some(entry) and not entry.is_current(sessions) {
+    invariant is_heap(queue.items(), comes_first) and lists_each_turn(queue.items(), sessions)
+    decreases queue.size
+
+    _ = dequeue(edit queue)
+  }
 }
 
 fn enqueue(edit queue: Heap<Entry>, session: Session, number: Size) {
   claim every other: Int {
-    queue.items().count(entry => entry.session == other)
-      == (old queue).items().count(entry => entry.session == other)
-        + if other == number and session.turn() is not none { 1 } else { 0 }
+    every skipped: Int {
+      count_of(queue.items(), other, skipped)
+        == count_of((old queue).items(), other, skipped)
+          + if other == number and skipped == session.skipped and session.turn() is not none {
+            1
+          } else {
+            0
+          }
+    }
   }
 
   turn = session.turn() else return
   at = session.steps[session.index()].at
-  queue.push(Entry { due: turn.due, lap: session.lap, at, session: number }, comes_first)
+  entry = Entry { due: turn.due, lap: session.lap, at, session: number, skipped: session.skipped }
+  queue.push(entry, comes_first)
 }
