@@ -60,7 +60,16 @@ Problem is Shown {
 }
 
 // An event's place in the plan, as an offset from the start of its lap.
-pub data Step { at: Moment, offset: Duration, dependency: Dependency? }
+pub data Step { at: Moment, offset: Duration, dependency: Dependency?, links: Links }
+
+// The events that wait for one request form a list, so that a drop can go straight to them.
+pub data Links {
+  // The first event that waits for this one.
+  first_waiter: Size? = none,
+
+  // The next event that waits for the same request as this one.
+  next_waiter: Size? = none,
+}
 
 // A Wait whose request is settled, and whose think time is what's left after any shortening.
 pub data Dependency { request: Size, think: Duration }
@@ -76,6 +85,7 @@ pub type Plan<T: Owned> {
 }
   claim @laps.length == @timeline.length()
   claim every steps in @steps { fit_in_a_lap(steps.value, @laps.length) }
+  claim every steps in @steps { are_linked(steps.value) }
 
   // Each event has its step, with its own time and its own mark.
   claim @steps.size == @events.size and every session, events in @events {
@@ -240,6 +250,7 @@ fn steps_for<T: Owned>(events: [Event<T>], timeline: Timeline) -> Steps {
 
   claim lays_out(result, events, timeline)
   claim fit_in_a_lap(result, timeline.length())
+  claim are_linked(result)
 
   // The events are in order, and the timeline keeps that order.
   prove every earlier: Moment {
@@ -248,15 +259,33 @@ fn steps_for<T: Owned>(events: [Event<T>], timeline: Timeline) -> Steps {
     }
   }
 
-  List.filled_by(events.size, index => step_for(events[index], index, timeline))
+  links = links_for(events)
+  List.filled_by(events.size, index => step_for(events[index], index, timeline, links[index]))
 }
 
-fn step_for<T: Owned>(event: Event<T>, index: Size, timeline: Timeline) -> Step {
+fn links_for<T: Owned>(events: [Event<T>]) -> List<Links> {
+  proved require is_playable(events)
+
+  claim links_from(result, events, 0)
+
+  var links = List.filled(events.size, Links {})
+  for index, event in reverse events {
+    invariant links_from(links, events, index)
+
+    wait = event.wait else continue
+    next = replace(edit links[wait.request_for(index)].first_waiter, index)
+    links[index].next_waiter = next
+  }
+
+  links
+}
+
+fn step_for<T: Owned>(event: Event<T>, index: Size, timeline: Timeline, links: Links) -> Step {
   offset = timeline.offset(event.at)
   dependency = event.wait.map(wait => Dependency {
     request: wait.request_for(index),
     think: offset - timeline.offset(event.at - wait.think),
   })
 
-  Step { at: event.at, offset, dependency }
+  Step { at: event.at, offset, dependency, links }
 }

@@ -52,6 +52,52 @@ pub spec fn fit_in_a_lap(steps: [Step], length: Duration) -> Bool {
   }
 }
 
+// Whether a step waits for the response to another.
+pub spec fn waits_for(steps: [Step], index: Int, request: Int) -> Bool {
+  0 <= index < steps.size and steps[index].dependency is some(on) and on.request == request
+}
+
+// Whether the links from each step lead to just those that wait for it, in order.
+pub spec fn are_linked(steps: [Step]) -> Bool {
+  every index, step in steps {
+    (if step.links.first_waiter is some(first) { waits_for(steps, first, index) })
+      and if step.dependency is some(on) {
+        on.request < index
+          and (steps[on.request].links.first_waiter is some(first) and first <= index)
+          and (if step.links.next_waiter is some(next) {
+            next > index and waits_for(steps, next, on.request)
+          })
+          and every other in index + 1..(step.links.next_waiter else steps.size) {
+            not waits_for(steps, other, on.request)
+          }
+      }
+  }
+}
+
+spec fn is_marked_for<T: Owned>(events: [Event<T>], index: Int, request: Int) -> Bool {
+  0 <= index < events.size
+    and events[index].wait is some(wait)
+    and request_of(wait, index) == request
+}
+
+// The same of links that are being made, and so far lead to the events from `from` on.
+spec fn links_from<T: Owned>(links: [Links], events: [Event<T>], from: Int) -> Bool {
+  links.size == events.size and every index, link in links {
+    (if link.first_waiter is some(first) { first >= from and is_marked_for(events, first, index) })
+      and if index >= from and events[index].wait is some(wait) {
+        request = request_of(wait, index)
+        0 <= request < index
+          and (links[request].first_waiter is some(first) and first <= index)
+          and (if link.next_waiter is some(next) {
+            next > index and is_marked_for(events, next, request)
+          })
+          and every other in index + 1..(link.next_waiter else events.size) {
+            not is_marked_for(events, other, request)
+          }
+      }
+  }
+}
+
 // A think time is what the timeline keeps between the recorded response and the event.
 spec fn Step.stands_for<T: Owned>(self, event: Event<T>, index: Int, timeline: Timeline) -> Bool {
   @at == event.at and @offset == timeline.offset(event.at) and match event.wait {

@@ -1,7 +1,7 @@
 // One session's progress through its events. It knows nothing of the other sessions, or of speed.
 
 import ./laps { Laps }
-import ./plan { Step, Steps, fit_in_a_lap }
+import ./plan { Step, Steps, are_linked, fit_in_a_lap, waits_for }
 import ./tempo { Position, Reached, farthest, position_of }
 
 // Where an event belongs in the original plan, and where it's due in the slipped one.
@@ -25,7 +25,7 @@ pub type Session {
   // A skip moves these on by its own distance, so that skipped time isn't think time.
   pub readonly responses: List<Reached?> = [],
 
-  // Whether each of this lap's events is skipped. It's empty until a skip or a drop in the lap.
+  // Whether each of this lap's events is skipped. Those beyond its end aren't.
   pub readonly skips: List<Bool> = [],
 
   // The turn of the event that was released last, unless a skip or a drop has cleared its slip
@@ -42,11 +42,12 @@ pub type Session {
 }
   claim @responses.size == 0 or @responses.size < @steps.size
   claim fit_in_a_lap(@steps.value, @laps.length)
+  claim are_linked(@steps.value)
   claim if @last is some(last) { @previous_place() is some(place) and last.planned <= place }
   claim if @last is some(last) { last.due <= farthest }
 
   // The next event is never a skipped one, and an event whose request is skipped is skipped too.
-  claim @skips.size == 0 or @skips.size == @steps.size
+  claim @skips.size <= @steps.size
   claim not is_set(@skips, @responses.size) and skips_whole_chains(@skips, @steps.value)
 
   // Each event that's settled is counted once.
@@ -59,7 +60,7 @@ pub type Session {
   }
 
 pub fn Session.new(take steps: Frozen<Steps>, laps: Laps) -> Session {
-  proved require fit_in_a_lap(steps.value, laps.length)
+  proved require fit_in_a_lap(steps.value, laps.length) and are_linked(steps.value)
 
   Session { steps, laps }
 }
@@ -195,7 +196,6 @@ pub fn Session.drop_next(edit self, reached: Reached) {
 
   @last = none
   @dropped_at = reached
-  @skips.grow_to(@steps.size, false)
   lost = skip_chain(edit @skips, @steps.value, @responses.size)
   @skipped = @skipped.checked_add(lost) else count_overflowed()
   move_on(edit @lap, edit @responses, edit @skips, @steps.size)
@@ -203,34 +203,111 @@ pub fn Session.drop_next(edit self, reached: Reached) {
 
 // Skips an event, and each one that would be left waiting for a response that can't come. Returns
 // how many that is.
-fn skip_chain(edit skips: [Bool], steps: [Step], first: Size) -> Int {
-  proved require first < steps.size and skips.size == steps.size and not skips[first]
-  proved require asks_only_earlier(steps) and skips_whole_chains(skips, steps)
+fn skip_chain(edit skips: List<Bool>, steps: [Step], first: Size) -> Int {
+  proved require first < steps.size and skips.size <= steps.size and not is_set(skips, first)
+  proved require are_linked(steps) and skips_whole_chains(skips, steps)
 
-  claim every index, was in old skips { skips[index] == (was or hangs_on(steps, first, index)) }
+  claim skips.size <= steps.size and skips_whole_chains(skips, steps)
+  claim every index in 0..steps.size {
+    is_set(skips, index) == (is_set(old skips, index) or hangs_on(steps, first, index))
+  }
+
   claim result >= 1 and settled_count(skips, first) == settled_count(old skips, first) + result
 
-  skips[first] = true
-  var count = 1
-  for index in first + 1..steps.size {
-    invariant every i, was in old skips {
-      skips[i] == (was or (i < index and hangs_on(steps, first, i)))
+  set(edit skips, first)
+
+  // These are skipped, and those that wait for them are still to be.
+  var pending: List<Size> = [first], count = 1
+  while pending.pop() is some(request) {
+    invariant skips.size <= steps.size and is_set(skips, first)
+    invariant count >= 1 and settled_count(skips, first) == settled_count(old skips, first) + count
+    invariant every index in pending { index < steps.size and hangs_on(steps, first, index) }
+    invariant every index in 0..steps.size {
+      if is_set(old skips, index) {
+        is_set(skips, index)
+      } else if is_set(skips, index) {
+        hangs_on(steps, first, index)
+      }
     }
 
-    invariant settled_count(skips, first) == settled_count(old skips, first) + count
-
-    if steps[index].dependency is some(on) and skips[on.request] and not skips[index] {
-      skips[index] = true
-      count += 1
+    invariant every index, step in steps {
+      if step.dependency is some(on) and is_set(skips, on.request) {
+        is_set(skips, index) or pending.has(on.request)
+      }
     }
+
+    decreases steps.size - settled_count(skips, first) + pending.size
+
+    count += skip_waiters(edit skips, edit pending, steps, request)
+  }
+
+  prove every index in 0..steps.size {
+    if hangs_on(steps, first, index) { is_set(skips, index) }
+  } by {
+    chain_is_skipped(skips, steps, first, index)
   }
 
   count
 }
 
+// Skips the events that wait for a request. Those that weren't skipped yet are added to `pending`,
+// and counted.
+fn skip_waiters(
+  edit skips: List<Bool>,
+  edit pending: List<Size>,
+  steps: [Step],
+  request: Size,
+) -> Size {
+  proved require request < steps.size and skips.size <= steps.size and are_linked(steps)
+
+  claim skips_waiters_below(steps.size, request, steps, old skips, skips, old pending, pending)
+  claim result == pending.size - old pending.size
+
+  before = pending.size
+  var waiter = steps[request].links.first_waiter
+  while waiter is some(index) {
+    invariant if waiter is some(next) { waits_for(steps, next, request) }
+    invariant skips_waiters_below(
+      waiter else steps.size,
+      request,
+      steps,
+      old skips,
+      skips,
+      old pending,
+      pending,
+    )
+    decreases steps.size - (waiter else steps.size)
+
+    if not is_set(skips, index) {
+      set(edit skips, index)
+      pending.push(index)
+    }
+
+    waiter = steps[index].links.next_waiter
+  }
+
+  pending.size - before
+}
+
+fn set(edit skips: List<Bool>, index: Size) {
+  proved require not is_set(skips, index)
+
+  claim skips.size == max(old skips.size, index + 1)
+  claim every other: Size {
+    is_set(skips, other) == (other == index or is_set(old skips, other))
+  }
+
+  claim every next in 0..=index {
+    settled_count(skips, next) == settled_count(old skips, next) + 1
+  }
+
+  skips.grow_to(index + 1, false)
+  skips[index] = true
+}
+
 // Goes past any skipped events, and on to the next lap if none of this one's `size` is left.
 fn move_on(edit lap: Size, edit responses: List<Reached?>, edit skips: List<Bool>, size: Size) {
-  proved require responses.size <= size and (skips.size == 0 or skips.size == size)
+  proved require responses.size <= size and skips.size <= size
 
   // It settles nothing more.
   spec settled = settled_count(old skips, old responses.size)
@@ -362,6 +439,42 @@ spec fn hangs_on(steps: [Step], first: Int, index: Int) -> Bool {
   step = steps.get(index) else return false
   index == first
     or (step.dependency is some(on) and on.request < index and hangs_on(steps, first, on.request))
+}
+
+proof fn chain_is_skipped(skips: [Bool], steps: [Step], first: Size, index: Size) {
+  require skips_whole_chains(skips, steps), skips.get(first) == true
+  decreases index
+
+  claim if hangs_on(steps, first, index) { skips.get(index) == true }
+
+  if steps.get(index)?.dependency is some(on) and on.request < index {
+    chain_is_skipped(skips, steps, first, on.request)
+  }
+}
+
+// Whether `skips` has gained just a request's waiters below an index, and `pending` has gained
+// those of them that are new.
+spec fn skips_waiters_below(
+  end: Int,
+  request: Int,
+  steps: [Step],
+  old_skips: [Bool],
+  skips: [Bool],
+  old_pending: [Size],
+  pending: [Size],
+) -> Bool {
+  skips.size <= steps.size
+    and pending.size >= old_pending.size
+    and (every index in old_pending { pending.has(index) })
+    and (every index in pending { old_pending.has(index) or waits_for(steps, index, request) })
+    and (every index in 0..steps.size {
+      is_set(skips, index)
+          == (is_set(old_skips, index) or (index < end and waits_for(steps, index, request)))
+        and (is_set(skips, index) == is_set(old_skips, index) or pending.has(index))
+    })
+    and every next in 0..=request {
+      settled_count(skips, next) - settled_count(old_skips, next) == pending.size - old_pending.size
+    }
 }
 
 // Whether a drop settles an event, if it isn't settled yet.
