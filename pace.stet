@@ -128,8 +128,9 @@ pub type Replay<T: Owned> {
   // No response is in its future.
   claim @lineup.has_responses_by(@reached())
 
-  // Only `next` releases anything, and only `skip_to` and `drop_next` skip anything.
-  claim every pub method except [next] {
+  // Only `next` releases anything, by `release_due`, and only `skip_to` and `drop_next` skip
+  // anything.
+  claim every pub method except [next, release_due] {
     @worst == old @worst and every number, session in old @lineup.sessions {
       @lineup.sessions[number].released == session.released
     }
@@ -141,11 +142,11 @@ pub type Replay<T: Owned> {
     }
   }
 
-  claim every pub method except [next, skip_to, drop_next] {
+  claim every pub method except [next, release_due, skip_to, drop_next] {
     every id: EventId { @has_settled(id) == (old self).has_settled(id) }
   }
 
-  claim every pub method except [next, respond, skip_to, drop_next] {
+  claim every pub method except [next, release_due, respond, skip_to, drop_next] {
     identical(@lineup, old @lineup)
   }
 
@@ -324,7 +325,13 @@ internal fn Replay.peek(self, now: MonotonicTime) -> EventId? {
 }
 
 // Sets aside the memory that it takes to release a session's next event.
-internal fn Replay.reserve_release(edit self, session: Size) { @lineup.reserve_release(session) }
+internal fn Replay.reserve_release(edit self, session: Size) {
+  require session < @lineup.sessions.size
+
+  claim identical(self, old self)
+
+  @lineup.reserve_release(session)
+}
 
 internal fn Replay.payload<T: Owned + Copy>(self, id: EventId) -> T {
   @plan.events[id.session][id.index].payload

@@ -116,9 +116,9 @@ pub proof fn first_event_is_at_the_start(
 }
 
 // A claim can't call `next` itself, since that edits the replay.
-fn Replay.would_release<T: Owned + Copy>(self, now: MonotonicTime) -> Bool {
+fn Replay.would_release<T: Owned + Copy>(self, now: MonotonicTime) -> EventId? {
   var replay = copy self
-  replay.next(now) is not none
+  replay.next(now)?.id
 }
 
 // A caller that sleeps until the time that `status` gives neither misses an event nor wakes for
@@ -127,7 +127,12 @@ pub proof fn status_predicts_next(replay: Replay<Int>, now: MonotonicTime) {
   require now < MonotonicTime.distant_future()
 
   // It returns unless a session's count overflows.
-  claim if replay.would_release(now) returns releases {
-    releases == (replay.status() is :due(time) and time <= now)
+  claim if replay.would_release(now) returns released {
+    (released is not none) == (replay.status() is :due(time) and time <= now)
   }
+}
+
+// The live player copies an event's payload before it releases that event.
+pub proof fn peek_predicts_next(replay: Replay<Int>, now: MonotonicTime) {
+  claim if replay.would_release(now) returns released { released == replay.peek(now) }
 }

@@ -59,6 +59,8 @@ pub spec fn waits_for(steps: [Step], index: Int, request: Int) -> Bool {
 
 // Whether the links from each step lead to just those that wait for it, in order.
 pub spec fn are_linked(steps: [Step]) -> Bool {
+  opaque
+
   every index, step in steps {
     (if step.links.first_waiter is some(first) { waits_for(steps, first, index) })
       and if step.dependency is some(on) {

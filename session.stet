@@ -157,7 +157,9 @@ pub fn Session.skip(edit self, target: Target, distance: Reached) {
     @skips.clear()
   }
 
+  spec earlier = @skips
   @skips = skips_after(target, @steps.value, @skips, @responses.size)
+  proof more_skips_settle_more(earlier, @skips, @responses.size)
   @skipped = @lap * @steps.size + settled_count(@skips, @responses.size) - @released
   move_on(edit @lap, edit @responses, edit @skips, @steps.size)
 }
@@ -313,6 +315,22 @@ fn move_on(edit lap: Size, edit responses: List<Reached?>, edit skips: List<Bool
   spec settled = settled_count(old skips, old responses.size)
   claim lap * size + settled_count(skips, responses.size) == old lap * size + settled
 
+  // It passes just the skipped events that come next, and gives them no response.
+  claim if lap == old lap {
+    skips == old skips
+      and responses.size < size
+      and not is_set(skips, responses.size)
+      and (old responses).is_prefix_of(responses)
+      and every index in old responses.size..responses.size {
+        responses[index] is none and is_set(skips, index)
+      }
+  } else {
+    lap == old lap + 1
+      and responses.size == 0
+      and skips.size == 0
+      and every index in old responses.size..size { is_set(old skips, index) }
+  }
+
   while is_set(skips, responses.size) {
     invariant settled_count(skips, responses.size) == settled
     invariant (old responses).is_prefix_of(responses)
@@ -439,6 +457,19 @@ spec fn hangs_on(steps: [Step], first: Int, index: Int) -> Bool {
   step = steps.get(index) else return false
   index == first
     or (step.dependency is some(on) and on.request < index and hangs_on(steps, first, on.request))
+}
+
+proof fn more_skips_settle_more(fewer: [Bool], more: [Bool], next: Size) {
+  require fewer.size <= more.size,
+    every index, is_skipped in fewer { not is_skipped or more[index] }
+
+  claim settled_count(fewer, next) <= settled_count(more, next)
+
+  if next < fewer.size {
+    prove fewer[next..].count(is_skipped => is_skipped)
+      <= more[next..fewer.size].count(is_skipped => is_skipped)
+    prove more[next..] == more[next..fewer.size] + more[fewer.size..]
+  }
 }
 
 proof fn chain_is_skipped(skips: [Bool], steps: [Step], first: Size, index: Size) {
