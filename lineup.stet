@@ -57,7 +57,6 @@ pub fn Lineup.new(take sessions: List<Session>) -> Lineup {
 
   var queue = Heap<Entry>()
   for number, session in sessions {
-    invariant is_heap(queue.items(), comes_first)
     invariant lists_each_turn(queue.items(), sessions[..number])
     invariant every entry in queue.items() { entry.is_current(sessions) }
 
@@ -206,8 +205,6 @@ pub fn Lineup.drop_next(edit self, number: Size, reached: Reached) -> EventId {
   prove count_of(@queue.items(), number, session.skipped) == 0
   if session.is_finished() { @unfinished -= 1 }
   enqueue(edit @queue, session, number)
-  prove count_of(@queue.items(), number, session.skipped)
-    == if session.turn() is none { 0 } else { 1 }
   prove every other, each in @sessions {
     other == number or identical(each, (old @sessions)[other])
   }

@@ -270,6 +270,7 @@ fn links_for<T: Owned>(events: [Event<T>]) -> List<Links> {
 
   var links = List.filled(events.size, Links {})
   for index, event in reverse events {
+    // Going backward, each event joins the front of its request's list.
     invariant links_from(links, events, index)
 
     wait = event.wait else continue

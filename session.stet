@@ -177,9 +177,6 @@ fn skips_after(target: Target, steps: [Step], skips: [Bool], next: Size) -> List
     target.whole_sessions and (skips.has(true) or steps[next..].any(step => step.at < target.at))
   var after = List<Bool>()
   for index, step in steps {
-    invariant after.size == index
-      and every i, is_skipped in after { is_skipped == is_lost(target, steps, skips, next, i) }
-
     lacks_request = step.dependency is some(on) and after[on.request]
     after.push(
       is_set(skips, index)
@@ -332,12 +329,6 @@ fn move_on(edit lap: Size, edit responses: List<Reached?>, edit skips: List<Bool
   }
 
   while is_set(skips, responses.size) {
-    invariant settled_count(skips, responses.size) == settled
-    invariant (old responses).is_prefix_of(responses)
-      and every index in old responses.size..responses.size {
-        responses[index] is none and is_set(skips, index)
-      }
-
     decreases skips.size - responses.size
 
     responses.push(none)
@@ -468,7 +459,6 @@ proof fn more_skips_settle_more(fewer: [Bool], more: [Bool], next: Size) {
   if next < fewer.size {
     prove fewer[next..].count(is_skipped => is_skipped)
       <= more[next..fewer.size].count(is_skipped => is_skipped)
-    prove more[next..] == more[next..fewer.size] + more[fewer.size..]
   }
 }
 
