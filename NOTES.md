@@ -22,7 +22,7 @@
 - The original plan follows speed changes, pauses and skips. It's when an event would have gone if no response had been slow.
 - A session may make up its slip, by a quick response or between laps, but never gets ahead of the original plan.
 - A slip that comes from the sender's own lateness isn't reported apart. With `live.play` that's about 0.06ms for each marked event.
-- Events that are due together come out by lap, then by recorded time, then by session number.
+- Events tie only if they're due together before rounding to a microsecond. A think time counts from its response's rounded time, so at some speeds an event that thinks 0s comes after another session's with the same recorded and live time.
 - A slip is kept in recorded time, so a later change of speed scales it as it does any other gap.
 - A response that comes during a pause starts its think time at the resume.
 - A repeated response is ignored, as is one from a lap that its session has left, or one for a skipped event. One for an event that's still to be released fails.

@@ -102,6 +102,8 @@ These are recorded times, so the speed scales them. No event goes ahead of the o
 - An unmarked one keeps its distance from the event before it, and so carries the slip on.
 - A session's first event in a new lap goes at least `lap_gap` after its last.
 
+Events tie only if they're due together before rounding to a microsecond. Ties go by lap, then by recorded time, then by session number. Other events that share a live time go in the order in which they were due.
+
 `lateness.original` is measured against the plan in which no response was slow. `lateness.slipped` is against the time that those rules give, so it shows that the sender itself is falling behind. Neither counts time spent paused.
 
 A release takes about a microsecond with 10,000 to 100,000 sessions. A recording takes about 115 bytes an event while it's being planned, and a replay keeps a few dozen bytes for each pause, change of speed or skip.

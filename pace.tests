@@ -40,6 +40,25 @@ test "nothing comes out before a start that's still to come" {
   expect replay.next(live(-1s)) is none and replay.status() == :due(live(0s))
 }
 
+test "events tie only if they're due together before rounding to a microsecond" {
+  (speed, expected) =
+    each((1, "a 0, b 1000000, c 1000000, x 1000000"), (3, "a 0, b 333334, x 333334, c 333334"))
+
+  var replay = start(
+    [[event(0s, "a"), event(1s, "b"), dependent(1s, "c", think: 0s)], [event(1s, "x")]],
+    Speed.units(speed * 1_000_000),
+  )
+
+  var lines = List<Text>()
+  while replay.status() is :due(time) {
+    release = replay.release(time - live(0s))
+    replay.respond(release.id, time)
+    lines.push("{release.payload} {(time - live(0s)).micros()}")
+  }
+
+  expect lines.join(", ") == expected
+}
+
 test "events keep their recorded order when all the silences are cut out" {
   sessions: List<List<Event<Text>>> = [
     [event(2s, "b"), event(2s, "c")],
