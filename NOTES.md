@@ -1,13 +1,12 @@
 # Notes
 
 ## Open questions about the spec
-- What should become of a marked event whose request is dropped? The session is to carry on "with the rest of its events", but a dropped event counts as skipped, and rules 1 and 2 let nothing out without its request and response. For now it's skipped with the drop, and so on down the chain. So one drop can count several events as skipped, though it names only the first.
-- Should the event that follows a drop go "at once" if it waits for the response to an event that was released? Rule 2 says no. For now it still waits for that response and its think time, so two events that wait for one lost response take two drops.
+None.
 
 ## Rules that must always hold
 1. Every event that a session has got past was either released once, in its recorded order, or counted as skipped. None is both, and none is released whose request was skipped. A dropped event is a skipped one: it's never released, and is counted once.
 2. An event that waited for a response never comes out before that response plus its scaled think time. A skip or a drop cuts neither short, and skipped time isn't think time.
-3. A slow response delays only its own session, however many are in flight.
+3. A slow response delays only its own session, however many are in flight, while memory lasts.
 4. Nothing comes out ahead of the original plan, or during a pause.
 5. The mapping from recorded to live time never runs backward, and a speed change, a pause or a skip never moves what has already been played.
 6. Lateness is always given against both the original plan and the slipped one, and the two differ by the session's slip.
@@ -32,12 +31,14 @@
 - A replay is finished once every event has been released or skipped, even if responses are still to come. `live.play` waits for those too.
 - A skip to the place where the replay already is still clears slip, and skips what's overdue.
 - With `whole_sessions`, a session loses the rest of the target's lap even if it was an earlier skip that took its event in that lap.
+- A drop also skips the chain that waits on its event. So one drop can count several events as skipped, though it names only the first.
+- A marked event that follows a drop still waits for its response and its think time. So two events that wait for one lost response take two drops.
 - A drop turns all the lateness of the following event into slip, even if it came from asking late.
 - A target outside the recording has the place of its lap's nearer end, and one in a silence that was cut has the place of the cut. Which events are before it still goes by their recorded times.
 - Past lap 2^56, which is the last that a `Size` can name, `recorded_time` stays at the end of that lap.
 - An endless loop that takes no time is refused.
 - A time beyond the clock's range is given as the distant future.
-- If a `send` panics, `live.play` begins no more, and fails once the others have returned.
-- A `send` that panics, is canceled or is stopped still counts as answered, and is never sent again. So the next `live.play` carries on with the rest.
+- If a `send` panics, `live.play` begins no more, and fails once the others have returned. The failure is for the first send whose task was stopped.
+- A `send` that has begun, and then panics, is canceled or is stopped, still counts as answered, and is never sent again. So the next `live.play` carries on with the rest.
 - A `Player`'s clock stands until `live.play` is first called, and again from when it's canceled or one of its sends panics, even while other sends are still to return. That time counts as a pause does.
 - The caller's own pause is separate. `live.play` doesn't lift it, and `resume` doesn't start the clock while no `live.play` runs. A speed set between plays holds for the next.

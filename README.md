@@ -33,13 +33,26 @@ fn main() {
 ```
 The server was recorded answering in 1s, which is 100ms at this speed. It now takes 500ms, so Ann slips by about 400ms, and Bob stays on plan.
 
-While it plays, other tasks can call `Show.pause()`, `resume()`, `set_speed(0.5)`, `skip_to(target)`, `drop_next(session)`, `recorded_time()`, `status()` and `report()`. To stop early, cancel `play`, as with `tasks.within`. Each event gets a task, with no limit on how many, so give your requests a timeout. The tasks share one core, so a `send` that computes or blocks for long holds up every session. demo/main.stet is a longer example.
+While it plays, other tasks can call `Show.pause()`, `resume()`, `set_speed(0.5)`, `skip_to(target)`, `drop_next(session)`, `recorded_time()`, `status()` and `report()`. To stop early, cancel `play`, as with `tasks.within`. Each event gets a task, and only memory limits how many, so give your requests a timeout. The tasks share one core, so a `send` that computes or blocks for long holds up every session. demo/main.stet is a longer example.
 
 A player has one `play` at a time. Another call, from any task or core, fails at once with `AlreadyPlaying` and changes nothing. A `play` is running until it returns, fails or is stopped from outside, which includes its wait for its last sends. After that, the next one carries on with the rest.
 
 The player's clock runs only during `play`. It stands until the first call, and again from a cancel or a panic in a `send`, even while other sends are still to return. That time counts as a pause does: it's never lateness or slip, and `status` says `:paused` unless the replay is finished. Your own `pause` is separate, and lasts until your `resume`. There are two limits:
 - A `play` that's stopped from outside, as by a panic beside it, can't note the time. Its clock may stand from any time between the last send that it began and the stop, so `recorded_time` may then give an earlier time than it did just before. A skip or a drop is never undone.
 - While a `send` computes or blocks, `play` can't notice a cancel or another send's panic, so the clock stands only once that `send` waits or returns. A deadline, as from `tasks.within`, is known in advance, so the clock stands from it even then.
+
+### At the memory limit
+Memory limits the sends in flight. Each holds a copy of its payload, a few KB for its task, and whatever `send` uses. The process's limit comes from `STET_MEMORY` or its container, and there the runtime holds up tasks or stops them:
+
+| If memory runs out | Then |
+|-|-|
+| Before `send` is called | The event isn't released yet. `play` waits for room, and every session waits with it, which shows as lateness. If room never comes, it waits until it's canceled. |
+| During `send` | That counts as a panic, so `play` fails with `SendPanicked`, which names the event. |
+| Just after `send` returns | `play` winds down as for a panic, but fails with `TaskStopped`, which names no event. |
+
+After either failure, play again to send the rest. Each event that the report counts as released has had `send` called just once, and it isn't sent again.
+
+`SendPanicked` only ever names a send that began and didn't return, though it names just one of them. Where `play` can't be sure, it fails with `TaskStopped` instead. That's so if both kinds of stop come together and, rarely, for a panic in a play during which another core sent a flood of wakes.
 
 ## Driving it yourself
 `live` is a thin layer over `Replay`, which never reads a clock or waits. Use that from your own event loop, or with a pretend clock:
@@ -106,7 +119,7 @@ Events tie only if they're due together before rounding to a microsecond. Ties g
 
 `lateness.original` is measured against the plan in which no response was slow. `lateness.slipped` is against the time that those rules give, so it shows that the sender itself is falling behind. Neither counts time spent paused.
 
-A release takes about a microsecond with 10,000 to 100,000 sessions. A recording takes about 115 bytes an event while it's being planned, and a replay keeps a few dozen bytes for each pause, change of speed or skip.
+A release takes about a microsecond with 10,000 to 100,000 sessions. A recording takes about 130 bytes an event while it's being planned, and a replay keeps a few dozen bytes for each pause, change of speed or skip.
 
 ## Skipping ahead
 ```stet
@@ -183,7 +196,7 @@ A drop that's refused changes nothing. It fails with a `DropRefused`, which is `
 
 With `live`, any task can drop, whether or not anything is playing. A drop takes effect at once, but doesn't start the player's clock. Sends in flight go on, and `play` still waits for them.
 
-A drop makes one pass over the rest of the session's lap, which takes about 0.2ms for 100,000 events. Unless the session was waiting, it also makes one over the sessions, which takes about 0.03ms for 10,000.
+Over many drops, each event that's dropped or skipped with one costs about as much as one to three releases, however many sessions there are and however long the lap is. A drop in each of 100,000 sessions takes about 40ms in all. Memory doesn't grow with the number of drops.
 
 ## What's proved
 The proofs cover `Plan` and `Replay`. The player in `live` is only tested.
@@ -213,8 +226,8 @@ Where the proofs stop:
 - `status` gives the distant future for an event that's due beyond the clock's range, and `next` may not release it even then.
 - The proofs are checked for payloads of Int, and most of them for Text too. The code never looks inside a payload.
 - That `recorded_time` stops at a lap's last event, and is none just when there are no events, is only tested.
-- The order of different sessions' events that are due together is only tested.
+- The order of different sessions' events that tie is only tested, and so are the time and memory that drops take.
 
-`live` is tested by examples, by simulation with panics, cancels, skips and drops, and on the real clock. There one session has to finish, and keep to time, while 20,000 others wait for their responses, a release has to cost about as much CPU time with 50,000 sends in flight as with one, and events have to come as promptly as the machine's timer allows.
+`live` is tested by examples, by simulation with panics, cancels, skips and drops, and on the real clock. There one session has to finish, and keep to time, while 20,000 others wait for their responses, a release has to cost about as much CPU time with 50,000 sends in flight as with one, even beside panics that are caught, and events have to come as promptly as the machine's timer allows. A play with 60,000 sends in flight has to end quickly, however it's ended. Under a memory limit, each event has to be sent once, with no send wrongly blamed. slow/ has such loads at full size, which take a few minutes each: build one with `stet build`, and run it on an idle machine.
 
 A whole replay, with skips and drops, is also tested against a model that counts every microsecond. The claims are at the top of each function and below each type, with more in plan_rules.stet and pace_rules.stet. `stet prove --list-claims` prints them, and `stet doc pace.stet --code` prints the code without them.
