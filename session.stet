@@ -450,8 +450,9 @@ spec fn hangs_on(steps: [Step], first: Int, index: Int) -> Bool {
     or (step.dependency is some(on) and on.request < index and hangs_on(steps, first, on.request))
 }
 
+// `settled_count` is code, so its lists have a limit. Only an importer's proof asks for that.
 proof fn more_skips_settle_more(fewer: [Bool], more: [Bool], next: Size) {
-  require fewer.size <= more.size,
+  require fewer.size <= more.size <= Size.max_items(),
     every index, is_skipped in fewer { not is_skipped or more[index] }
 
   claim settled_count(fewer, next) <= settled_count(more, next)
