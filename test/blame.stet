@@ -1,0 +1,62 @@
+// Checks that a send's panic is named, whatever the send holds and whatever another core does.
+// A test can't do this job, since only real cores send so many wakes that some go astray.
+
+import cores
+import pace { Event, EventId, Plan }
+import semaphore
+import pace/live
+
+// What the send holds as it panics.
+type Holding = nothing | permit
+
+// What the other core does, over and over.
+type Meddling = set_speed | resume | report
+
+const bad_event = EventId { session: 0, index: 5 }
+
+locked port Show = live.Player<Int>
+locked port Gate = semaphore.Semaphore
+
+fn panic_holding(holding: Holding) {
+  match holding {
+    :nothing => panic("a bug in the caller")
+    :permit => semaphore.with_permit(Gate, () => panic("a bug in the caller")) catch _ {}
+  }
+}
+
+fn meddle(meddling: Meddling) {
+  match meddling {
+    :set_speed => Show.set_speed(1)
+    :resume => Show.resume()
+    :report => _ = Show.report()
+  }
+}
+
+fn play_to_the_panic(holding: Holding) {
+  live.play(Show, release => if release.id == bad_event { panic_holding(holding) }) catch failure {
+    if failure is live.SendPanicked(panicked) and panicked.id == bad_event { return }
+    Console.print("{failure}")
+  }
+
+  panic("the play didn't name the send that panicked")
+}
+
+fn check(holding: Holding, meddling: Meddling, spacing: Duration, tries: Size) {
+  Console.print("holding {holding}, beside {meddling}")
+  events = List.filled_by(10, index => Event { at: Moment.epoch() + index * spacing, payload: 0 })
+  for _ in 0..tries {
+    with Show = live.Player.new(Plan.new([events])), Gate = semaphore.Semaphore.new(8) {
+      cores.each(2, core => if core == 0 {
+        play_to_the_panic(holding)
+      } else {
+        end = Clock.monotonic() + spacing * 15 / 2
+        while Clock.monotonic() < end { meddle(meddling) }
+      })
+    }
+  }
+}
+
+fn main() {
+  for meddling in Meddling.all { check(:permit, meddling, 20ms, tries: 50) }
+  check(:nothing, :set_speed, 20ms, tries: 50)
+}
