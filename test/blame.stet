@@ -4,24 +4,49 @@
 import cores
 import pace { Event, EventId, Plan }
 import semaphore
+import tasks
 import pace/live
 
 // What the send holds as it panics.
-type Holding = nothing | permit
+type Holding = nothing | permit | many_wakes | slow_cleanup | child_task | caught_panic
 
 // What the other core does, over and over.
-type Meddling = set_speed | resume | report
+type Meddling = set_speed | resume | report | own_wakes | own_panics | wakes_and_panics
 
 const bad_event = EventId { session: 0, index: 5 }
 
 locked port Show = live.Player<Int>
 locked port Gate = semaphore.Semaphore
 
+unique type Connection {} cleanup tasks.sleep(1ms)
+
+fn panic_with_permit() {
+  semaphore.with_permit(Gate, () => panic("a bug in the caller")) catch _ {}
+}
+
+fn catch_panic() {
+  tasks.isolated(() => panic_with_permit()) catch _ {}
+}
+
 fn panic_holding(holding: Holding) {
   match holding {
-    :nothing => panic("a bug in the caller")
-    :permit => semaphore.with_permit(Gate, () => panic("a bug in the caller")) catch _ {}
+    :nothing => {}
+    :permit => panic_with_permit()
+    :many_wakes => for _ in 0..100 { _ = tasks.Notify.new().wake_one_at_end() }
+    :slow_cleanup => {
+      _connection = Connection {}
+      panic_with_permit()
+    }
+    :child_task => tasks.each_index(1, _ => panic_with_permit())
+    :caught_panic => catch_panic()
   }
+
+  panic("a bug in the caller")
+}
+
+fn flood() {
+  key = tasks.Notify.new()
+  for _ in 0..5000 { key.wake_all() }
 }
 
 fn meddle(meddling: Meddling) {
@@ -29,6 +54,12 @@ fn meddle(meddling: Meddling) {
     :set_speed => Show.set_speed(1)
     :resume => Show.resume()
     :report => _ = Show.report()
+    :own_wakes => flood()
+    :own_panics => catch_panic()
+    :wakes_and_panics => {
+      flood()
+      catch_panic()
+    }
   }
 }
 
@@ -52,11 +83,20 @@ fn check(holding: Holding, meddling: Meddling, spacing: Duration, tries: Size) {
         end = Clock.monotonic() + spacing * 15 / 2
         while Clock.monotonic() < end { meddle(meddling) }
       })
+
+      if Show.report()[0].released != bad_event.index + 1 { panic("a send began after the panic") }
     }
   }
 }
 
 fn main() {
-  for meddling in Meddling.all { check(:permit, meddling, 20ms, tries: 50) }
+  for meddling in Meddling.all {
+    for holding in Holding.all { check(holding, meddling, 2ms, tries: 10) }
+  }
+
+  for meddling in [Meddling.set_speed, :resume, :report] {
+    check(:permit, meddling, 20ms, tries: 50)
+  }
+
   check(:nothing, :set_speed, 20ms, tries: 50)
 }

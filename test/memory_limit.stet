@@ -2,6 +2,7 @@
 // whenever the process runs out of memory, and whether its sends or other work used that up.
 // A test can't do this job, since it has no memory limit.
 
+import cores
 import pace { Event, EventId, Options, Plan }
 import random
 import tasks
@@ -27,6 +28,13 @@ const limit = 64 << 20
 
 shared port Show = live.Player<Text>
 shared port Sends = Ledger { note_start, begun, total, note_stop, take_stops }
+locked port Flood = Tap { close, is_open }
+
+type Tap { is_closed: Bool = false }
+
+fn Tap.close(edit self) { @is_closed = true }
+
+fn Tap.is_open(self) -> Bool { not @is_closed }
 
 // Its room is set aside in advance, so that a send needs no memory to say that it began.
 type Ledger { load: Load, counts: List<Int>, stops: List<EventId> = [] }
@@ -131,10 +139,30 @@ fn check_return_at_the_limit() {
   }
 }
 
+// Makes a check while another core sends stray wakes, and those of work that has ended.
+fn beside_a_flood(check_it: concurrent fn() fails pace.Problem) {
+  with Flood = Tap {} {
+    cores.each(2, core => if core == 0 {
+      check_it()
+      Flood.close()
+    } else {
+      key = tasks.Notify.new()
+      while Flood.is_open() {
+        for _ in 0..5000 { key.wake_all() }
+        tasks.isolated(() => { _ = key.wake_one_at_end() }) catch _ {}
+      }
+    })
+  }
+}
+
 fn main() {
   tasks.set_process_memory_limit(limit)
   check(Load { payload_bytes: 112_000, laps: 1200, spacing: 100us, takes: 300ms })
   check_return_at_the_limit()
+  beside_a_flood(() => {
+    for _ in 0..5 { check_return_at_the_limit() }
+    check(Load { payload_bytes: 20_000, laps: 300, spacing: 1ms, takes: 3ms, squeeze: 1_000_000 })
+  })
 
   // Which step runs out depends on the sizes, so they're drawn.
   var rng = random.new(1)
