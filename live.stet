@@ -24,7 +24,7 @@ pub port type Player<T: Owned + Copy> {
   run: Run? = none,
 
   // Each task that's about to send, or has begun to send an event and isn't yet answered.
-  in_flight: Map<tasks.UnitId, EventId?> = Map(),
+  in_flight: Map<tasks.UnitId, Sending?> = Map(),
 
   // The caller's own pause. The replay is also paused while nothing is playing.
   is_paused: Bool = false,
@@ -66,13 +66,19 @@ type Run {
   // Whether it will begin no more sends, and only waits for those in flight.
   is_ending: Bool = false,
 
+  // Whether an event has been offered to a task since the last send began.
+  has_open_offer: Bool = false,
+
   // The first stop of a task that had begun one of its sends.
   first_stop: Stop? = none,
 }
 
-// A task can't say which it is as it's stopped. So if any of those that are found together may have
-// been stopped after its send returned, none of them is blamed.
-internal type Stop = in_send(EventId) | blameless
+// A send's task is started by a minder, which outlives it, and so learns why it was stopped.
+internal data Sending { id: EventId, minder: tasks.UnitId }
+
+// A send is to blame only if it's certain that it didn't return. That's so if its minder saw it
+// panic, or if `had_returned` was never woken. A wake proves nothing, since it may be a stray one.
+internal data Stop { sending: Sending, is_to_blame: Bool }
 
 // Sending this event began and didn't return, as it panicked or was stopped for lack of memory.
 pub data SendPanicked { id: EventId }
@@ -202,12 +208,17 @@ internal fn Player.end_run(edit self, may_have_returned: Bool) -> Stop? uses Clo
   first_stop
 }
 
-// Returns the event that's to go now, if any, with a copy of its payload. Making that can stop the
-// caller for lack of memory, so the event isn't released until `begin_send`.
-internal fn Player.peek(self) -> (EventId, T)? uses Clock, tasks {
+// Returns the event that's to go now, if any. Starting its task or copying its payload can fail for
+// lack of memory, so it isn't released until `begin_send`.
+internal fn Player.offer(edit self) -> EventId? uses Clock, tasks {
   id = try @replay.peek(@now())
-  (id, @replay.payload(id))
+  if edit @run is some(run) { run.has_open_offer = true }
+  id
 }
+
+internal fn Player.has_open_offer(self) -> Bool { @run is some(run) and run.has_open_offer }
+
+internal fn Player.payload(self, id: EventId) -> T { @replay.payload(id) }
 
 // Takes all the memory that `begin_send` will need in this task. If that call took the last of it,
 // the send would be stopped at its first step.
@@ -218,19 +229,20 @@ internal fn Player.prepare_send(edit self, id: EventId) uses tasks {
 
 // Releases an event, unless it's no longer the one to go. The task that calls this has to send it
 // at once.
-internal fn Player.begin_send(edit self, id: EventId) -> Lateness? uses Clock, tasks {
+internal fn Player.begin_send(edit self, sending: Sending) -> Lateness? uses Clock, tasks {
   now = @now()
-  if @replay.peek(now) != id { return none }
+  if @replay.peek(now) != sending.id { return none }
   (_, lateness) = @replay.release_due(now) else panic("an event that's due is released")
-  @in_flight[tasks.current_unit()] = id
+  @in_flight[tasks.current_unit()] = sending
+  if edit @run is some(run) { run.has_open_offer = false }
   lateness
 }
 
 // Answers a task's send, if that began.
 internal fn Player.end_send(edit self, task: tasks.UnitId) uses Clock, tasks {
   begun = @in_flight.swap_remove(task) else panic("each send is answered once")
-  if begun is some(id) {
-    @replay.respond(id, @now()) catch _ { panic("play answers only what it was given") }
+  if begun is some(sending) {
+    @replay.respond(sending.id, @now()) catch _ { panic("play answers only what it was given") }
   }
 
   @keys.changed.wake_all()
@@ -239,13 +251,9 @@ internal fn Player.end_send(edit self, task: tasks.UnitId) uses Clock, tasks {
 // Answers each send that was stopped, since its session would wait forever, and winds down if there
 // was one. It takes a pass over those in flight.
 fn Player.answer_stopped(edit self, may_have_returned: Bool) {
-  stopped = @in_flight.filter((task, _) => task.has_ended())
-
-  // One that had returned makes two wakes. So with just one each, it was a stray wake that said so.
-  is_blameless = may_have_returned and tasks.end_wake_count() - @ends_seen != stopped.size
-  for task, begun in stopped {
-    if begun is some(id) and edit @run is some(run) and run.first_stop is none {
-      run.first_stop = if is_blameless { :blameless } else { :in_send(id) }
+  for task, begun in @in_flight.filter((task, _) => task.has_ended()) {
+    if begun is some(sending) and edit @run is some(run) and run.first_stop is none {
+      run.first_stop = Stop { sending, is_to_blame: not may_have_returned }
       @wind_down()
     }
 
@@ -265,6 +273,14 @@ internal fn Player.look(edit self, may_have_stopped: Bool, may_have_returned: Bo
 }
 
 internal fn Player.last_look(self) -> Int { @ends_seen }
+
+// The lookout may not have found this send yet.
+internal fn Player.note_panic(edit self, sending: Sending) uses Clock, tasks {
+  if @run?.first_stop is none { @answer_stopped(may_have_returned: true) }
+  if edit @run is some(run) and edit run.first_stop is some(stop) and stop.sending == sending {
+    stop.is_to_blame = true
+  }
+}
 
 // Calls `send` for each event as it falls due, and takes its return as that event's response. A
 // session's calls begin in order, but one that isn't marked as waiting may overlap those before it.
@@ -294,11 +310,9 @@ pub fn play<T: Owned + Copy>(player: port Player<T>, send: concurrent fn(Release
     player.end_run(ever_returned.was_woken())
   })
 
-  match first_stop {
-    some(:in_send(id)) => fail SendPanicked { id }
-    some(:blameless) => fail TaskStopped {}
-    none => {}
-  }
+  stop = first_stop else return
+  if stop.is_to_blame { fail SendPanicked { id: stop.sending.id } }
+  fail TaskStopped {}
 }
 
 // Looks for stopped sends until it's canceled. At the memory limit a look can stop the task that
@@ -311,10 +325,10 @@ fn keep_lookout<T: Owned + Copy>(player: port Player<T>, ever_returned: tasks.Wa
 
       // A watch can be set off by a stray wake, and then stays set. So each look has a new one.
       while not tasks.is_canceled() {
-        signals.stopped.watch(stopped => signals.had_returned.watch(returned => {
+        signals.stopped.watch(stopped => {
           _ = tasks.cancel_on_wake(signals.asked, () => stopped.wait())
-          player.look(stopped.was_woken(), returned.was_woken())
-        }))
+          player.look(stopped.was_woken(), ever_returned.was_woken())
+        })
       }
 
       tasks.Next<Bool>.done
@@ -341,21 +355,37 @@ fn send_releases<T: Owned + Copy>(player: port Player<T>, send: concurrent fn(Re
   tasks.workers(
     max_tasks: tasks.unlimited,
     () => wait_for_event(player),
-    event => send_event(player, event, send),
+    id => mind_send(player, id, send),
   )
+}
+
+fn mind_send<T: Owned + Copy>(
+  player: port Player<T>,
+  id: EventId,
+  send: concurrent fn(Release<T>),
+) {
+  sending = Sending { id, minder: tasks.current_unit() }
+  tasks.isolated(() => send_event(player, sending, send)) catch stop {
+    // Neither can happen once a send has returned. The second is for one that ignores a cancel.
+    if stop.reason is :panic | :canceled { player.note_panic(sending) }
+  }
 }
 
 fn send_event<T: Owned + Copy>(
   player: port Player<T>,
-  take event: (EventId, T),
+  sending: Sending,
   send: concurrent fn(Release<T>),
 ) {
-  (id, payload) = take event
+  // Another send may have panicked while this task was starting.
+  if not check_for_stops(player) { return }
+
+  id = sending.id
+  payload = player.payload(id)
   seed = u64(id.session) ^ (u64(id.index) <<% 20) ^ (u64(id.lap) <<% 40)
   signals = player.signals()
   alarm = Alarm.new(signals.stopped, seed)
   player.prepare_send(id)
-  if player.begin_send(id) is some(lateness) { send(Release { id, payload, lateness }) }
+  if player.begin_send(sending) is some(lateness) { send(Release { id, payload, lateness }) }
 
   // At the memory limit, any edit of the player can stop this task. Asking for a wake can't.
   end_wake = signals.had_returned.wake_one_at_end()
@@ -364,11 +394,14 @@ fn send_event<T: Owned + Copy>(
   alarm.cancel()
 }
 
-fn wait_for_event<T: Owned + Copy>(player: port Player<T>) -> tasks.Next<(EventId, T)> {
+fn wait_for_event<T: Owned + Copy>(player: port Player<T>) -> tasks.Next<EventId> {
+  // The last task found no room, or has yet to begin, and offering its event again would only spin.
+  if player.has_open_offer() { nap(player.signals().changed, 1ms) }
+
   while tasks.may_wait() {
     if not check_for_stops(player) { continue }
     if player.is_ending() { break }
-    if player.peek() is some(event) { return :ok(event) }
+    if player.offer() is some(id) { return :ok(id) }
 
     // A stop from outside leaves the clock where it was last noted.
     player.update_clock()

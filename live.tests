@@ -5,7 +5,7 @@ import ./pace { Event, Options }
 shared port Show = Player<Text>
 
 // Notes when each call of `send` began and ended.
-shared port Calls = Diary { note, time_of, text }
+shared port Calls = Diary { note, time_of, names, text }
 
 type Diary { start: MonotonicTime, entries: List<(Text, Duration)> = [] }
 
@@ -17,6 +17,8 @@ fn Diary.time_of(self, what: Str) -> Duration {
   entry = @entries.first_where(((name, _)) => name == what) else panic("{what} never happened")
   entry.1
 }
+
+fn Diary.names(self) -> List<Text> { @entries.map(((name, _)) => name) }
 
 fn Diary.text(self) -> Text { @entries.map(((name, at)) => "{name} {at}").join(", ") }
 
@@ -640,8 +642,9 @@ test "a drop between plays makes nothing late, however the last one ended" with 
   }
 }
 
+// A send that's stopped fails the play, so that fault is left to the next test.
 test "order and think times hold however the tasks interleave" {
-  simulate(() => with Calls = Diary(), Show = Player.new(two_shoppers(), 2) {
+  simulate(except: [:task_panic], () => with Calls = Diary(), Show = Player.new(two_shoppers(), 2) {
     _ = tasks.all(
       () => play(Show, release => {
         serve(release)
@@ -660,5 +663,31 @@ test "order and think times hold however the tasks interleave" {
     expect Calls.time_of("buy") - Calls.time_of("slow answered") >= 2s
     expect Calls.time_of("pay") - Calls.time_of("quick answered") >= 2s
     expect Calls.text().cut_text("leave").0.contains("buy")
+  })
+}
+
+// A send that's stopped as it makes its first note has still begun.
+fn notes_tried() -> List<Text> { Calls.note.calls.map(call => call.args.what) }
+
+test "wherever a send's task is stopped, each event is sent once, and no return is blamed"
+    with Calls = Diary() {
+  simulate(() => with Show = Player.new(the_six()) {
+    while Show.status() is not :finished {
+      play(Show, release => {
+        note(release)
+        _ = tasks.sleep(150ms)
+        Calls.note("returned {release.id.index}")
+      }) catch failure {
+        if failure is SendPanicked(panicked) {
+          expect notes_tried().has("e{panicked.id.index}")
+          expect not Calls.names().has("returned {panicked.id.index}")
+        } else {
+          expect failure is TaskStopped(_)
+        }
+      }
+    }
+
+    expect notes_tried().filter(name => name.starts_with("e")).join(" ") == "e0 e1 e2 e3 e4 e5"
+    expect counts() == [(6, 0)]
   })
 }
