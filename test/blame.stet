@@ -17,31 +17,51 @@ const bad_event = EventId { session: 0, index: 5 }
 
 locked port Show = live.Player<Int>
 locked port Gate = semaphore.Semaphore
+locked port Bug = Witness { note_hit, note_start }
+
+type Witness { was_hit: Bool = false }
+
+fn Witness.note_hit(edit self) { @was_hit = true }
+
+// It's an edit so that its panic ends the script, and not just the send.
+fn Witness.note_start(edit self) {
+  if @was_hit { panic("a send began after the panic") }
+}
 
 unique type Connection {} cleanup tasks.sleep(1ms)
 
-fn panic_with_permit() {
-  semaphore.with_permit(Gate, () => panic("a bug in the caller")) catch _ {}
+fn hit_the_bug() {
+  Bug.note_hit()
+  panic("a bug in the caller")
+}
+
+fn with_permit(work: fn()) {
+  semaphore.with_permit(Gate, () => work()) catch _ {}
 }
 
 fn catch_panic() {
-  tasks.isolated(() => panic_with_permit()) catch _ {}
+  tasks.isolated(() => with_permit(() => panic("a bad reply"))) catch _ {}
 }
 
 fn panic_holding(holding: Holding) {
   match holding {
     :nothing => {}
-    :permit => panic_with_permit()
+    :permit => with_permit(hit_the_bug)
     :many_wakes => for _ in 0..100 { _ = tasks.Notify.new().wake_one_at_end() }
     :slow_cleanup => {
       _connection = Connection {}
-      panic_with_permit()
+      with_permit(hit_the_bug)
     }
-    :child_task => tasks.each_index(1, _ => panic_with_permit())
+    :child_task => tasks.each_index(1, _ => with_permit(hit_the_bug))
     :caught_panic => catch_panic()
   }
 
-  panic("a bug in the caller")
+  hit_the_bug()
+}
+
+fn send(id: EventId, holding: Holding) {
+  Bug.note_start()
+  if id == bad_event { panic_holding(holding) }
 }
 
 fn flood() {
@@ -64,7 +84,7 @@ fn meddle(meddling: Meddling) {
 }
 
 fn play_to_the_panic(holding: Holding) {
-  live.play(Show, release => if release.id == bad_event { panic_holding(holding) }) catch failure {
+  live.play(Show, release => send(release.id, holding)) catch failure {
     if failure is live.SendPanicked(panicked) and panicked.id == bad_event { return }
     Console.print("{failure}")
   }
@@ -74,17 +94,16 @@ fn play_to_the_panic(holding: Holding) {
 
 fn check(holding: Holding, meddling: Meddling, spacing: Duration, tries: Size) {
   Console.print("holding {holding}, beside {meddling}")
-  events = List.filled_by(10, index => Event { at: Moment.epoch() + index * spacing, payload: 0 })
   for _ in 0..tries {
-    with Show = live.Player.new(Plan.new([events])), Gate = semaphore.Semaphore.new(8) {
+    events = List.filled_by(10, index => Event { at: Moment.epoch() + index * spacing, payload: 0 })
+    plan = Plan.new([events])
+    with Show = live.Player.new(plan), Gate = semaphore.Semaphore.new(8), Bug = Witness {} {
       cores.each(2, core => if core == 0 {
         play_to_the_panic(holding)
       } else {
         end = Clock.monotonic() + spacing * 15 / 2
         while Clock.monotonic() < end { meddle(meddling) }
       })
-
-      if Show.report()[0].released != bad_event.index + 1 { panic("a send began after the panic") }
     }
   }
 }
