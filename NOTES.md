@@ -15,6 +15,9 @@ None.
 9. A refused skip or drop changes nothing, and nor does asking where the replay is.
 10. A drop changes no other session, and doesn't move the original plan.
 11. Once playing has finished the replay, every event counted as released has had its send begun exactly once, in its session's order, even at the memory limit.
+12. A failure never blames a send that returned or was never begun.
+13. While memory lasts, a play that fails for a send's panic names that send, whatever the send holds and whatever other cores do.
+14. Importing the package, and making any of its calls, doesn't keep a program from being proved and released.
 
 ## Other rules that a user would notice
 - A think time is an idle gap only with `shortens_think_times`.

@@ -42,7 +42,7 @@ The player's clock runs only during `play`. It stands until the first call, and 
 - While a `send` computes or blocks, `play` can't notice a cancel or another send's panic, so the clock stands only once that `send` waits or returns. A deadline, as from `tasks.within`, is known in advance, so the clock stands from it even then.
 
 ### At the memory limit
-Memory limits the sends in flight. Each holds a copy of its payload, a few KB for its task, and whatever `send` uses. The process's limit comes from `STET_MEMORY` or its container, and there the runtime holds up tasks or stops them:
+Memory limits the sends in flight. Each holds a copy of its payload, about 6 KB for its tasks, and whatever `send` uses. The process's limit comes from `STET_MEMORY` or its container, and there the runtime holds up tasks or stops them:
 
 | If memory runs out | Then |
 |-|-|
@@ -52,7 +52,9 @@ Memory limits the sends in flight. Each holds a copy of its payload, a few KB fo
 
 After either failure, play again to send the rest. Each event that the report counts as released has had `send` called just once, and it isn't sent again.
 
-`SendPanicked` only ever names a send that began and didn't return, though it names just one of them. Where `play` can't be sure, it fails with `TaskStopped` instead. That's so if both kinds of stop come together and, rarely, for a panic in a play during which another core sent a flood of wakes.
+`SendPanicked` only ever names a send that began and didn't return, though it names just one of them. While memory lasts, a panic is always named, whatever the send holds and whatever other cores do. Once memory has run out, `play` fails with `TaskStopped` wherever it can't be sure that the send didn't return, as when both kinds of stop come together, or another core has sent a flood of wakes.
+
+In your tests, `simulate` stops sends as if memory had run out, so `play` may fail in either way. Play again, or pass it `except: [:task_panic]`.
 
 ## Driving it yourself
 `live` is a thin layer over `Replay`, which never reads a clock or waits. Use that from your own event loop, or with a pretend clock:
@@ -224,10 +226,12 @@ Of a `Replay`:
 Where the proofs stop:
 - `next` and `drop_next` check a session's counts of laps and events on every call, and panic if one overflows. That should take at least 2^55 events released or dropped, even after the farthest skip, but the figure isn't proved.
 - `status` gives the distant future for an event that's due beyond the clock's range, and `next` may not release it even then.
-- The proofs are checked for payloads of Int, and most of them for Text too. The code never looks inside a payload.
+- The proofs are checked for payloads of Int, and most of them for Text and a record too. The code never looks inside a payload.
 - That `recorded_time` stops at a lap's last event, and is none just when there are no events, is only tested.
 - The order of different sessions' events that tie is only tested, and so are the time and memory that drops take.
 
-`live` is tested by examples, by simulation with panics, cancels, skips and drops, and on the real clock. There one session has to finish, and keep to time, while 20,000 others wait for their responses, a release has to cost about as much CPU time with 50,000 sends in flight as with one, even beside panics that are caught, and events have to come as promptly as the machine's timer allows. A play with 60,000 sends in flight has to end quickly, however it's ended. Under a memory limit, each event has to be sent once, with no send wrongly blamed. slow/ has such loads at full size, which take a few minutes each: build one with `stet build`, and run it on an idle machine.
+`live` is tested by examples, by simulation with panics, cancels, skips and drops, and on the real clock. There one session has to finish, and keep to time, while 20,000 others wait for their responses, a release has to cost about as much CPU time with 50,000 sends in flight as with one, even beside panics that are caught, and events have to come as promptly as the machine's timer allows. A play with 60,000 sends in flight has to end quickly, however it's ended. Under a memory limit, each event has to be sent once, with no send wrongly blamed. A panic has to be named while another core steers the player, floods it with wakes or has panics of its own. slow/ has such loads at full size, which take a few minutes each: build one with `stet build`, and run it on an idle machine.
+
+That a program which imports the package can be proved and released is tested from new projects. test/importers.sh does so for the examples above, and for one that steers a replay of records. slow/each_call.sh does so for each public call by itself, and for all of them with seven kinds of payload. Run it from this folder after changing a claim or a proof.
 
 A whole replay, with skips and drops, is also tested against a model that counts every microsecond. The claims are at the top of each function and below each type, with more in plan_rules.stet and pace_rules.stet. `stet prove --list-claims` prints them, and `stet doc pace.stet --code` prints the code without them.
