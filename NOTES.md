@@ -4,20 +4,17 @@
 None.
 
 ## Rules that must always hold
-1. Every event that a session has got past was either released once, in its recorded order, or counted as skipped. None is both, and none is released whose request was skipped. A dropped event is a skipped one: it's never released, and is counted once.
-2. An event that waited for a response never comes out before that response plus its scaled think time. A skip or a drop cuts neither short, and skipped time isn't think time.
-3. A slow response delays only its own session, however many are in flight, while memory lasts.
-4. Nothing comes out ahead of the original plan, or during a pause.
-5. The mapping from recorded to live time never runs backward, and a speed change, a pause or a skip never moves what has already been played.
-6. Lateness is always given against both the original plan and the slipped one, and the two differ by the session's slip.
-7. However many tasks or cores call `live.play`, a session's sends begin in their recorded order, each once.
-8. Time during which nothing is playing makes no event overdue, and never moves what has been played.
-9. A refused skip or drop changes nothing, and nor does asking where the replay is.
-10. A drop changes no other session, and doesn't move the original plan.
-11. Once playing has finished the replay, every event counted as released has had its send begun exactly once, in its session's order, even at the memory limit.
-12. A failure never blames a send that returned or was never begun.
-13. While memory lasts, a play that fails for a send's panic names that send, whatever the send holds and whatever other cores do.
-14. Importing the package, and making any of its calls, doesn't keep a program from being proved and released.
+1. Every event that a session has got past was either released once, in its recorded order, or counted once as skipped. A dropped event is a skipped one. No event is released whose request was skipped.
+2. Nothing comes out ahead of the original plan, or during a pause.
+3. An event that waited for a response never comes out before that response plus its scaled think time. A skip or a drop cuts neither short, and skipped time isn't think time.
+4. A slow response or a drop affects only its own session, and never moves the original plan. That holds however many sends are in flight, while memory lasts.
+5. The mapping from recorded to live time never runs backward, and nothing moves what has already been played.
+6. Time during which a replay is paused, or nothing is playing, makes no event overdue.
+7. Lateness is always given against both the original plan and the slipped one, and the two differ by the session's slip.
+8. A refused skip or drop changes nothing, and nor does asking where the replay is.
+9. Every event that a player counts as released has its send begun exactly once, in its session's order. That holds however many tasks or cores call `live.play`, and even at the memory limit.
+10. A failure never blames a send that returned or was never begun. While memory lasts, a play that fails for a send's panic names that send, whatever the send holds and whatever other cores do.
+11. A program that imports the package, and makes any of its calls, can be proved and released.
 
 ## Other rules that a user would notice
 - A think time is an idle gap only with `shortens_think_times`.
