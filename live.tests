@@ -95,6 +95,19 @@ test "an endless replay ends when it's canceled" with Calls = Diary() {
   }
 }
 
+test "a canceled send counts as answered, and isn't sent again" with Calls = Diary() {
+  with Show = Player.new(Plan.new([[event(0s, "a"), dependent(300ms, "b", think: 100ms)]])) {
+    _ = tasks.within(500ms, () => play(Show, release => {
+      note(release)
+      _ = tasks.sleep(10s)
+    }))
+
+    _ = tasks.sleep(500ms)
+    play(Show, note)
+    expect Calls.text() == "a 0s, b 1.1s" and Show.report()[0].slip == 300ms
+  }
+}
+
 test "a call that panics ends the replay, and doesn't leave it waiting" {
   sim.allow_panics(1)
   with Show = Player.new(two_shoppers()) {
@@ -142,6 +155,30 @@ test "after a panic no call begins, even one that's already due" with Calls = Di
     }) fails SendPanicked { id: EventId { session: 0, index: 0, lap: 0 } }
 
     expect Calls.text() == "log in 0s"
+  }
+}
+
+shared port Inner = Player<Text>
+
+fn play_inner() {
+  with Inner = Player.new(Plan.new([[event(0s, "x"), event(200ms, "y")]])) {
+    expect play(Inner, release => if release.payload == "y" {
+      panic("a bug in the caller")
+    }) fails SendPanicked { id: EventId { session: 0, index: 1, lap: 0 } }
+  }
+
+  Calls.note("inner failed")
+}
+
+test "a panic in a player that a send plays fails only that inner play" with Calls = Diary() {
+  sim.allow_panics(1)
+  with Show = Player.new(Plan.new([[event(0s, "a"), dependent(300ms, "b", think: 200ms)]])) {
+    play(Show, release => {
+      note(release)
+      if release.payload == "a" { play_inner() }
+    })
+
+    expect Calls.text() == "a 0s, inner failed 200ms, b 400ms" and Show.report()[0].slip == 100ms
   }
 }
 

@@ -231,6 +231,21 @@ test "a finished session keeps its last slip and its worst lateness against each
     == [SessionReport { state: :finished, released: 3, slip: 3s, worst }]
 }
 
+test "a change of speed scales a slip, but not the worst lateness so far" {
+  var replay = start([[event(0s, "a"), dependent(10s, "b", think: 8s), event(20s, "c")]], 10)
+  replay.respond(replay.release(0s).id, live(1s))
+  expect replay.status() == :due(live(1.8s))
+
+  replay.respond(replay.release(1.8s).id, live(1.8s))
+  expect replay.report(live(1.8s))[0].slip == 800ms
+
+  replay.set_speed(1, live(1.8s))
+  row = replay.report(live(1.8s))[0]
+  expect row.slip == 8s and row.worst.original == 800ms
+  expect replay.status() == :due(live(11.8s))
+  expect replay.release(11.8s).lateness == Lateness { original: 8s, slipped: 0s }
+}
+
 fn Replay.clock_at<T: Owned>(self, now: Duration) -> (Duration, Size)? {
   @recorded_time(live(now)).map(time => (time.at - recorded(0s), time.lap))
 }

@@ -168,6 +168,36 @@ test "events that share a place are skipped by their recorded times" {
   expect play(edit replay) == "b 0s, c 0s"
 }
 
+fn looped_hour() -> Show {
+  start([[event(0m, "a"), event(60m, "b")]], Options { repeat: :times(2), lap_gap: 30m })
+}
+
+test "a target past the end of its lap goes to that end, and not into the gap" {
+  var replay = looped_hour()
+  expect play(edit replay, until: 55m) == "a 0s"
+
+  replay.skip_to(Target { at: recorded(65m) }, live(55m))
+  expect clock(replay, 55m) == (60m, 0)
+  expect play(edit replay) == "a {85m}, b {145m}" and counts(replay) == [(3, 1)]
+}
+
+test "between laps, any target in the last one is behind, but a skip can name the next" {
+  var replay = looped_hour()
+  expect play(edit replay, until: 70m) == "a 0s, b {60m}" and clock(replay, 70m) == (60m, 0)
+  expect replay.skip_to(Target { at: recorded(70m) }, live(70m)) fails :behind
+
+  replay.skip_to(Target { at: recorded(0m), lap: 1 }, live(70m))
+  expect play(edit replay) == "a {70m}, b {130m}" and counts(replay) == [(4, 0)]
+}
+
+test "a target before the recording skips nothing at the start, and is behind after that" {
+  var replay = looped_hour()
+  target = Target { at: recorded(-1h) }
+  replay.skip_to(target, live(0s))
+  expect play(edit replay, until: 1s) == "a 0s" and counts(replay) == [(1, 0)]
+  expect replay.skip_to(target, live(1s)) fails :behind
+}
+
 fn three() -> List<Event<Text>> { [event(0s, "a"), event(1s, "b"), event(2s, "c")] }
 
 test "a skip can jump a billion laps" {
