@@ -11,6 +11,8 @@
 
 pub module
 
+part live_sends, live_stops
+
 import tasks
 import ./alarm { Alarm }
 import ./pace {
@@ -72,13 +74,6 @@ type Run {
   // The first stop of a task that had begun one of its sends.
   first_stop: Stop? = none,
 }
-
-// A send's task is started by a minder, which outlives it, and so learns why it was stopped.
-internal data Sending { id: EventId, minder: tasks.UnitId }
-
-// A send is to blame only if it's certain that it didn't return. That's so if its minder saw it
-// panic, or if `had_returned` was never woken. A wake proves nothing, since it may be a stray one.
-internal data Stop { sending: Sending, is_to_blame: Bool }
 
 // Sending this event began and didn't return, as it panicked or was stopped for lack of memory.
 pub data SendPanicked { id: EventId }
@@ -180,8 +175,6 @@ internal fn Player.signals(self) -> Signals { @keys }
 
 internal fn Player.is_ending(self) -> Bool { @run is some(run) and run.is_ending }
 
-internal fn Player.is_sending(self) -> Bool { not @in_flight.is_empty() }
-
 // The task that calls this has to be the one that called `play`.
 internal fn Player.begin_run(edit self) fails AlreadyPlaying uses Clock, tasks {
   if @run is not none and not @was_stopped() { fail AlreadyPlaying {} }
@@ -206,80 +199,6 @@ internal fn Player.end_run(edit self, may_have_returned: Bool) -> Stop? uses Clo
   @run = none
   @update_clock()
   first_stop
-}
-
-// Returns the event that's to go now, if any. Starting its task or copying its payload can fail for
-// lack of memory, so it isn't released until `begin_send`.
-internal fn Player.offer(edit self) -> EventId? uses Clock, tasks {
-  id = try @replay.peek(@now())
-  if edit @run is some(run) { run.has_open_offer = true }
-  id
-}
-
-internal fn Player.has_open_offer(self) -> Bool { @run is some(run) and run.has_open_offer }
-
-internal fn Player.payload(self, id: EventId) -> T { @replay.payload(id) }
-
-// Takes all the memory that `begin_send` will need in this task. If that call took the last of it,
-// the send would be stopped at its first step.
-internal fn Player.prepare_send(edit self, id: EventId) uses tasks {
-  @in_flight[tasks.current_unit()] = none
-  @replay.reserve_release(id.session)
-}
-
-// Releases an event, unless it's no longer the one to go. The task that calls this has to send it
-// at once.
-internal fn Player.begin_send(edit self, sending: Sending) -> Lateness? uses Clock, tasks {
-  now = @now()
-  if @replay.peek(now) != sending.id { return none }
-  (_, lateness) = @replay.release_due(now) else panic("an event that's due is released")
-  @in_flight[tasks.current_unit()] = sending
-  if edit @run is some(run) { run.has_open_offer = false }
-  lateness
-}
-
-// Answers a task's send, if that began.
-internal fn Player.end_send(edit self, task: tasks.UnitId) uses Clock, tasks {
-  begun = @in_flight.swap_remove(task) else panic("each send is answered once")
-  if begun is some(sending) {
-    @replay.respond(sending.id, @now()) catch _ { panic("play answers only what it was given") }
-  }
-
-  @keys.changed.wake_all()
-}
-
-// Answers each send that was stopped, since its session would wait forever, and winds down if there
-// was one. It takes a pass over those in flight.
-fn Player.answer_stopped(edit self, may_have_returned: Bool) {
-  for task, begun in @in_flight.filter((task, _) => task.has_ended()) {
-    if begun is some(sending) and edit @run is some(run) and run.first_stop is none {
-      run.first_stop = Stop { sending, is_to_blame: not may_have_returned }
-      @wind_down()
-    }
-
-    @end_send(task)
-  }
-}
-
-// The caller says what may have happened since the last look. Stops after the first are left to
-// `end_run`, so that they don't take a pass each.
-internal fn Player.look(edit self, may_have_stopped: Bool, may_have_returned: Bool)
-    uses Clock, tasks {
-  ends = tasks.end_wake_count()
-  if ends == @ends_seen { return }
-  if may_have_stopped and @run?.first_stop is none { @answer_stopped(may_have_returned) }
-  @ends_seen = ends
-  @keys.changed.wake_all()
-}
-
-internal fn Player.last_look(self) -> Int { @ends_seen }
-
-// The lookout may not have found this send yet.
-internal fn Player.note_panic(edit self, sending: Sending) uses Clock, tasks {
-  if @run?.first_stop is none { @answer_stopped(may_have_returned: true) }
-  if edit @run is some(run) and edit run.first_stop is some(stop) and stop.sending == sending {
-    stop.is_to_blame = true
-  }
 }
 
 // Calls `send` for each event as it falls due, and takes its return as that event's response. A
@@ -313,116 +232,4 @@ pub fn play<T: Owned + Copy>(player: port Player<T>, send: concurrent fn(Release
   stop = first_stop else return
   if stop.is_to_blame { fail SendPanicked { id: stop.sending.id } }
   fail TaskStopped {}
-}
-
-// Looks for stopped sends until it's canceled. At the memory limit a look can stop the task that
-// makes it, so that's a pool's, which is then replaced.
-fn keep_lookout<T: Owned + Copy>(player: port Player<T>, ever_returned: tasks.Watch) {
-  signals = player.signals()
-  tasks.workers(
-    () => {
-      player.look(true, ever_returned.was_woken())  // Nobody was watching until now.
-
-      // A watch can be set off by a stray wake, and then stays set. So each look has a new one.
-      while not tasks.is_canceled() {
-        signals.stopped.watch(stopped => {
-          _ = tasks.cancel_on_wake(signals.asked, () => stopped.wait())
-          player.look(stopped.was_woken(), ever_returned.was_woken())
-        })
-      }
-
-      tasks.Next<Bool>.done
-    },
-    _ => {},
-  )
-}
-
-// Has the lookout deal with any send that has been stopped, and returns whether it's up to date.
-// Any work in the process can change `tasks.end_wake_count`, so that alone isn't worth a pass.
-fn check_for_stops<T: Owned + Copy>(player: port Player<T>) -> Bool {
-  seen = player.last_look()
-  if seen == tasks.end_wake_count() { return true }
-  signals = player.signals()
-  signals.stopped.watch(stopped => {
-    signals.asked.wake_all()
-    _ = signals.changed.wait_until(forever, () => player.last_look() != seen)
-    not tasks.is_canceled() and not stopped.was_woken()
-  })
-}
-
-fn send_releases<T: Owned + Copy>(player: port Player<T>, send: concurrent fn(Release<T>)) {
-  // With a limit on tasks, slow responses in some sessions would hold up the others.
-  tasks.workers(
-    max_tasks: tasks.unlimited,
-    () => wait_for_event(player),
-    id => mind_send(player, id, send),
-  )
-}
-
-fn mind_send<T: Owned + Copy>(
-  player: port Player<T>,
-  id: EventId,
-  send: concurrent fn(Release<T>),
-) {
-  sending = Sending { id, minder: tasks.current_unit() }
-  tasks.isolated(() => send_event(player, sending, send)) catch stop {
-    // Neither can happen once a send has returned. The second is for one that ignores a cancel.
-    if stop.reason is :panic | :canceled { player.note_panic(sending) }
-  }
-}
-
-fn send_event<T: Owned + Copy>(
-  player: port Player<T>,
-  sending: Sending,
-  send: concurrent fn(Release<T>),
-) {
-  // Another send may have panicked while this task was starting.
-  if not check_for_stops(player) { return }
-
-  id = sending.id
-  payload = player.payload(id)
-  seed = u64(id.session) ^ (u64(id.index) <<% 20) ^ (u64(id.lap) <<% 40)
-  signals = player.signals()
-  alarm = Alarm.new(signals.stopped, seed)
-  player.prepare_send(id)
-  if player.begin_send(sending) is some(lateness) { send(Release { id, payload, lateness }) }
-
-  // At the memory limit, any edit of the player can stop this task. Asking for a wake can't.
-  end_wake = signals.had_returned.wake_one_at_end()
-  player.end_send(tasks.current_unit())
-  end_wake.cancel()
-  alarm.cancel()
-}
-
-fn wait_for_event<T: Owned + Copy>(player: port Player<T>) -> tasks.Next<EventId> {
-  // The last task found no room, or has yet to begin, and offering its event again would only spin.
-  if player.has_open_offer() { nap(player.signals().changed, 1ms) }
-
-  while tasks.may_wait() {
-    if not check_for_stops(player) { continue }
-    if player.is_ending() { break }
-    if player.offer() is some(id) { return :ok(id) }
-
-    // A stop from outside leaves the clock where it was last noted.
-    player.update_clock()
-    timeout = match player.status() {
-      :due(time) => time - Clock.monotonic()
-      :waiting | :paused => forever
-      :finished => if player.is_sending() { forever } else { break }
-    }
-
-    nap(player.signals().changed, timeout)
-  }
-
-  player.wind_down()
-  :done
-}
-
-// Waits for a change, or for part of `timeout`. Only a sleep of under 1ms is precise, and what a
-// longer one overshot would add up as slip. So a long wait is taken half at a time.
-fn nap(changes: tasks.Notify, timeout: Duration) {
-  _ = tasks.cancel_on_wake(
-    changes,
-    () => tasks.sleep(if timeout < 1ms { timeout } else { timeout / 2 }),
-  )
 }
