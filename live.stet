@@ -22,39 +22,17 @@ import ./pace {
 
 pub port type Player<T: Owned + Copy> {
   replay: Replay<T>,
-  keys: Signals,
   run: Run? = none,
+
+  // Wakes the tasks of a `play` when something has changed in the player.
+  changes: tasks.Notify,
+  lookout: Lookout,
 
   // Each task that's about to send, or has begun to send an event and isn't yet answered.
   in_flight: Map<tasks.UnitId, Sending?> = Map(),
 
   // The caller's own pause. The replay is also paused while nothing is playing.
   is_paused: Bool = false,
-
-  // What `tasks.end_wake_count` was at the latest `look`.
-  ends_seen: Int = 0,
-}
-
-// What wakes the tasks of a `play`.
-internal data Signals {
-  // Something has changed in the player.
-  changed: tasks.Notify,
-
-  // A send's task was stopped. The second is woken too if the send had already returned.
-  stopped: tasks.Notify,
-  had_returned: tasks.Notify,
-
-  // The lookout is asked whether one was.
-  asked: tasks.Notify,
-}
-
-fn Signals.new() -> Signals {
-  Signals {
-    changed: tasks.Notify.new(),
-    stopped: tasks.Notify.new(),
-    had_returned: tasks.Notify.new(),
-    asked: tasks.Notify.new(),
-  }
 }
 
 // A call of `play` that hasn't returned or failed. If its task has ended, it was stopped from
@@ -104,12 +82,12 @@ pub fn Player.new(take plan: Plan<T>, speed: Speed = 1) -> Player<T> uses Clock,
   now = Clock.monotonic()
   var replay = Replay.new(plan, now, speed)
   replay.pause(now)
-  Player { replay, keys: Signals.new() }
+  Player { replay, changes: tasks.Notify.new(), lookout: Lookout.new() }
 }
 
 pub fn Player.set_speed(edit self, speed: Speed) uses Clock, tasks {
   @replay.set_speed(speed, @now())
-  @keys.changed.wake_all()
+  @changes.wake_all()
 }
 
 // This lasts until `resume`, through any calls of `play`.
@@ -122,19 +100,19 @@ pub fn Player.pause(edit self) uses Clock, tasks {
 pub fn Player.resume(edit self) uses Clock, tasks {
   @is_paused = false
   @update_clock()
-  @keys.changed.wake_all()
+  @changes.wake_all()
 }
 
 // Skips as `Replay.skip_to` does. It doesn't start the clock, and sends in flight go on.
 pub fn Player.skip_to(edit self, target: Target) fails SkipRefused uses Clock, tasks {
   @replay.skip_to(target, @now())
-  @keys.changed.wake_all()
+  @changes.wake_all()
 }
 
 // Drops as `Replay.drop_next` does. It doesn't start the clock, and sends in flight go on.
 pub fn Player.drop_next(edit self, session: Size) -> EventId fails DropRefused uses Clock, tasks {
   id = @replay.drop_next(session, @now())
-  @keys.changed.wake_all()
+  @changes.wake_all()
   id
 }
 
@@ -171,7 +149,7 @@ internal fn Player.update_clock(edit self) uses Clock, tasks {
   }
 }
 
-internal fn Player.signals(self) -> Signals { @keys }
+internal fn Player.changes(self) -> tasks.Notify { @changes }
 
 internal fn Player.is_ending(self) -> Bool { @run is some(run) and run.is_ending }
 
@@ -192,9 +170,9 @@ internal fn Player.wind_down(edit self) uses Clock, tasks {
   @update_clock()
 }
 
-// Returns the run's first stop.
-internal fn Player.end_run(edit self, may_have_returned: Bool) -> Stop? uses Clock, tasks {
-  @answer_stopped(may_have_returned)
+// Returns the run's first stop. `blame` is for one that nothing has found yet.
+internal fn Player.end_run(edit self, blame: Blame) -> Stop? uses Clock, tasks {
+  @answer_stopped_sends(blame)
   first_stop = @run?.first_stop
   @run = none
   @update_clock()
@@ -216,20 +194,20 @@ pub fn play<T: Owned + Copy>(player: port Player<T>, send: concurrent fn(Release
     fails AlreadyPlaying | SendPanicked | TaskStopped uses Clock, tasks {
   player.begin_run()
 
-  first_stop = player.signals().had_returned.watch(ever_returned => {
+  first_stop = player.lookout().stopped_after_return.watch(after_return => {
     // A canceled pool may never ask for another release, so a task of its own notes the time.
     tasks.cancel_when(
       () => send_releases(player, send),
       () => {
-        keep_lookout(player, ever_returned)
+        keep_lookout(player, after_return)
         player.wind_down()
       },
     )
 
-    player.end_run(ever_returned.was_woken())
+    player.end_run(blame_by_wakes(after_return))
   })
 
   stop = first_stop else return
-  if stop.is_to_blame { fail SendPanicked { id: stop.sending.id } }
+  if stop.blame is :certain { fail SendPanicked { id: stop.sending.id } }
   fail TaskStopped {}
 }

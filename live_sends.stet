@@ -1,4 +1,5 @@
-// How a player waits for each event, sends it and answers it.
+// How a player waits for each event, sends it and answers it. live_stops.stet has the lookout and
+// the minders, which deal with a send that never gets that far.
 
 part of live
 
@@ -13,10 +14,10 @@ fn send_releases<T: Owned + Copy>(player: port Player<T>, send: concurrent fn(Re
 
 fn wait_for_event<T: Owned + Copy>(player: port Player<T>) -> tasks.Next<EventId> {
   // The last task found no room, or has yet to begin, and offering its event again would only spin.
-  if player.has_open_offer() { nap(player.signals().changed, 1ms) }
+  if player.has_open_offer() { nap(player.changes(), 1ms) }
 
   while tasks.may_wait() {
-    if not check_for_stops(player) { continue }
+    if not wait_for_lookout(player) { continue }
     if player.is_ending() { break }
     if player.offer() is some(id) { return :ok(id) }
 
@@ -28,7 +29,7 @@ fn wait_for_event<T: Owned + Copy>(player: port Player<T>) -> tasks.Next<EventId
       :finished => if player.is_sending() { forever } else { break }
     }
 
-    nap(player.signals().changed, timeout)
+    nap(player.changes(), timeout)
   }
 
   player.wind_down()
@@ -50,20 +51,18 @@ fn send_event<T: Owned + Copy>(
   send: concurrent fn(Release<T>),
 ) {
   // Another send may have panicked while this task was starting.
-  if not check_for_stops(player) { return }
+  if not wait_for_lookout(player) { return }
 
   id = sending.id
   payload = player.payload(id)
-  seed = u64(id.session) ^ (u64(id.index) <<% 20) ^ (u64(id.lap) <<% 40)
-  signals = player.signals()
-  alarm = Alarm.new(signals.stopped, seed)
+  lookout = player.lookout()
+  alarm = lookout.set_alarm(id)
   player.prepare_send(id)
   if player.begin_send(sending) is some(lateness) { send(Release { id, payload, lateness }) }
 
-  // At the memory limit, any edit of the player can stop this task. Asking for a wake can't.
-  end_wake = signals.had_returned.wake_one_at_end()
+  return_alarm = lookout.set_return_alarm()
   player.end_send(tasks.current_unit())
-  end_wake.cancel()
+  return_alarm.cancel()
   alarm.cancel()
 }
 
@@ -104,7 +103,7 @@ internal fn Player.end_send(edit self, task: tasks.UnitId) uses Clock, tasks {
     @replay.respond(sending.id, @now()) catch _ { panic("play answers only what it was given") }
   }
 
-  @keys.changed.wake_all()
+  @changes.wake_all()
 }
 
 internal fn Player.is_sending(self) -> Bool { not @in_flight.is_empty() }
