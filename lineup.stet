@@ -1,6 +1,7 @@
 // All the sessions of a replay, and which of them goes next.
 
-import ./session { Session, Target, Turn }
+import ./session { Session, Turn }
+import ./skips { Target }
 import ./tempo { Position, Reached, farthest }
 
 // Names an event by its session, its place in that session and its lap, which all count from 0.

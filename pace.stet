@@ -15,6 +15,7 @@ import ./laps
 import ./lineup { Lineup }
 import ./plan as planning
 import ./session { Session, Turn, count_overflowed }
+import ./skips
 import ./stopwatch { Stopwatch }
 import ./tempo { Position, Reached, Tempo, farthest_jump }
 import ./timeline
@@ -28,7 +29,7 @@ pub type Plan<T: Owned> = planning.Plan<T>
 pub type Problem = planning.Problem
 pub type Repeat = laps.Repeat
 pub type Speed = tempo.Speed
-pub type Target = session.Target
+pub type Target = skips.Target
 pub type Wait = planning.Wait
 
 // A response was reported for an event that this replay has neither released nor skipped.

@@ -1,20 +1,17 @@
 // One session's progress through its events. It knows nothing of the other sessions, or of speed.
 
+part session_rules
+
 import ./laps { Laps }
-import ./plan { Step, Steps, are_linked, fit_in_a_lap, waits_for }
+import ./plan { Steps, are_linked, fit_in_a_lap }
+import ./skips {
+  Target, hangs_on, is_lost, is_set, more_skips_settle_more, settled_count, skip_chain, skips_after,
+  skips_whole_chains,
+}
 import ./tempo { Position, Reached, farthest, position_of }
 
 // Where an event belongs in the original plan, and where it's due in the slipped one.
 pub data Turn { planned: Position, due: Position } where 0 <= planned <= due
-
-// Where a skip goes to: a recorded time, in one of the laps.
-pub data Target {
-  at: Moment,
-  lap: Size = 0,
-
-  // Whether a session that has a skipped event in that lap skips the rest of the lap too.
-  whole_sessions: Bool = false,
-}
 
 pub type Session {
   pub readonly steps: Frozen<Steps>,
@@ -164,29 +161,6 @@ pub fn Session.skip(edit self, target: Target, distance: Reached) {
   move_on(edit @lap, edit @responses, edit @skips, @steps.size)
 }
 
-// Returns which events of the target's lap are skipped, given those that already were, and the
-// index of the next.
-fn skips_after(target: Target, steps: [Step], skips: [Bool], next: Size) -> List<Bool> {
-  proved require next <= steps.size and skips.size <= steps.size and asks_only_earlier(steps)
-
-  claim result.size == steps.size and every index, is_skipped in result {
-    is_skipped == is_lost(target, steps, skips, next, index)
-  }
-
-  loses_rest =
-    target.whole_sessions and (skips.has(true) or steps[next..].any(step => step.at < target.at))
-  var after = List<Bool>()
-  for index, step in steps {
-    lacks_request = step.dependency is some(on) and after[on.request]
-    after.push(
-      is_set(skips, index)
-        or (index >= next and (step.at < target.at or lacks_request or loses_rest))
-    )
-  }
-
-  after
-}
-
 // Skips the next event, and goes on from `reached` with no slip carried.
 pub fn Session.drop_next(edit self, reached: Reached) {
   require not @is_finished()
@@ -198,110 +172,6 @@ pub fn Session.drop_next(edit self, reached: Reached) {
   lost = skip_chain(edit @skips, @steps.value, @responses.size)
   @skipped = @skipped.checked_add(lost) else count_overflowed()
   move_on(edit @lap, edit @responses, edit @skips, @steps.size)
-}
-
-// Skips an event, and each one that would be left waiting for a response that can't come. Returns
-// how many that is.
-fn skip_chain(edit skips: List<Bool>, steps: [Step], first: Size) -> Int {
-  proved require first < steps.size and skips.size <= steps.size and not is_set(skips, first)
-  proved require are_linked(steps) and skips_whole_chains(skips, steps)
-
-  claim skips.size <= steps.size and skips_whole_chains(skips, steps)
-  claim every index in 0..steps.size {
-    is_set(skips, index) == (is_set(old skips, index) or hangs_on(steps, first, index))
-  }
-
-  claim result >= 1 and settled_count(skips, first) == settled_count(old skips, first) + result
-
-  set(edit skips, first)
-
-  // These are skipped, and those that wait for them are still to be.
-  var pending: List<Size> = [first], count = 1
-  while pending.pop() is some(request) {
-    invariant skips.size <= steps.size and is_set(skips, first)
-    invariant count >= 1 and settled_count(skips, first) == settled_count(old skips, first) + count
-    invariant every index in pending { index < steps.size and hangs_on(steps, first, index) }
-    invariant every index in 0..steps.size {
-      if is_set(old skips, index) {
-        is_set(skips, index)
-      } else if is_set(skips, index) {
-        hangs_on(steps, first, index)
-      }
-    }
-
-    invariant every index, step in steps {
-      if step.dependency is some(on) and is_set(skips, on.request) {
-        is_set(skips, index) or pending.has(on.request)
-      }
-    }
-
-    decreases steps.size - settled_count(skips, first) + pending.size
-
-    count += skip_waiters(edit skips, edit pending, steps, request)
-  }
-
-  prove every index in 0..steps.size {
-    if hangs_on(steps, first, index) { is_set(skips, index) }
-  } by {
-    chain_is_skipped(skips, steps, first, index)
-  }
-
-  count
-}
-
-// Skips the events that wait for a request. Those that weren't skipped yet are added to `pending`,
-// and counted.
-fn skip_waiters(
-  edit skips: List<Bool>,
-  edit pending: List<Size>,
-  steps: [Step],
-  request: Size,
-) -> Size {
-  proved require request < steps.size and skips.size <= steps.size and are_linked(steps)
-
-  claim skips_waiters_below(steps.size, request, steps, old skips, skips, old pending, pending)
-  claim result == pending.size - old pending.size
-
-  before = pending.size
-  var waiter = steps[request].links.first_waiter
-  while waiter is some(index) {
-    invariant if waiter is some(next) { waits_for(steps, next, request) }
-    invariant skips_waiters_below(
-      waiter else steps.size,
-      request,
-      steps,
-      old skips,
-      skips,
-      old pending,
-      pending,
-    )
-    decreases steps.size - (waiter else steps.size)
-
-    if not is_set(skips, index) {
-      set(edit skips, index)
-      pending.push(index)
-    }
-
-    waiter = steps[index].links.next_waiter
-  }
-
-  pending.size - before
-}
-
-fn set(edit skips: List<Bool>, index: Size) {
-  proved require not is_set(skips, index)
-
-  claim skips.size == max(old skips.size, index + 1)
-  claim every other: Size {
-    is_set(skips, other) == (other == index or is_set(old skips, other))
-  }
-
-  claim every next in 0..=index {
-    settled_count(skips, next) == settled_count(old skips, next) + 1
-  }
-
-  skips.grow_to(index + 1, false)
-  skips[index] = true
 }
 
 // Goes past any skipped events, and on to the next lap if none of this one's `size` is left.
@@ -341,16 +211,6 @@ fn move_on(edit lap: Size, edit responses: List<Reached?>, edit skips: List<Bool
   }
 }
 
-fn is_set(skips: [Bool], index: Size) -> Bool { index < skips.size and skips[index] }
-
-// Counts a lap's events that are settled: those before the next, and those skipped further on.
-fn settled_count(skips: [Bool], next: Size) -> Int {
-  claim result
-    == range_list(0, max(next, skips.size)).count(index => index < next or skips.get(index) == true)
-
-  next + if next < skips.size { skips[next..].count(is_skipped => is_skipped) } else { 0 }
-}
-
 // Only an event's first response counts, and nothing waits for one from an earlier lap, or for one
 // to a skipped event.
 pub fn Session.respond(edit self, lap: Size, index: Size, reached: Reached) {
@@ -373,257 +233,4 @@ pub fn Session.respond(edit self, lap: Size, index: Size, reached: Reached) {
   if lap == @lap and not is_set(@skips, index) and @responses[index] is none {
     @responses[index] = reached
   }
-}
-
-// The rest is only for claims.
-
-spec fn skips_whole_chains(skips: [Bool], steps: [Step]) -> Bool {
-  every index, step in steps {
-    if step.dependency is some(on) and skips.get(on.request) == true { skips.get(index) == true }
-  }
-}
-
-spec fn asks_only_earlier(steps: [Step]) -> Bool {
-  every index, step in steps {
-    if step.dependency is some(on) { on.request < index }
-  }
-}
-
-// Whether an event of the target's lap is skipped once a skip has been made, given the lap's
-// earlier skips and the index of its next event.
-spec fn is_lost(target: Target, steps: [Step], skips: [Bool], next: Int, index: Int) -> Bool {
-  decreases index
-
-  step = steps.get(index) else return false
-  if skips.get(index) == true { return true }
-  if index < next { return false }
-  step.at < target.at
-    or (step.dependency is some(on)
-      and on.request < index
-      and is_lost(target, steps, skips, next, on.request))
-    or (target.whole_sessions
-      and any i, other in steps { skips.get(i) == true or (i >= next and other.at < target.at) })
-}
-
-// Whether a skip settles an event, if it isn't settled yet.
-pub spec fn Session.loses(self, target: Target, lap: Int, index: Int) -> Bool {
-  if lap != target.lap { return lap < target.lap }
-  if lap == @lap {
-    is_lost(target, @steps.value, @skips, @responses.size, index)
-  } else {
-    is_lost(target, @steps.value, [], 0, index)
-  }
-}
-
-// Whether this session is what a skip of a distance leaves of `before`.
-pub spec fn Session.follows_skip(self, before: Session, target: Target, distance: Int) -> Bool {
-  identical(@steps, before.steps)
-    and @laps == before.laps
-    and @released == before.released
-    and @last == (if before.is_finished() { before.last } else { none })
-    and (before.is_finished() or @dropped_at == 0)
-    and @keeps_waits_of(before, distance)
-    and (every index in 0..@steps.size {
-      @has_skipped(index)
-        == if @lap == target.lap {
-          before.loses(target, @lap, index)
-        } else {
-          @lap == before.lap and before.has_skipped(index)
-        }
-    })
-    and every lap: Size {
-      every index in 0..@steps.size {
-        @has_settled(lap, index)
-          == (before.has_settled(lap, index) or before.loses(target, lap, index))
-      }
-    }
-}
-
-// Whether an event is `first`, or waits for it through a chain of marks.
-spec fn hangs_on(steps: [Step], first: Int, index: Int) -> Bool {
-  decreases index
-
-  claim if result { index >= first }
-
-  step = steps.get(index) else return false
-  index == first
-    or (step.dependency is some(on) and on.request < index and hangs_on(steps, first, on.request))
-}
-
-// `settled_count` is code, so its lists have a limit. Only an importer's proof asks for that.
-proof fn more_skips_settle_more(fewer: [Bool], more: [Bool], next: Size) {
-  require fewer.size <= more.size <= Size.max_items(),
-    every index, is_skipped in fewer { not is_skipped or more[index] }
-
-  claim settled_count(fewer, next) <= settled_count(more, next)
-
-  if next < fewer.size {
-    prove fewer[next..].count(is_skipped => is_skipped)
-      <= more[next..fewer.size].count(is_skipped => is_skipped)
-  }
-}
-
-proof fn chain_is_skipped(skips: [Bool], steps: [Step], first: Size, index: Size) {
-  require skips_whole_chains(skips, steps), skips.get(first) == true
-  decreases index
-
-  claim if hangs_on(steps, first, index) { skips.get(index) == true }
-
-  if steps.get(index)?.dependency is some(on) and on.request < index {
-    chain_is_skipped(skips, steps, first, on.request)
-  }
-}
-
-// Whether `skips` has gained just a request's waiters below an index, and `pending` has gained
-// those of them that are new.
-spec fn skips_waiters_below(
-  end: Int,
-  request: Int,
-  steps: [Step],
-  old_skips: [Bool],
-  skips: [Bool],
-  old_pending: [Size],
-  pending: [Size],
-) -> Bool {
-  skips.size <= steps.size
-    and pending.size >= old_pending.size
-    and (every index in old_pending { pending.has(index) })
-    and (every index in pending { old_pending.has(index) or waits_for(steps, index, request) })
-    and (every index in 0..steps.size {
-      is_set(skips, index)
-          == (is_set(old_skips, index) or (index < end and waits_for(steps, index, request)))
-        and (is_set(skips, index) == is_set(old_skips, index) or pending.has(index))
-    })
-    and every next in 0..=request {
-      settled_count(skips, next) - settled_count(old_skips, next) == pending.size - old_pending.size
-    }
-}
-
-// Whether a drop settles an event, if it isn't settled yet.
-pub spec fn Session.drops(self, lap: Int, index: Int) -> Bool {
-  lap == @lap and hangs_on(@steps.value, @responses.size, index)
-}
-
-// Whether this session is what a drop at a position leaves of `before`.
-pub spec fn Session.follows_drop(self, before: Session, reached: Int) -> Bool {
-  identical(@steps, before.steps)
-    and @laps == before.laps
-    and @released == before.released
-    and @skipped > before.skipped
-    and @last is none
-    and @dropped_at == reached
-    and @keeps_waits_of(before, 0)
-    and (every index in 0..@steps.size {
-      @has_skipped(index)
-        == (@lap == before.lap and (before.has_skipped(index) or before.drops(@lap, index)))
-    })
-    and every lap: Size {
-      every index in 0..@steps.size {
-        @has_settled(lap, index) == (before.has_settled(lap, index) or before.drops(lap, index))
-      }
-    }
-}
-
-// Whether it has just the responses that `before` had in this lap, each as long ago as it was
-// before the replay jumped a distance.
-pub spec fn Session.keeps_waits_of(self, before: Session, distance: Int) -> Bool {
-  every index, response in @responses {
-    if @lap == before.lap and before.responses.get(index) is some(some(was)) {
-      response is some(moved) and moved == was + distance
-    } else {
-      response is none
-    }
-  }
-}
-
-pub spec fn Session.has_responses_by(self, position: Int) -> Bool {
-  every response in @responses {
-    if response is some(reached) { reached <= position }
-  }
-}
-
-pub spec fn Session.has_skipped(self, index: Int) -> Bool { @skips.get(index) == true }
-
-spec fn Session.lacks_response(self) -> Bool {
-  @steps.get(@responses.size) is some(step)
-    and step.dependency is some(on)
-    and not (@responses.get(on.request) is some(some(_)))
-}
-
-// Whether the next event may go at a position: the original plan has reached it, and if it waits
-// for a response, then that came at least its think time ago.
-pub spec fn Session.allows(self, position: Position) -> Bool {
-  step = @steps.get(@responses.size) else return false
-  on = step.dependency else return @laps.position(@lap, step.offset) <= position
-  @laps.position(@lap, step.offset) <= position
-    and @responses.get(on.request) is some(some(response))
-    and response + on.think.micros() * 1_000_000 <= position
-}
-
-// Whether this session is exactly one release on from `before`, and has no response to that event.
-// Any other event that it has got past was already skipped.
-pub spec fn Session.follows(self, before: Session) -> Bool {
-  identical(@steps, before.steps)
-    and @laps == before.laps
-    and @released == before.released + 1
-    and @skipped == before.skipped
-    and if @lap == before.lap {
-      @skips == before.skips
-        and @responses.size > before.responses.size
-        and every index, response in @responses {
-          if index < before.responses.size {
-            response == before.responses[index]
-          } else {
-            response is none and (index == before.responses.size or before.has_skipped(index))
-          }
-        }
-    } else {
-      @lap == before.lap + 1
-        and @responses.size == 0
-        and @skips.size == 0
-        and every index in before.responses.size + 1..@steps.size { before.has_skipped(index) }
-    }
-}
-
-// Where the original plan has the event before the next one, if there is one.
-spec fn Session.previous_place(self) -> Position? {
-  if @responses.size > 0 {
-    return @laps.position(@lap, (try @steps.get(@responses.size - 1)).offset)
-  }
-
-  if @lap == 0 { none } else { @laps.position(@lap - 1, (try @steps.last()).offset) }
-}
-
-// Whether a position is far enough from the last event's turn: `lap_gap` at the start of a lap, and
-// the plan's own distance for an event that isn't marked. After a drop, it just can't be before
-// that.
-spec fn Session.leaves_room(self, position: Int) -> Bool {
-  last = @last else return @dropped_at <= position
-  step = @steps.get(@responses.size) else return false
-  if @responses.size == 0 { return last.due + @laps.gap.micros() * 1_000_000 <= position }
-  room = if step.dependency is none { @laps.position(@lap, step.offset) - last.planned } else { 0 }
-  last.due + room <= position
-}
-
-// Whether the rules let the next event go at this position, and at none before it.
-pub spec fn Session.is_first_chance(self, due: Position) -> Bool {
-  every position: Position {
-    (@allows(position) and @leaves_room(position)) == (position >= due)
-  }
-}
-
-// How long after its recorded place the response that the next event waits for came, if it did.
-spec fn Session.response_delay(self) -> Int {
-  step = @steps.get(@responses.size) else return 0
-  on = step.dependency else return 0
-  some(some(response)) = @responses.get(on.request) else return 0
-  max(0, response - @laps.position(@lap, step.offset - on.think))
-}
-
-// Whether a turn has slipped no more than the last one had, than its own response was slow, or than
-// a drop came after its place. So without drops, a session whose responses are all on time never
-// slips.
-pub spec fn Session.explains_slip(self, turn: Turn) -> Bool {
-  carried = if @last is some(last) { last.due - last.planned } else { @dropped_at - turn.planned }
-  turn.due - turn.planned <= max(carried, @response_delay())
 }
