@@ -9,12 +9,14 @@ pub data EventId { session: Size, index: Size, lap: Size = 0 }
 
 // A session whose next event has a known turn. It holds no live time, so a change of speed or a
 // pause leaves the queue as it is.
-type Entry { due: Position, lap: Size, at: Moment, session: Size, skipped: Int }
+type Entry { due: Position, lap: Size, at: Moment, session: Size, version: Int }
 
-// Finding an entry would take a pass over the queue, so a drop leaves its session's old one there.
-// It's known by its count of skipped events, which each drop adds to.
+// Finding an entry would take a pass over the queue, so a drop leaves its session's old one there,
+// with an older version. The count of skipped events serves as that, since each drop adds to it.
+fn version_of(session: Session) -> Int { session.skipped }
+
 fn Entry.is_current(self, sessions: [Session]) -> Bool {
-  sessions.get(@session)?.skipped == @skipped
+  sessions.get(@session) is some(session) and version_of(session) == @version
 }
 
 // Shortening and looping can put different times on one position, and ties keep those in order.
@@ -33,20 +35,20 @@ pub type Lineup { pub readonly sessions: List<Session>, queue: Heap<Entry>, unfi
 // Each session that has a turn has one current entry, at that turn, and no other has any.
 spec fn lists_each_turn(entries: [Entry], sessions: [Session]) -> Bool {
   (every entry in entries { is_true_to(entry, sessions) }) and every number, session in sessions {
-    count_of(entries, number, session.skipped) == if session.turn() is none { 0 } else { 1 }
+    count_of(entries, number, version_of(session)) == if session.turn() is none { 0 } else { 1 }
   }
 }
 
 // Whether an entry either has its session's turn, or is from before a drop.
 spec fn is_true_to(entry: Entry, sessions: [Session]) -> Bool {
   entry.session < sessions.size
-    and entry.skipped <= sessions[entry.session].skipped
-    and (entry.skipped < sessions[entry.session].skipped
+    and entry.version <= version_of(sessions[entry.session])
+    and (entry.version < version_of(sessions[entry.session])
       or sessions[entry.session].turn()?.due == entry.due)
 }
 
-spec fn count_of(entries: [Entry], number: Int, skipped: Int) -> Int {
-  entries.count(entry => entry.session == number and entry.skipped == skipped)
+spec fn count_of(entries: [Entry], number: Int, version: Int) -> Int {
+  entries.count(entry => entry.session == number and entry.version == version)
 }
 
 pub spec fn Lineup.has_responses_by(self, position: Int) -> Bool {
@@ -107,7 +109,7 @@ pub fn Lineup.release(edit self, reached: Reached) -> (EventId, Turn)? {
       and turn.due == (old self).soonest()
       and id.index == (old @sessions)[id.session].index()
       and id.lap == (old @sessions)[id.session].lap
-      and @sessions[id.session].follows((old @sessions)[id.session])
+      and @sessions[id.session].follows_release((old @sessions)[id.session])
       and @sessions[id.session].last == turn
   }
 
@@ -123,15 +125,15 @@ pub fn Lineup.release(edit self, reached: Reached) -> (EventId, Turn)? {
 
   // The queue now lists every session but this one.
   prove entry.session < @sessions.size and @sessions[entry.session].turn()?.due == entry.due
-  prove count_of(@queue.items(), entry.session, entry.skipped) == 0
+  prove count_of(@queue.items(), entry.session, entry.version) == 0
   prove every other in @queue.items() {
-    (other.session != entry.session or other.skipped < entry.skipped)
+    (other.session != entry.session or other.version < entry.version)
       and is_true_to(other, @sessions)
   }
 
   prove every number, session in @sessions {
     number == entry.session
-      or count_of(@queue.items(), number, session.skipped)
+      or count_of(@queue.items(), number, version_of(session))
         == if session.turn() is none { 0 } else { 1 }
   }
 
@@ -140,7 +142,7 @@ pub fn Lineup.release(edit self, reached: Reached) -> (EventId, Turn)? {
   turn = session.release()
   if session.is_finished() { @unfinished -= 1 }
   enqueue(edit @queue, session, id.session)
-  prove count_of(@queue.items(), id.session, session.skipped)
+  prove count_of(@queue.items(), id.session, version_of(session))
     == if session.turn() is none { 0 } else { 1 }
   prove every number, other in @sessions {
     number == id.session or identical(other, (old @sessions)[number])
@@ -203,7 +205,7 @@ pub fn Lineup.drop_next(edit self, number: Size, reached: Reached) -> EventId {
   edit session = @sessions[number]
   id = EventId { session: number, index: session.index(), lap: session.lap }
   session.drop_next(reached)
-  prove count_of(@queue.items(), number, session.skipped) == 0
+  prove count_of(@queue.items(), number, version_of(session)) == 0
   if session.is_finished() { @unfinished -= 1 }
   enqueue(edit @queue, session, number)
   prove every other, each in @sessions {
@@ -221,10 +223,10 @@ fn dequeue(edit queue: Heap<Entry>) -> Entry {
   claim if is_heap((old queue).items(), comes_first) { is_heap(queue.items(), comes_first) }
   claim every entry in queue.items() { (old queue).items().has(entry) }
   claim every number: Int {
-    every skipped: Int {
-      count_of(queue.items(), number, skipped)
-        == count_of((old queue).items(), number, skipped)
-          - if number == result.session and skipped == result.skipped { 1 } else { 0 }
+    every version: Int {
+      count_of(queue.items(), number, version)
+        == count_of((old queue).items(), number, version)
+          - if number == result.session and version == result.version { 1 } else { 0 }
     }
   }
 
@@ -253,10 +255,10 @@ fn discard_stale(edit queue: Heap<Entry>, sessions: [Session]) {
 
 fn enqueue(edit queue: Heap<Entry>, session: Session, number: Size) {
   claim every other: Int {
-    every skipped: Int {
-      count_of(queue.items(), other, skipped)
-        == count_of((old queue).items(), other, skipped)
-          + if other == number and skipped == session.skipped and session.turn() is not none {
+    every version: Int {
+      count_of(queue.items(), other, version)
+        == count_of((old queue).items(), other, version)
+          + if other == number and version == version_of(session) and session.turn() is not none {
             1
           } else {
             0
@@ -266,6 +268,13 @@ fn enqueue(edit queue: Heap<Entry>, session: Session, number: Size) {
 
   turn = session.turn() else return
   at = session.steps[session.index()].at
-  entry = Entry { due: turn.due, lap: session.lap, at, session: number, skipped: session.skipped }
+  entry = Entry {
+    due: turn.due,
+    lap: session.lap,
+    at,
+    session: number,
+    version: version_of(session),
+  }
+
   queue.push(entry, comes_first)
 }

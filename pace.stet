@@ -244,7 +244,7 @@ pub fn Replay.next<T: Owned + Copy>(edit self, now: MonotonicTime) -> Release<T>
       and release.id.index == before[release.id.session].index()
       and release.id.lap == before[release.id.session].lap
       and before[release.id.session].allows(@reached())
-      and @lineup.sessions[release.id.session].follows(before[release.id.session])
+      and @lineup.sessions[release.id.session].follows_release(before[release.id.session])
   }
 
   claim if result is some(release) {

@@ -127,7 +127,7 @@ pub fn Plan.new(take sessions: List<List<Event<T>>>, options: Options = Options 
     result.length() + options.lap_gap > 0s
   }
 
-  // Only silence is skipped, and only what's beyond `max_silence` of it.
+  // Only silence is cut, and only what's beyond `max_silence` of it.
   claim if succeeds {
     every at: Moment {
       result.timeline.keeps(at) == should_play(sessions, options, at)

@@ -5,8 +5,8 @@ part session_rules
 import ./laps { Laps }
 import ./plan { Steps, are_linked, fit_in_a_lap }
 import ./skips {
-  Target, hangs_on, is_lost, is_set, more_skips_settle_more, settled_count, skip_chain, skips_after,
-  skips_whole_chains,
+  Target, hangs_on, is_lost, is_skipped, more_skips_settle_more, settled_count, skip_chain,
+  skips_after, skips_whole_chains,
 }
 import ./tempo { Position, Reached, farthest, position_of }
 
@@ -45,7 +45,7 @@ pub type Session {
 
   // The next event is never a skipped one, and an event whose request is skipped is skipped too.
   claim @skips.size <= @steps.size
-  claim not is_set(@skips, @responses.size) and skips_whole_chains(@skips, @steps.value)
+  claim not is_skipped(@skips, @responses.size) and skips_whole_chains(@skips, @steps.value)
 
   // Each event that's settled is counted once.
   claim @released >= 0 and @skipped >= 0
@@ -76,7 +76,7 @@ pub fn Session.is_finished(self) -> Bool { @steps.is_empty() or not @laps.has(@l
 // Whether an event has been released or skipped.
 pub fn Session.has_settled(self, lap: Size, index: Size) -> Bool {
   index < @steps.size
-    and (lap < @lap or (lap == @lap and (index < @index() or is_set(@skips, index))))
+    and (lap < @lap or (lap == @lap and (index < @index() or is_skipped(@skips, index))))
 }
 
 // Returns the next event's turn, or none if the session is finished or waiting for a response.
@@ -126,7 +126,7 @@ pub fn Session.release(edit self) -> Turn {
   require @turn() is some(next) and next.due <= farthest
 
   claim result == (old self).turn() and @last == result
-  claim @follows(old self)
+  claim @follows_release(old self)
 
   turn = @turn() else never
   @last = turn
@@ -186,19 +186,19 @@ fn move_on(edit lap: Size, edit responses: List<Reached?>, edit skips: List<Bool
   claim if lap == old lap {
     skips == old skips
       and responses.size < size
-      and not is_set(skips, responses.size)
+      and not is_skipped(skips, responses.size)
       and (old responses).is_prefix_of(responses)
       and every index in old responses.size..responses.size {
-        responses[index] is none and is_set(skips, index)
+        responses[index] is none and is_skipped(skips, index)
       }
   } else {
     lap == old lap + 1
       and responses.size == 0
       and skips.size == 0
-      and every index in old responses.size..size { is_set(old skips, index) }
+      and every index in old responses.size..size { is_skipped(old skips, index) }
   }
 
-  while is_set(skips, responses.size) {
+  while is_skipped(skips, responses.size) {
     decreases skips.size - responses.size
 
     responses.push(none)
@@ -220,7 +220,7 @@ pub fn Session.respond(edit self, lap: Size, index: Size, reached: Reached) {
     and @index() == (old self).index()
   claim every i, response in old @responses {
     @responses[i]
-      == if i == index and lap == @lap and not is_set(@skips, i) and response is none {
+      == if i == index and lap == @lap and not is_skipped(@skips, i) and response is none {
         some(reached)
       } else {
         response
@@ -230,7 +230,7 @@ pub fn Session.respond(edit self, lap: Size, index: Size, reached: Reached) {
   claim if (old self).turn() is not none { @turn() == (old self).turn() }
   claim if @turn() is not none { @turn() == (old self).turn_supposing(reached) }
 
-  if lap == @lap and not is_set(@skips, index) and @responses[index] is none {
+  if lap == @lap and not is_skipped(@skips, index) and @responses[index] is none {
     @responses[index] = reached
   }
 }

@@ -99,7 +99,7 @@ pub spec fn Session.allows(self, position: Position) -> Bool {
 
 // Whether this session is exactly one release on from `before`, and has no response to that event.
 // Any other event that it has got past was already skipped.
-pub spec fn Session.follows(self, before: Session) -> Bool {
+pub spec fn Session.follows_release(self, before: Session) -> Bool {
   identical(@steps, before.steps)
     and @laps == before.laps
     and @released == before.released + 1

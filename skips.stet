@@ -15,24 +15,23 @@ pub data Target {
   whole_sessions: Bool = false,
 }
 
-pub fn is_set(skips: [Bool], index: Size) -> Bool { index < skips.size and skips[index] }
+pub fn is_skipped(skips: [Bool], index: Size) -> Bool { index < skips.size and skips[index] }
 
 // Counts a lap's events that are settled: those before the next, and those skipped further on.
 pub fn settled_count(skips: [Bool], next: Size) -> Int {
   claim result
     == range_list(0, max(next, skips.size)).count(index => index < next or skips.get(index) == true)
 
-  next + if next < skips.size { skips[next..].count(is_skipped => is_skipped) } else { 0 }
+  next + if next < skips.size { skips[next..].count(skipped => skipped) } else { 0 }
 }
 
 // Returns which events of the target's lap are skipped, given those that already were, and the
 // index of the next.
 pub fn skips_after(target: Target, steps: [Step], skips: [Bool], next: Size) -> List<Bool> {
-  proved require next <= steps.size and skips.size <= steps.size and asks_only_earlier(steps)
+  proved require next <= steps.size and skips.size <= steps.size and are_linked(steps)
 
-  claim result.size == steps.size and every index, is_skipped in result {
-    is_skipped == is_lost(target, steps, skips, next, index)
-  }
+  claim result.size == steps.size
+    and every index, skipped in result { skipped == is_lost(target, steps, skips, next, index) }
 
   loses_rest =
     target.whole_sessions and (skips.has(true) or steps[next..].any(step => step.at < target.at))
@@ -40,7 +39,7 @@ pub fn skips_after(target: Target, steps: [Step], skips: [Bool], next: Size) -> 
   for index, step in steps {
     lacks_request = step.dependency is some(on) and after[on.request]
     after.push(
-      is_set(skips, index)
+      is_skipped(skips, index)
         or (index >= next and (step.at < target.at or lacks_request or loses_rest))
     )
   }
@@ -51,35 +50,35 @@ pub fn skips_after(target: Target, steps: [Step], skips: [Bool], next: Size) -> 
 // Skips an event, and each one that would be left waiting for a response that can't come. Returns
 // how many that is.
 pub fn skip_chain(edit skips: List<Bool>, steps: [Step], first: Size) -> Int {
-  proved require first < steps.size and skips.size <= steps.size and not is_set(skips, first)
+  proved require first < steps.size and skips.size <= steps.size and not is_skipped(skips, first)
   proved require are_linked(steps) and skips_whole_chains(skips, steps)
 
   claim skips.size <= steps.size and skips_whole_chains(skips, steps)
   claim every index in 0..steps.size {
-    is_set(skips, index) == (is_set(old skips, index) or hangs_on(steps, first, index))
+    is_skipped(skips, index) == (is_skipped(old skips, index) or hangs_on(steps, first, index))
   }
 
   claim result >= 1 and settled_count(skips, first) == settled_count(old skips, first) + result
 
-  set(edit skips, first)
+  mark_skipped(edit skips, first)
 
   // These are skipped, and those that wait for them are still to be.
   var pending: List<Size> = [first], count = 1
   while pending.pop() is some(request) {
-    invariant skips.size <= steps.size and is_set(skips, first)
+    invariant skips.size <= steps.size and is_skipped(skips, first)
     invariant count >= 1 and settled_count(skips, first) == settled_count(old skips, first) + count
     invariant every index in pending { index < steps.size and hangs_on(steps, first, index) }
     invariant every index in 0..steps.size {
-      if is_set(old skips, index) {
-        is_set(skips, index)
-      } else if is_set(skips, index) {
+      if is_skipped(old skips, index) {
+        is_skipped(skips, index)
+      } else if is_skipped(skips, index) {
         hangs_on(steps, first, index)
       }
     }
 
     invariant every index, step in steps {
-      if step.dependency is some(on) and is_set(skips, on.request) {
-        is_set(skips, index) or pending.has(on.request)
+      if step.dependency is some(on) and is_skipped(skips, on.request) {
+        is_skipped(skips, index) or pending.has(on.request)
       }
     }
 
@@ -89,7 +88,7 @@ pub fn skip_chain(edit skips: List<Bool>, steps: [Step], first: Size) -> Int {
   }
 
   prove every index in 0..steps.size {
-    if hangs_on(steps, first, index) { is_set(skips, index) }
+    if hangs_on(steps, first, index) { is_skipped(skips, index) }
   } by {
     chain_is_skipped(skips, steps, first, index)
   }
@@ -125,8 +124,8 @@ fn skip_waiters(
     )
     decreases steps.size - (waiter else steps.size)
 
-    if not is_set(skips, index) {
-      set(edit skips, index)
+    if not is_skipped(skips, index) {
+      mark_skipped(edit skips, index)
       pending.push(index)
     }
 
@@ -136,12 +135,12 @@ fn skip_waiters(
   pending.size - before
 }
 
-fn set(edit skips: List<Bool>, index: Size) {
-  proved require not is_set(skips, index)
+fn mark_skipped(edit skips: List<Bool>, index: Size) {
+  proved require not is_skipped(skips, index)
 
   claim skips.size == max(old skips.size, index + 1)
   claim every other: Size {
-    is_set(skips, other) == (other == index or is_set(old skips, other))
+    is_skipped(skips, other) == (other == index or is_skipped(old skips, other))
   }
 
   claim every next in 0..=index {

@@ -8,12 +8,6 @@ pub spec fn skips_whole_chains(skips: [Bool], steps: [Step]) -> Bool {
   }
 }
 
-spec fn asks_only_earlier(steps: [Step]) -> Bool {
-  every index, step in steps {
-    if step.dependency is some(on) { on.request < index }
-  }
-}
-
 // Whether an event of the target's lap is skipped once a skip has been made, given the lap's
 // earlier skips and the index of its next event.
 pub spec fn is_lost(target: Target, steps: [Step], skips: [Bool], next: Int, index: Int) -> Bool {
@@ -57,9 +51,9 @@ spec fn skips_waiters_below(
     and (every index in old_pending { pending.has(index) })
     and (every index in pending { old_pending.has(index) or waits_for(steps, index, request) })
     and (every index in 0..steps.size {
-      is_set(skips, index)
-          == (is_set(old_skips, index) or (index < end and waits_for(steps, index, request)))
-        and (is_set(skips, index) == is_set(old_skips, index) or pending.has(index))
+      is_skipped(skips, index)
+          == (is_skipped(old_skips, index) or (index < end and waits_for(steps, index, request)))
+        and (is_skipped(skips, index) == is_skipped(old_skips, index) or pending.has(index))
     })
     and every next in 0..=request {
       settled_count(skips, next) - settled_count(old_skips, next) == pending.size - old_pending.size
@@ -69,13 +63,13 @@ spec fn skips_waiters_below(
 // `settled_count` is code, so its lists have a limit. Only an importer's proof asks for that.
 pub proof fn more_skips_settle_more(fewer: [Bool], more: [Bool], next: Size) {
   require fewer.size <= more.size <= Size.max_items(),
-    every index, is_skipped in fewer { not is_skipped or more[index] }
+    every index, skipped in fewer { not skipped or more[index] }
 
   claim settled_count(fewer, next) <= settled_count(more, next)
 
   if next < fewer.size {
-    prove fewer[next..].count(is_skipped => is_skipped)
-      <= more[next..fewer.size].count(is_skipped => is_skipped)
+    prove fewer[next..].count(skipped => skipped)
+      <= more[next..fewer.size].count(skipped => skipped)
   }
 }
 

@@ -3,7 +3,7 @@
 // A part of the recording in which something was going on. A lone event has `from == to`.
 pub data Span { from: Moment, to: Moment } where from <= to
 
-// A part of the recording that's kept whole. What lies between two stretches is skipped.
+// A part of the recording that's kept whole. What lies between two stretches is cut.
 type Stretch { from: Moment, length: Duration, offset: Duration }
 
 pub type Timeline { stretches: List<Stretch> }
@@ -34,7 +34,7 @@ spec fn Stretch.is_in_range(self) -> Bool {
 
 spec fn Stretch.has(self, at: Moment) -> Bool { 0s <= at - @from < @length }
 
-// Whether the microsecond that begins at `at` is played, and not skipped.
+// Whether the microsecond that begins at `at` is played, and not cut.
 pub spec fn Timeline.keeps(self, at: Moment) -> Bool {
   any stretch in @stretches { stretch.has(at) }
 }
@@ -94,8 +94,8 @@ pub fn Timeline.length(self) -> Duration {
   last.offset + last.length
 }
 
-// A time that's skipped has the offset at which the skip is made, and one outside the recording has
-// that of its nearer end.
+// A time that's cut has the offset at which the cut is made, and one outside the recording has that
+// of its nearer end.
 pub fn Timeline.offset(self, at: Moment) -> Duration {
   claim 0s <= result <= @length()
 
@@ -134,8 +134,8 @@ pub proof fn offsets_count_what_is_kept(timeline: Timeline, at: Moment) {
   claim timeline.offset(at + 1us) - timeline.offset(at) == if timeline.keeps(at) { 1us } else { 0s }
 }
 
-// No part of a recording is stretched, one that's all kept is whole, and one that's all skipped
-// takes no time.
+// No part of a recording is stretched, one that's all kept is whole, and one that's all cut takes
+// no time.
 pub proof fn distances_follow_what_is_kept(timeline: Timeline, from: Moment, to: Moment) {
   require from <= to
   decreases (to - from).micros()
