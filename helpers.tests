@@ -10,6 +10,6 @@ pub fn dependent(at: Duration, name: Str, think: Duration, request: Size? = none
   Event { at: recorded(at), payload: name, wait: Wait { think, request } }
 }
 
-pub fn live(since_start: Duration) -> MonotonicTime {
+pub fn live_at(since_start: Duration) -> MonotonicTime {
   MonotonicTime.distant_past() + 1000h + since_start
 }

@@ -1,15 +1,15 @@
-import ./helpers { dependent, event, live, recorded }
+import ./helpers { dependent, event, live_at, recorded }
 
 fn start(
   take sessions: List<List<Event<Text>>>,
   speed: Speed = 1,
   options: Options = Options {},
 ) -> Replay<Text> {
-  Replay.new(Plan.new(sessions, options), live(0s), speed)
+  Replay.new(Plan.new(sessions, options), live_at(0s), speed)
 }
 
 fn Replay.release<T: Owned + Copy>(edit self, at: Duration) -> Release<T> {
-  @next(live(at)) else panic("nothing is due at {at}")
+  @next(live_at(at)) else panic("nothing is due at {at}")
 }
 
 // Releases each event just when it's due, for as long as one is, and says when each came out.
@@ -17,9 +17,9 @@ fn play_on(edit replay: Replay<Text>) -> Text {
   var lines = List<Text>()
   while replay.status() is :due(time) {
     expect replay.next(time - 1us) is none
-    release = replay.release(time - live(0s))
+    release = replay.release(time - live_at(0s))
     expect release.lateness.slipped == 0s
-    lines.push("{release.payload} {time - live(0s)}")
+    lines.push("{release.payload} {time - live_at(0s)}")
   }
 
   lines.join(", ")
@@ -28,7 +28,7 @@ fn play_on(edit replay: Replay<Text>) -> Text {
 test "sessions are interleaved at the chosen speed" {
   var replay = start([[event(10s, "a"), event(16s, "b")], [], [event(12s, "x")]], 2)
   expect play_on(edit replay) == "a 0s, x 1s, b 3s"
-  expect replay.status() == :finished and replay.next(live(1h)) is none
+  expect replay.status() == :finished and replay.next(live_at(1h)) is none
 }
 
 test "an empty recording is finished at once" {
@@ -37,7 +37,7 @@ test "an empty recording is finished at once" {
 
 test "nothing comes out before a start that's still to come" {
   var replay = start([[event(0s, "a")]])
-  expect replay.next(live(-1s)) is none and replay.status() == :due(live(0s))
+  expect replay.next(live_at(-1s)) is none and replay.status() == :due(live_at(0s))
 }
 
 test "events tie only if they're due together before rounding to a microsecond" {
@@ -51,9 +51,9 @@ test "events tie only if they're due together before rounding to a microsecond" 
 
   var lines = List<Text>()
   while replay.status() is :due(time) {
-    release = replay.release(time - live(0s))
+    release = replay.release(time - live_at(0s))
     replay.respond(release.id, time)
-    lines.push("{release.payload} {(time - live(0s)).micros()}")
+    lines.push("{release.payload} {(time - live_at(0s)).micros()}")
   }
 
   expect lines.join(", ") == expected
@@ -71,23 +71,23 @@ test "events keep their recorded order when all the silences are cut out" {
 test "a change of speed or a pause moves only what's still to come" {
   var replay = start([[event(0s, "a"), event(10s, "b")]])
   _ = replay.release(0s)
-  replay.set_speed(4, live(2s))
-  replay.pause(live(3s))
-  expect replay.status() == :paused and replay.next(live(50s)) is none
-  expect replay.live_time(recorded(6s)) == live(3s) and replay.live_time(recorded(7s)) is none
+  replay.set_speed(4, live_at(2s))
+  replay.pause(live_at(3s))
+  expect replay.status() == :paused and replay.next(live_at(50s)) is none
+  expect replay.live_time(recorded(6s)) == live_at(3s) and replay.live_time(recorded(7s)) is none
 
-  replay.set_speed(0.5, live(55s))
-  replay.resume(live(60s))
-  expect replay.speed() == 0.5 and replay.live_time(recorded(1s)) == live(1s)
+  replay.set_speed(0.5, live_at(55s))
+  replay.resume(live_at(60s))
+  expect replay.speed() == 0.5 and replay.live_time(recorded(1s)) == live_at(1s)
   expect play_on(edit replay) == "b 68s"
 }
 
 test "asking late shows as lateness, but a pause doesn't" {
   var replay = start([[event(0s, "a"), event(5s, "b")]])
-  replay.pause(live(2s))
-  expect replay.next(live(2s)) is none
+  replay.pause(live_at(2s))
+  expect replay.next(live_at(2s)) is none
 
-  replay.resume(live(100s))
+  replay.resume(live_at(100s))
   expect replay.release(101s).lateness == Lateness { original: 3s, slipped: 3s }
   expect play_on(edit replay) == "b 103s"
 }
@@ -104,8 +104,8 @@ test "a slow response delays the rest of its session, and no other" {
   expect play_on(edit replay) == "open 0s, x 2s, y 6s"
   expect replay.status() == :waiting
 
-  replay.respond(opening, live(10s))
-  expect replay.status() == :due(live(12s))
+  replay.respond(opening, live_at(10s))
+  expect replay.status() == :due(live_at(12s))
   expect replay.release(12.5s).lateness == Lateness { original: 9.5s, slipped: 0.5s }
   expect play_on(edit replay) == "leave 13s"
 }
@@ -113,25 +113,25 @@ test "a slow response delays the rest of its session, and no other" {
 test "a quick response doesn't put a session ahead of the plan" {
   var replay = start([shopper()])
   _ = replay.release(0s)
-  replay.respond(opening, live(1ms))
+  replay.respond(opening, live_at(1ms))
   expect play_on(edit replay) == "buy 6s, leave 8s"
 }
 
 test "a quick response makes up for an earlier slip" {
   var replay = start([[event(0s, "a"), dependent(4s, "b", 1s), dependent(8s, "c", 1s)]])
-  replay.respond(replay.release(0s).id, live(5s))
+  replay.respond(replay.release(0s).id, live_at(5s))
   second = replay.release(6s)
-  replay.respond(second.id, live(6.5s))
+  replay.respond(second.id, live_at(6.5s))
   expect second.lateness.original == 2s and play_on(edit replay) == "c 8s"
 }
 
 test "a think time stops for a pause, and follows a change of speed" {
   var replay = start([shopper()])
   _ = replay.release(0s)
-  replay.pause(live(10s))
-  replay.respond(opening, live(15s))
-  replay.resume(live(20s))
-  replay.set_speed(3, live(21s))
+  replay.pause(live_at(10s))
+  replay.respond(opening, live_at(15s))
+  replay.resume(live_at(20s))
+  replay.set_speed(3, live_at(21s))
   expect play_on(edit replay) == "buy 22s, leave 22.666667s"
 }
 
@@ -140,29 +140,29 @@ test "an event waits for the response that it names, even one that came early" {
     start([[event(0s, "page"), event(1s, "ping"), dependent(3s, "click", 2.5s, request: 0)]])
   page = replay.release(0s)
   if each(true, false) {
-    replay.respond(page.id, live(0.9s))
+    replay.respond(page.id, live_at(0.9s))
     expect play_on(edit replay) == "ping 1s, click 3.4s"
   } else {
-    replay.respond(replay.release(1s).id, live(1s))
+    replay.respond(replay.release(1s).id, live_at(1s))
     expect replay.status() == :waiting
   }
 }
 
 test "only the first response counts, and only for an event that was released" {
   var replay = start([shopper()])
-  expect replay.respond(opening, live(0s)) fails NotReleased { .. }
-  expect replay.respond(EventId { ..opening, session: 1 }, live(0s)) fails NotReleased { .. }
+  expect replay.respond(opening, live_at(0s)) fails NotReleased { .. }
+  expect replay.respond(EventId { ..opening, session: 1 }, live_at(0s)) fails NotReleased { .. }
 
   _ = replay.release(0s)
-  replay.respond(opening, live(3s))
-  replay.respond(opening, live(5s))
+  replay.respond(opening, live_at(3s))
+  replay.respond(opening, live_at(5s))
   expect play_on(edit replay) == "buy 7s, leave 9s"
 }
 
 test "laps follow one another, with the gap between them" {
   options = Options { repeat: :times(2), lap_gap: 2s }
   var replay = start([[event(0s, "a")], [event(4s, "x")]], 2, options)
-  expect replay.live_time(recorded(4s), lap: 1) == live(5s)
+  expect replay.live_time(recorded(4s), lap: 1) == live_at(5s)
   expect play_on(edit replay) == "a 0s, x 2s, a 3s, x 5s" and replay.status() == :finished
 }
 
@@ -179,20 +179,20 @@ test "a session that slipped starts its next lap on plan if it can" {
     (17s, "x 20s, buy 21s, leave 23s, open 24s, x 41s"),
   )
 
-  replay.respond(replay.release(0s).id, live(response))
+  replay.respond(replay.release(0s).id, live_at(response))
   expect play_on(edit replay) == expected
 }
 
 test "a response from an earlier lap doesn't stand in for this lap's" {
   var replay = start([shopper()], options: Options { repeat: :endless })
-  replay.respond(replay.release(0s).id, live(2s))
+  replay.respond(replay.release(0s).id, live_at(2s))
   expect play_on(edit replay) == "buy 6s, leave 8s, open 8s"
 
-  replay.respond(opening, live(9s))
+  replay.respond(opening, live_at(9s))
   expect replay.status() == :waiting
-  expect replay.respond(EventId { ..opening, lap: 2 }, live(9s)) fails NotReleased { .. }
+  expect replay.respond(EventId { ..opening, lap: 2 }, live_at(9s)) fails NotReleased { .. }
 
-  replay.respond(EventId { ..opening, lap: 1 }, live(11s))
+  replay.respond(EventId { ..opening, lap: 1 }, live_at(11s))
   expect play_on(edit replay) == "buy 15s, leave 17s, open 17s"
 }
 
@@ -207,47 +207,47 @@ test "the longest lap gap doesn't make a session slip" {
   var replay = start([[event(0s, "a"), event(1h, "b")]], 1024, options)
   _ = play_on(edit replay)
   expect replay.status() == :finished
-  expect replay.report(live(0s))[0].worst == Lateness { original: 0s, slipped: 0s }
+  expect replay.report(live_at(0s))[0].worst == Lateness { original: 0s, slipped: 0s }
 }
 
 test "a stalled session's slip grows while it waits, but not while the replay is paused" {
   var replay = start([shopper(), [event(60s, "x")], []], 2)
   _ = replay.release(0s)
-  expect replay.report(live(0s)).map(row => row.state) == [:waiting, :scheduled, :finished]
-  expect replay.report(live(1s)).map(row => row.slip) == [0s, 0s, 0s]
-  expect replay.report(live(4s)).map(row => row.slip) == [3s, 0s, 0s]
+  expect replay.report(live_at(0s)).map(row => row.state) == [:waiting, :scheduled, :finished]
+  expect replay.report(live_at(1s)).map(row => row.slip) == [0s, 0s, 0s]
+  expect replay.report(live_at(4s)).map(row => row.slip) == [3s, 0s, 0s]
 
-  replay.pause(live(5s))
-  expect replay.report(live(1h))[0].slip == 4s
+  replay.pause(live_at(5s))
+  expect replay.report(live_at(1h))[0].slip == 4s
 }
 
 test "a finished session keeps its last slip and its worst lateness against each plan" {
   var replay = start([shopper()])
-  replay.respond(replay.release(1s).id, live(5s))
+  replay.respond(replay.release(1s).id, live_at(5s))
   expect replay.release(9.5s).lateness.slip() == 3s
   _ = replay.release(11s)
   worst = Lateness { original: 3.5s, slipped: 1s }
-  expect replay.report(live(1h))
+  expect replay.report(live_at(1h))
     == [SessionReport { state: :finished, released: 3, slip: 3s, worst }]
 }
 
 test "a change of speed scales a slip, but not the worst lateness so far" {
   var replay = start([[event(0s, "a"), dependent(10s, "b", think: 8s), event(20s, "c")]], 10)
-  replay.respond(replay.release(0s).id, live(1s))
-  expect replay.status() == :due(live(1.8s))
+  replay.respond(replay.release(0s).id, live_at(1s))
+  expect replay.status() == :due(live_at(1.8s))
 
-  replay.respond(replay.release(1.8s).id, live(1.8s))
-  expect replay.report(live(1.8s))[0].slip == 800ms
+  replay.respond(replay.release(1.8s).id, live_at(1.8s))
+  expect replay.report(live_at(1.8s))[0].slip == 800ms
 
-  replay.set_speed(1, live(1.8s))
-  row = replay.report(live(1.8s))[0]
+  replay.set_speed(1, live_at(1.8s))
+  row = replay.report(live_at(1.8s))[0]
   expect row.slip == 8s and row.worst.original == 800ms
-  expect replay.status() == :due(live(11.8s))
+  expect replay.status() == :due(live_at(11.8s))
   expect replay.release(11.8s).lateness == Lateness { original: 8s, slipped: 0s }
 }
 
 fn Replay.clock_at<T: Owned>(self, now: Duration) -> (Duration, Size)? {
-  @recorded_time(live(now)).map(time => (time.at - recorded(0s), time.lap))
+  @recorded_time(live_at(now)).map(time => (time.at - recorded(0s), time.lap))
 }
 
 test "the recorded time stays at a lap's last event between laps, and after the end" {
@@ -272,13 +272,13 @@ test "the recorded time is rounded down, and stands in a pause" {
   var replay = start([[event(0s, "a"), event(1s, "b")]], 0.3)
   expect replay.clock_at(9us) == (2us, 0)
 
-  replay.pause(live(1s))
+  replay.pause(live_at(1s))
   expect replay.clock_at(1h) == (300ms, 0)
 }
 
 test "a recording with no events has no recorded time" {
   options = Options { repeat: each(:times(1), :endless), lap_gap: each(0s, 1s) }
-  expect start([[]], 1, options).recorded_time(live(1h)) is none
+  expect start([[]], 1, options).recorded_time(live_at(1h)) is none
 }
 
 test "the recorded time stops at the last lap that can be named" {

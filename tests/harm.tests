@@ -1,15 +1,20 @@
 // What must never happen, judged only by what comes out of a replay and when.
 
 import pace { Event, EventId, Lateness, Plan, Replay }
-import ./recordings { Cut, DrawnSessions, Few, Leap, Settings, Tenths, recording, speed_of, start }
+import ./recordings {
+  Cut, DrawnSessions, Few, Leap, Settings, Tenths, recording, speed_of, start_time,
+}
 
 data Seen { id: EventId, at: MonotonicTime, answered: MonotonicTime, lateness: Lateness }
 
 // Plays to the end, against a server that answers each event after `latency`.
-fn play(take replay: Replay<(Int, Int)>, latency: fn(EventId) -> Duration) -> List<Seen> {
+fn play_against_server(
+  take replay: Replay<(Int, Int)>,
+  latency: fn(EventId) -> Duration,
+) -> List<Seen> {
   var seen = List<Seen>(), pending = List<Seen>()
   loop {
-    response = pending.find_min_by(each => (each.answered - start).micros())
+    response = pending.find_min_by(each => (each.answered - start_time).micros())
     if replay.status() is :due(at)
         and (response is none or pending.all(each => each.answered > at)) {
       release = replay.next(at) else panic("the status said that an event was due")
@@ -38,8 +43,8 @@ test "no event is lost, repeated, out of order or early" (
   latencies: [u8; 6],
 ) {
   sessions = recording(drawn)
-  replay = Replay.new(Plan.new(sessions, settings.options()), start, speed_of(tenths))
-  all = play(replay, id => Int(latencies[id.index]) * 1us)
+  replay = Replay.new(Plan.new(sessions, settings.options()), start_time, speed_of(tenths))
+  all = play_against_server(replay, id => Int(latencies[id.index]) * 1us)
   for number, events in sessions {
     seen = all.filter(each => each.id.session == number)
     expect seen.size == events.size * (1 + settings.more_laps)
@@ -63,9 +68,9 @@ test "a slow session changes nothing for the others" (
   tenths: Tenths,
   usual: Few,
 ) {
-  replay = Replay.new(Plan.new(recording(drawn), settings.options()), start, speed_of(tenths))
-  quick = play(replay, _ => usual * 1us)
-  slow = play(replay, id => if id.session == 0 { 1h } else { usual * 1us })
+  replay = Replay.new(Plan.new(recording(drawn), settings.options()), start_time, speed_of(tenths))
+  quick = play_against_server(replay, _ => usual * 1us)
+  slow = play_against_server(replay, id => if id.session == 0 { 1h } else { usual * 1us })
   expect slow.filter(each => each.id.session > 0) == quick.filter(each => each.id.session > 0)
 }
 
@@ -84,8 +89,8 @@ test "a server that's as quick as the recorded one is blamed for no slip" (
   settings: Settings,
 ) {
   sessions = recording(drawn)
-  replay = Replay.new(Plan.new(sessions, settings.options()), start, 0.5)
-  seen = play(replay, id => recorded_latency(sessions[id.session], id.index) * 2)
+  replay = Replay.new(Plan.new(sessions, settings.options()), start_time, 0.5)
+  seen = play_against_server(replay, id => recorded_latency(sessions[id.session], id.index) * 2)
   expect seen.all(each => each.lateness.original == 0s)
 }
 
@@ -97,8 +102,9 @@ fn mapping(replay: Replay<(Int, Int)>, settings: Settings) -> List<MonotonicTime
 }
 
 fn expect_unchanged(replay: Replay<(Int, Int)>, before: Replay<(Int, Int)>, settings: Settings) {
-  expect replay.status() == before.status() and replay.report(start) == before.report(start)
-  expect replay.recorded_time(start) == before.recorded_time(start)
+  expect replay.status() == before.status()
+    and replay.report(start_time) == before.report(start_time)
+  expect replay.recorded_time(start_time) == before.recorded_time(start_time)
   expect mapping(replay, settings) == mapping(before, settings)
 }
 
@@ -152,8 +158,8 @@ fn check_cuts(
   cuts: [(Few, Cut)],
 ) {
   sessions = recording(drawn)
-  var replay = Replay.new(Plan.new(sessions, settings.options()), start, speed_of(tenths))
-  var all = List<Seen>(), dropped = List<EventId>(), now = start, cut_at = start, made = 0
+  var replay = Replay.new(Plan.new(sessions, settings.options()), start_time, speed_of(tenths))
+  var all = List<Seen>(), dropped = List<EventId>(), now = start_time, cut_at = start_time, made = 0
   while replay.status() is not :finished {
     while cuts.get(made) is some((delay, cut)) and cut_at + delay * 1us <= now {
       match cut {

@@ -6,7 +6,7 @@ import pace {
   SkipRefused, Status, Target,
 }
 import ./recordings {
-  Drawn, DrawnSessions, Few, Leap, Mark, Settings, Tenths, recording, speed_of, start,
+  Drawn, DrawnSessions, Few, Leap, Mark, Settings, Tenths, recording, speed_of, start_time,
 }
 
 data Sent {
@@ -57,8 +57,8 @@ fn Model.ticks_to(self, distance: Int) -> Int {
 
 fn Model.live_time(self, distance: Int) -> MonotonicTime? {
   ticks = @ticks_to(distance)
-  if @history.get(ticks) is some((time, _)) { return start + time * 1us }
-  if @is_paused { none } else { start + (@now + ticks - @history.size + 1) * 1us }
+  if @history.get(ticks) is some((time, _)) { return start_time + time * 1us }
+  if @is_paused { none } else { start_time + (@now + ticks - @history.size + 1) * 1us }
 }
 
 // Whether a session was waiting, or thinking, all through the microsecond that begins at `at`.
@@ -218,7 +218,7 @@ fn Model.status(self) -> Status {
   if @all_upcoming().is_empty() { return :finished }
   if @is_paused { return :paused }
   next = @soonest() else return :waiting
-  :due(max(@live_time(next.due) else never, start + @now * 1us))
+  :due(max(@live_time(next.due) else never, start_time + @now * 1us))
 }
 
 fn Model.report(self, session: Size) -> SessionReport {
@@ -252,7 +252,7 @@ type Action =
   | drop_next(Few)
 
 fn take_action(edit replay: Replay<(Int, Int)>, edit model: Model, action: Action) {
-  now = start + model.now * 1us
+  now = start_time + model.now * 1us
   match action {
     :release(more) => for _ in 0..=more {
       (actual, expected) = (replay.next(now), model.next())
@@ -302,19 +302,20 @@ fn take_action(edit replay: Replay<(Int, Int)>, edit model: Model, action: Actio
 }
 
 fn answer(edit replay: Replay<(Int, Int)>, edit model: Model, number: Int) {
-  replay.respond(model.sent[number].id, start + model.now * 1us)
+  replay.respond(model.sent[number].id, start_time + model.now * 1us)
   model.sent[number].thought = model.sent[number].thought else 0
 }
 
 fn compare(drawn: DrawnSessions, settings: Settings, tenths: Tenths, actions: List<(Few, Action)>) {
   var model = Model { sessions: recording(drawn), settings, tenths }
-  var replay = Replay.new(Plan.new(model.sessions, settings.options()), start, speed_of(tenths))
+  var replay =
+    Replay.new(Plan.new(model.sessions, settings.options()), start_time, speed_of(tenths))
 
   // The ending takes even a short list of actions some laps into the recording.
   round: List<(Few, Action)> = [(0, :resume), (5, :release(6)), (3, :answer_all)]
   for (delay, action) in actions + round + round + round + round + round + round {
     for _ in 0..delay { model.tick() }
-    now = start + model.now * 1us
+    now = start_time + model.now * 1us
     expect replay.report(now) == List.filled_by(drawn.size, session => model.report(session))
     expect replay.recorded_time(now) == model.recorded_time()
     take_action(edit replay, edit model, action)

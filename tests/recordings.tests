@@ -15,7 +15,7 @@ pub data Settings { max_silence: Few?, shortens_think_times: Bool, more_laps: Fe
 
 pub type Tenths = Int where 1 <= it <= 40
 
-pub const start = MonotonicTime.distant_past() + 1h
+pub const start_time = MonotonicTime.distant_past() + 1h
 
 pub fn speed_of(tenths: Tenths) -> Speed { Speed.units(tenths * 100_000) }
 
