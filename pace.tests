@@ -1,33 +1,13 @@
 import ./helpers { dependent, event, live_at, recorded }
-
-fn start(
-  take sessions: List<List<Event<Text>>>,
-  speed: Speed = 1,
-  options: Options = Options {},
-) -> Replay<Text> {
-  Replay.new(Plan.new(sessions, options), live_at(0s), speed)
-}
+import ./tests/driving { clock, drive, opening, start }
 
 fn Replay.release<T: Owned + Copy>(edit self, at: Duration) -> Release<T> {
   @next(live_at(at)) else panic("nothing is due at {at}")
 }
 
-// Releases each event just when it's due, for as long as one is, and says when each came out.
-fn play_on(edit replay: Replay<Text>) -> Text {
-  var lines = List<Text>()
-  while replay.status() is :due(time) {
-    expect replay.next(time - 1us) is none
-    release = replay.release(time - live_at(0s))
-    expect release.lateness.slipped == 0s
-    lines.push("{release.payload} {time - live_at(0s)}")
-  }
-
-  lines.join(", ")
-}
-
 test "sessions are interleaved at the chosen speed" {
-  var replay = start([[event(10s, "a"), event(16s, "b")], [], [event(12s, "x")]], 2)
-  expect play_on(edit replay) == "a 0s, x 1s, b 3s"
+  var replay = start([[event(10s, "a"), event(16s, "b")], [], [event(12s, "x")]], speed: 2)
+  expect drive(edit replay, answers: :nothing) == "a 0s, x 1s, b 3s"
   expect replay.status() == :finished and replay.next(live_at(1h)) is none
 }
 
@@ -46,7 +26,7 @@ test "events tie only if they're due together before rounding to a microsecond" 
 
   var replay = start(
     [[event(0s, "a"), event(1s, "b"), dependent(1s, "c", think: 0s)], [event(1s, "x")]],
-    Speed.units(speed * 1_000_000),
+    speed: Speed.units(speed * 1_000_000),
   )
 
   var lines = List<Text>()
@@ -64,8 +44,8 @@ test "events keep their recorded order when all the silences are cut out" {
     [event(2s, "b"), event(2s, "c")],
     [event(1s, "a"), event(2s, "d")],
   ]
-  var replay = start(sessions, options: Options { max_silence: 0s })
-  expect play_on(edit replay) == "a 0s, b 0s, c 0s, d 0s"
+  var replay = start(sessions, Options { max_silence: 0s })
+  expect drive(edit replay, answers: :nothing) == "a 0s, b 0s, c 0s, d 0s"
 }
 
 test "a change of speed or a pause moves only what's still to come" {
@@ -79,7 +59,7 @@ test "a change of speed or a pause moves only what's still to come" {
   replay.set_speed(0.5, live_at(55s))
   replay.resume(live_at(60s))
   expect replay.speed() == 0.5 and replay.live_time(recorded(1s)) == live_at(1s)
-  expect play_on(edit replay) == "b 68s"
+  expect drive(edit replay, answers: :nothing) == "b 68s"
 }
 
 test "asking late shows as lateness, but a pause doesn't" {
@@ -89,10 +69,8 @@ test "asking late shows as lateness, but a pause doesn't" {
 
   replay.resume(live_at(100s))
   expect replay.release(101s).lateness == Lateness { original: 3s, slipped: 3s }
-  expect play_on(edit replay) == "b 103s"
+  expect drive(edit replay, answers: :nothing) == "b 103s"
 }
-
-const opening = EventId { session: 0, index: 0 }
 
 // The response to "open" was recorded at 2s.
 fn shopper() -> List<Event<Text>> {
@@ -100,21 +78,21 @@ fn shopper() -> List<Event<Text>> {
 }
 
 test "a slow response delays the rest of its session, and no other" {
-  var replay = start([shopper(), [event(4s, "x"), event(12s, "y")]], 2)
-  expect play_on(edit replay) == "open 0s, x 2s, y 6s"
+  var replay = start([shopper(), [event(4s, "x"), event(12s, "y")]], speed: 2)
+  expect drive(edit replay, answers: :nothing) == "open 0s, x 2s, y 6s"
   expect replay.status() == :waiting
 
   replay.respond(opening, live_at(10s))
   expect replay.status() == :due(live_at(12s))
   expect replay.release(12.5s).lateness == Lateness { original: 9.5s, slipped: 0.5s }
-  expect play_on(edit replay) == "leave 13s"
+  expect drive(edit replay, answers: :nothing) == "leave 13s (9s late)"
 }
 
 test "a quick response doesn't put a session ahead of the plan" {
   var replay = start([shopper()])
   _ = replay.release(0s)
   replay.respond(opening, live_at(1ms))
-  expect play_on(edit replay) == "buy 6s, leave 8s"
+  expect drive(edit replay, answers: :nothing) == "buy 6s, leave 8s"
 }
 
 test "a quick response makes up for an earlier slip" {
@@ -122,7 +100,7 @@ test "a quick response makes up for an earlier slip" {
   replay.respond(replay.release(0s).id, live_at(5s))
   second = replay.release(6s)
   replay.respond(second.id, live_at(6.5s))
-  expect second.lateness.original == 2s and play_on(edit replay) == "c 8s"
+  expect second.lateness.original == 2s and drive(edit replay, answers: :nothing) == "c 8s"
 }
 
 test "a think time stops for a pause, and follows a change of speed" {
@@ -132,7 +110,8 @@ test "a think time stops for a pause, and follows a change of speed" {
   replay.respond(opening, live_at(15s))
   replay.resume(live_at(20s))
   replay.set_speed(3, live_at(21s))
-  expect play_on(edit replay) == "buy 22s, leave 22.666667s"
+  expect drive(edit replay, answers: :nothing)
+    == "buy 22s (6s late), leave 22.666667s (4.666667s late)"
 }
 
 test "an event waits for the response that it names, even one that came early" {
@@ -141,7 +120,7 @@ test "an event waits for the response that it names, even one that came early" {
   page = replay.release(0s)
   if each(true, false) {
     replay.respond(page.id, live_at(0.9s))
-    expect play_on(edit replay) == "ping 1s, click 3.4s"
+    expect drive(edit replay, answers: :nothing) == "ping 1s, click 3.4s (400ms late)"
   } else {
     replay.respond(replay.release(1s).id, live_at(1s))
     expect replay.status() == :waiting
@@ -156,62 +135,64 @@ test "only the first response counts, and only for an event that was released" {
   _ = replay.release(0s)
   replay.respond(opening, live_at(3s))
   replay.respond(opening, live_at(5s))
-  expect play_on(edit replay) == "buy 7s, leave 9s"
+  expect drive(edit replay, answers: :nothing) == "buy 7s (1s late), leave 9s (1s late)"
 }
 
 test "laps follow one another, with the gap between them" {
   options = Options { repeat: :times(2), lap_gap: 2s }
-  var replay = start([[event(0s, "a")], [event(4s, "x")]], 2, options)
+  var replay = start([[event(0s, "a")], [event(4s, "x")]], options, speed: 2)
   expect replay.live_time(recorded(4s), lap: 1) == live_at(5s)
-  expect play_on(edit replay) == "a 0s, x 2s, a 3s, x 5s" and replay.status() == :finished
+  expect drive(edit replay, answers: :nothing) == "a 0s, x 2s, a 3s, x 5s"
+    and replay.status() == :finished
 }
 
 test "with no gap, a lap still ends before the next begins" {
-  var replay = start([[event(0s, "a")], [event(4s, "x")]], options: Options { repeat: :times(2) })
-  expect play_on(edit replay) == "a 0s, x 4s, a 4s, x 8s"
+  var replay = start([[event(0s, "a")], [event(4s, "x")]], Options { repeat: :times(2) })
+  expect drive(edit replay, answers: :nothing) == "a 0s, x 4s, a 4s, x 8s"
 }
 
 test "a session that slipped starts its next lap on plan if it can" {
   options = Options { repeat: :times(2), lap_gap: 1s }
-  var replay = start([shopper(), [event(20s, "x")]], options: options)
+  var replay = start([shopper(), [event(20s, "x")]], options)
   (response, expected) = each(
-    (5s, "buy 9s, leave 11s, x 20s, open 21s, x 41s"),
-    (17s, "x 20s, buy 21s, leave 23s, open 24s, x 41s"),
+    (5s, "buy 9s (3s late), leave 11s (3s late), x 20s, open 21s, x 41s"),
+    (17s, "x 20s, buy 21s (15s late), leave 23s (15s late), open 24s (3s late), x 41s"),
   )
 
   replay.respond(replay.release(0s).id, live_at(response))
-  expect play_on(edit replay) == expected
+  expect drive(edit replay, answers: :nothing) == expected
 }
 
 test "a response from an earlier lap doesn't stand in for this lap's" {
-  var replay = start([shopper()], options: Options { repeat: :endless })
+  var replay = start([shopper()], Options { repeat: :endless })
   replay.respond(replay.release(0s).id, live_at(2s))
-  expect play_on(edit replay) == "buy 6s, leave 8s, open 8s"
+  expect drive(edit replay, answers: :nothing) == "buy 6s, leave 8s, open 8s"
 
   replay.respond(opening, live_at(9s))
   expect replay.status() == :waiting
   expect replay.respond(EventId { ..opening, lap: 2 }, live_at(9s)) fails NotReleased { .. }
 
   replay.respond(EventId { ..opening, lap: 1 }, live_at(11s))
-  expect play_on(edit replay) == "buy 15s, leave 17s, open 17s"
+  expect drive(edit replay, answers: :nothing)
+    == "buy 15s (1s late), leave 17s (1s late), open 17s (1s late)"
 }
 
 test "a lap that no clock could reach is in the distant future" {
   options = Options { repeat: :endless, lap_gap: forever }
-  replay = start([shopper()], each(1, Speed.units(Int.max_value())), options)
+  replay = start([shopper()], options, speed: each(1, Speed.units(Int.max_value())))
   expect replay.live_time(recorded(0s), Size.largest()) == MonotonicTime.distant_future()
 }
 
 test "the longest lap gap doesn't make a session slip" {
   options = Options { repeat: :times(2), lap_gap: tempo.end_of_time }
-  var replay = start([[event(0s, "a"), event(1h, "b")]], 1024, options)
-  _ = play_on(edit replay)
+  var replay = start([[event(0s, "a"), event(1h, "b")]], options, speed: 1024)
+  _ = drive(edit replay, answers: :nothing)
   expect replay.status() == :finished
   expect replay.report(live_at(0s))[0].worst == Lateness { original: 0s, slipped: 0s }
 }
 
 test "a stalled session's slip grows while it waits, but not while the replay is paused" {
-  var replay = start([shopper(), [event(60s, "x")], []], 2)
+  var replay = start([shopper(), [event(60s, "x")], []], speed: 2)
   _ = replay.release(0s)
   expect replay.report(live_at(0s)).map(row => row.state) == [:waiting, :scheduled, :finished]
   expect replay.report(live_at(1s)).map(row => row.slip) == [0s, 0s, 0s]
@@ -232,7 +213,7 @@ test "a finished session keeps its last slip and its worst lateness against each
 }
 
 test "a change of speed scales a slip, but not the worst lateness so far" {
-  var replay = start([[event(0s, "a"), dependent(10s, "b", think: 8s), event(20s, "c")]], 10)
+  var replay = start([[event(0s, "a"), dependent(10s, "b", think: 8s), event(20s, "c")]], speed: 10)
   replay.respond(replay.release(0s).id, live_at(1s))
   expect replay.status() == :due(live_at(1.8s))
 
@@ -246,43 +227,39 @@ test "a change of speed scales a slip, but not the worst lateness so far" {
   expect replay.release(11.8s).lateness == Lateness { original: 8s, slipped: 0s }
 }
 
-fn Replay.clock_at<T: Owned>(self, now: Duration) -> (Duration, Size)? {
-  @recorded_time(live_at(now)).map(time => (time.at - recorded(0s), time.lap))
-}
-
 test "the recorded time stays at a lap's last event between laps, and after the end" {
   options = Options { repeat: :times(2), lap_gap: 2s }
-  replay = start([[event(10s, "a")], [event(14s, "x")]], 2, options)
-  expect [-1s, 1s, 2s, 2.9s].map(now => replay.clock_at(now))
+  replay = start([[event(10s, "a")], [event(14s, "x")]], options, speed: 2)
+  expect [-1s, 1s, 2s, 2.9s].map(now => clock(replay, now))
     == [(10s, 0), (12s, 0), (14s, 0), (14s, 0)]
-  expect [3s, 4s, 1h].map(now => replay.clock_at(now)) == [(10s, 1), (12s, 1), (14s, 1)]
+  expect [3s, 4s, 1h].map(now => clock(replay, now)) == [(10s, 1), (12s, 1), (14s, 1)]
 }
 
 test "of the recorded times that share a place, the replay is at the latest" {
   options = Options { max_silence: 2s, repeat: :times(2) }
-  replay = start([[event(0s, "a"), event(1h, "b"), event(2h, "c")]], 1, options)
-  expect [1s, 2s, 3s, 4s].map(now => replay.clock_at(now))
+  replay = start([[event(0s, "a"), event(1h, "b"), event(2h, "c")]], options)
+  expect [1s, 2s, 3s, 4s].map(now => clock(replay, now))
     == [(1s, 0), (1h, 0), (1h + 1s, 0), (0s, 1)]
 
-  instant = start([[event(0s, "a"), event(1h, "b")]], 1, Options { ..options, max_silence: 0s })
-  expect instant.clock_at(0s) == (1h, 1)
+  instant = start([[event(0s, "a"), event(1h, "b")]], Options { ..options, max_silence: 0s })
+  expect clock(instant, 0s) == (1h, 1)
 }
 
 test "the recorded time is rounded down, and stands in a pause" {
-  var replay = start([[event(0s, "a"), event(1s, "b")]], 0.3)
-  expect replay.clock_at(9us) == (2us, 0)
+  var replay = start([[event(0s, "a"), event(1s, "b")]], speed: 0.3)
+  expect clock(replay, 9us) == (2us, 0)
 
   replay.pause(live_at(1s))
-  expect replay.clock_at(1h) == (300ms, 0)
+  expect clock(replay, 1h) == (300ms, 0)
 }
 
 test "a recording with no events has no recorded time" {
   options = Options { repeat: each(:times(1), :endless), lap_gap: each(0s, 1s) }
-  expect start([[]], 1, options).recorded_time(live_at(1h)) is none
+  expect start([[]], options).recorded_time(live_at(1h)) is none
 }
 
 test "the recorded time stops at the last lap that can be named" {
   options = Options { repeat: each(:endless, :times(Int.max_value())) }
-  replay = start([[event(0s, "a"), event(1us, "b")]], Speed.units(Int.max_value()), options)
-  expect replay.clock_at(1h) == (1us, Size.largest())
+  replay = start([[event(0s, "a"), event(1us, "b")]], options, Speed.units(Int.max_value()))
+  expect clock(replay, 1h) == (1us, Size.largest())
 }

@@ -37,7 +37,7 @@ test "a stalled session goes on at once, or at its place in the plan, and any de
   )
 
   var replay = start([shopper()], speed: Speed.units(speed * 1_000_000))
-  _ = drive(edit replay, slow: "search")
+  _ = drive(edit replay, answers: :all_but("search"))
   expect drop_at(edit replay, now) == (1, 0)
 
   before = drive(edit replay, until: 32s)
@@ -57,7 +57,7 @@ test "a drop clears carried slip, and keeps the worst lateness" {
 
 test "a paused replay stays paused through a drop" {
   var replay = start([shopper()])
-  _ = drive(edit replay, slow: "search")
+  _ = drive(edit replay, answers: :all_but("search"))
   replay.pause(live_at(20s))
   expect drop_at(edit replay, 25s) == (1, 0)
   expect replay.status() == :paused and replay.next(live_at(30s)) is none
@@ -68,9 +68,9 @@ test "a paused replay stays paused through a drop" {
 
 test "after a drop of a lap's last event, the next lap begins with no gap" {
   var replay = start([copy shopper()[..2]], Options { repeat: :times(2), lap_gap: 5s })
-  _ = drive(edit replay, slow: "search")
+  _ = drive(edit replay, answers: :all_but("search"))
   expect drop_at(edit replay, 30s) == (1, 0)
-  expect drive(edit replay, slow: "search") == "search 30s (15s late)"
+  expect drive(edit replay, answers: :all_but("search")) == "search 30s (15s late)"
 
   replay.respond(EventId { ..opening, lap: 1 }, live_at(32s))
   expect drive(edit replay) == "buy 40s (15s late)"
@@ -78,7 +78,7 @@ test "after a drop of a lap's last event, the next lap begins with no gap" {
 
 test "a drop can finish a replay, and another is then refused" {
   var replay = start([copy shopper()[..2]])
-  _ = drive(edit replay, slow: "search")
+  _ = drive(edit replay, answers: :all_but("search"))
   expect drop_at(edit replay, 30s) == (1, 0)
   expect replay.status() == :finished and counts(replay) == [(1, 1)]
   expect replay.report(live_at(30s))[0].slip == 0s
@@ -112,7 +112,7 @@ test "a skip with whole sessions takes a dropped event as a skipped one" {
 
 test "a skip clears the slip that a drop left" {
   var replay = start([shopper()], Options { repeat: :times(2), lap_gap: 20s })
-  _ = drive(edit replay, slow: "search")
+  _ = drive(edit replay, answers: :all_but("search"))
   _ = drop_at(edit replay, 30s)
   expect replay.report(live_at(30s))[0].slip == 18s
 
@@ -144,7 +144,7 @@ test "an event whose request is dropped goes with it, and so on down the chain" 
 
 test "the event after a drop still waits for a released request's response, and thinks" {
   var replay = start([copy shopper()[..2] + [dependent(12s, "rate", think: 3s, request: 0)]])
-  _ = drive(edit replay, slow: "search")
+  _ = drive(edit replay, answers: :all_but("search"))
   _ = drop_at(edit replay, 30s)
   expect replay.status() == :waiting
 

@@ -2,11 +2,7 @@
 
 import pace { Event, EventId, Lateness, NotReleased, Options, Replay, SkipRefused, Speed, Target }
 import ../helpers { dependent, event, live_at, recorded }
-import ./driving { counts, drive, opening, slip, slipper, start }
-
-fn clock(replay: Replay<Text>, now: Duration) -> (Duration, Size)? {
-  replay.recorded_time(live_at(now)).map(time => (time.at - recorded(0s), time.lap))
-}
+import ./driving { clock, counts, drive, opening, slip, slipper, start }
 
 test "a skip goes on from its target at the same speed, and the plan follows it" {
   var replay = start([List.filled_by(5, index => event(index * 10s, "e{index}"))], speed: 2)
@@ -78,7 +74,7 @@ fn searcher() -> List<Event<Text>> {
 
 test "skipped time isn't think time" {
   var replay = start([searcher()])
-  _ = drive(edit replay, slow: "search")
+  _ = drive(edit replay, answers: :all_but("search"))
   replay.respond(opening, live_at(1s))
   replay.skip_to(Target { at: recorded(9s) }, live_at(3s))
   expect replay.live_time(recorded(10s)) == live_at(4s)
@@ -87,7 +83,7 @@ test "skipped time isn't think time" {
 
 test "a skip doesn't end the wait for a response" {
   var replay = start([searcher()])
-  _ = drive(edit replay, slow: "search")
+  _ = drive(edit replay, answers: :all_but("search"))
   replay.skip_to(Target { at: recorded(9s) }, live_at(3s))
   expect replay.status() == :waiting and replay.next(live_at(5s)) is none
 
@@ -108,7 +104,7 @@ test "a skip clears carried slip, and keeps the worst lateness" {
 
 test "an event that's waiting is skipped, and its request's response is still accepted" {
   var replay = start([slipper()])
-  _ = drive(edit replay, slow: "a")
+  _ = drive(edit replay, answers: :all_but("a"))
   replay.skip_to(Target { at: recorded(15s) }, live_at(8s))
   replay.respond(opening, live_at(10s))
   expect drive(edit replay) == "d 13s" and counts(replay) == [(2, 2)]
@@ -252,7 +248,8 @@ test "a skip can go just as far as the clock allows" {
   expect replay.skip_to(Target { at: recorded(1us), lap: 1 << 41 }, live_at(0s)) fails :too_far
 
   replay.skip_to(Target { at: recorded(0s), lap: 1 << 41 }, live_at(0s))
-  expect drive(edit replay) == "a 0s, b 1s, c 2s" and clock(replay, 1h) == (2s, 1 << 41)
+  expect drive(edit replay, until: 1000h) == "a 0s, b 1s, c 2s"
+  expect clock(replay, 1h) == (2s, 1 << 41)
 }
 
 test "a skip with an old time acts at the newer one" {
