@@ -1,6 +1,7 @@
 import sim
 import ./helpers { dependent, event, recorded }
 import ./pace { Event, Options }
+import ./tests/interruptions { stop_after }
 
 shared port Show = Player<Text>
 
@@ -182,22 +183,10 @@ test "a panic in a player that a send plays fails only that inner play" with Cal
   }
 }
 
-// Calls `work` beside a task that panics after a time, which stops them both.
-fn stop_after(time: Duration, work: concurrent fn()) {
-  tasks.isolated(
-    () => tasks.cancel_when(
-      () => work(),
-      () => {
-        if tasks.sleep(time) is :woke { panic("a bug beside the replay") }
-      },
-    )
-  ) catch _ {}
-}
-
 test "a play that's stopped from outside leaves no session waiting" with Calls = Diary() {
   sim.allow_panics(1)
   with Show = Player.new(two_shoppers(), 2) {
-    stop_after(2s, () => play(Show, serve) catch e { panic("{e}") })
+    stop_after(2s, () => play(Show, serve))
     expect tasks.within(1h, () => play(Show, serve)) is :whole(_)
     expect Calls.text() == "slow 0s, quick 1s, buy 4s, leave 4s, pay {Calls.time_of("pay")}"
 
@@ -434,7 +423,7 @@ test "the clock of a play that's stopped from outside stands from its last send 
     with Calls = Diary() {
   sim.allow_panics(1)
   with Show = Player.new(Plan.new([[event(0s, "a"), event(10s, "b"), event(20s, "c")]])) {
-    stop_after(15s, () => play(Show, note) catch e { panic("{e}") })
+    stop_after(15s, () => play(Show, note))
     _ = tasks.sleep(35s)
     expect Show.status() == :paused
 
@@ -449,7 +438,7 @@ test "a replay that's stopped from outside after its last release is finished"
     with Calls = Diary() {
   sim.allow_panics(1)
   with Show = Player.new(Plan.new([[event(0s, "slow")]])) {
-    stop_after(1s, () => play(Show, serve) catch e { panic("{e}") })
+    stop_after(1s, () => play(Show, serve))
     expect Show.status() == :finished
 
     play(Show, serve)
@@ -462,7 +451,7 @@ test "a waiting session doesn't slip after its play is stopped from outside" wit
   sim.allow_panics(1)
   with Show = Player.new(two_shoppers(), 2) {
     // "slow" is still in flight, and the last send began at 4s.
-    stop_after(5s, () => play(Show, serve) catch e { panic("{e}") })
+    stop_after(5s, () => play(Show, serve))
     slips = Show.report().map(row => row.slip)
     expect 3s <= slips[0] <= 4s and slips[1] == 0s
 
@@ -575,7 +564,7 @@ test "a skip between plays holds for the next, however the last one ended" with 
   sim.allow_panics(1)
   with Show = Player.new(the_six()) {
     if each(false, true) {
-      stop_after(150ms, () => play(Show, note) catch e { panic("{e}") })
+      stop_after(150ms, () => play(Show, note))
     } else {
       _ = tasks.within(150ms, () => play(Show, note))
     }
@@ -666,7 +655,7 @@ test "a drop between plays makes nothing late, however the last one ended" with 
   sim.allow_panics(1)
   with Show = Player.new(the_six()) {
     if each(false, true) {
-      stop_after(150ms, () => play(Show, note) catch e { panic("{e}") })
+      stop_after(150ms, () => play(Show, note))
     } else {
       _ = tasks.within(150ms, () => play(Show, note))
     }

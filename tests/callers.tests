@@ -6,8 +6,8 @@ import pace { EventId, Plan }
 import sim
 import tasks
 import pace/live
-import ./interruptions { stop_when }
-import ./recordings { Cut, DrawnSessions, Few, Leap, Settings, recording }
+import ./interruptions { stop_after }
+import ./recordings { Cut, DrawnSessions, Few, Leap, Settings, ids_in_order, recording }
 
 // Its times are in milliseconds.
 data Caller { delay: Few, send_takes: Few?, ending: Ending }
@@ -45,8 +45,7 @@ fn act(number: Int, caller: Caller) {
   match caller.ending {
     :finish => call_play(number, caller.send_takes)
     :cancel(ms) => _ = tasks.within(ms * 1ms, () => call_play(number, caller.send_takes))
-    :stop(ms) =>
-      stop_when(() => { _ = tasks.sleep(ms * 1ms) }, () => call_play(number, caller.send_takes))
+    :stop(ms) => stop_after(ms * 1ms, () => call_play(number, caller.send_takes))
   }
 }
 
@@ -69,13 +68,8 @@ test "whoever calls play, plays take turns, and a session's sends begin in order
   }
 
   for session, events in sessions {
-    in_order = List.filled_by(events.size * (1 + settings.more_laps), count => EventId {
-      session,
-      index: count % events.size,
-      lap: count / events.size,
-    })
-
-    expect Sends.started().filter(id => id.session == session) == in_order
+    expect Sends.started().filter(id => id.session == session)
+      == ids_in_order(session, events.size, settings)
   }
 
   expect Set.of(Sends.callers()).size == Sends.callers().size

@@ -36,6 +36,28 @@ fn play_against_server(
   seen
 }
 
+// Each release of a session is as late as it says, and none cuts a think time short.
+fn check_times(
+  replay: Replay<(Int, Int)>,
+  events: [Event<(Int, Int)>],
+  seen: [Seen],
+  settings: Settings,
+  tenths: Tenths,
+) {
+  for each in seen {
+    event = events[each.id.index]
+    expect replay.live_time(event.at, each.id.lap) == each.at - each.lateness.original
+
+    wait = event.wait else continue
+    request = seen.first_where(
+      other => other.id == EventId { ..each.id, index: wait.request else never }
+    ) else panic("an event came out without its request")
+    thought = each.at - request.answered
+    expect thought >= 0s
+    if not settings.shortens_think_times { expect thought * tenths >= wait.think * 10 }
+  }
+}
+
 test "no event is lost, repeated, out of order or early" (
   drawn: DrawnSessions,
   settings: Settings,
@@ -50,15 +72,10 @@ test "no event is lost, repeated, out of order or early" (
     expect seen.size == events.size * (1 + settings.more_laps)
     for count, each in seen {
       expect each.id.lap * events.size + each.id.index == count
-      event = events[each.id.index]
       expect each.lateness.original >= 0s
-      expect replay.live_time(event.at, each.id.lap) == each.at - each.lateness.original
-
-      wait = event.wait else continue
-      thought = each.at - seen[count - each.id.index + (wait.request else never)].answered
-      expect thought >= 0s
-      if not settings.shortens_think_times { expect thought * tenths >= wait.think * 10 }
     }
+
+    check_times(replay, events, seen, settings, tenths)
   }
 }
 
@@ -199,18 +216,10 @@ fn check_cuts(
         expect (last.id.lap, last.id.index) < (each.id.lap, each.id.index)
       }
 
-      event = events[each.id.index]
       expect each.lateness.slipped == 0s
-      expect replay.live_time(event.at, each.id.lap) == each.at - each.lateness.original
-
-      wait = event.wait else continue
-      request = seen.first_where(
-        other => other.id == EventId { ..each.id, index: wait.request else never }
-      ) else panic("an event came out without its request")
-      thought = each.at - request.answered
-      expect thought >= 0s
-      if not settings.shortens_think_times { expect thought * tenths >= wait.think * 10 }
     }
+
+    check_times(replay, events, seen, settings, tenths)
   }
 }
 

@@ -12,5 +12,9 @@ pub fn stop_when(trigger: concurrent fn(), work: concurrent fn()) {
         if not tasks.is_canceled() { panic("a bug beside the replay") }
       },
     )
-  ) catch _ {}
+  ) catch tasks.StopReport(_) {}
+}
+
+pub fn stop_after(time: Duration, work: concurrent fn()) {
+  stop_when(() => { _ = tasks.sleep(time) }, work)
 }

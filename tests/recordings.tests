@@ -1,6 +1,6 @@
 // Turns generated values into small, valid recordings, whose times are a few microseconds.
 
-import pace { Event, Options, RecordedTime, Speed, Target, Wait }
+import pace { Event, EventId, Options, RecordedTime, Speed, Target, Wait }
 
 pub type Few = Int where 0 <= it <= 6
 
@@ -45,6 +45,15 @@ pub fn recording(sessions: DrawnSessions) -> List<List<Event<(Int, Int)>>> {
     }
 
     events
+  })
+}
+
+// All of a session's events, through every lap.
+pub fn ids_in_order(session: Size, events: Size, settings: Settings) -> List<EventId> {
+  List.filled_by(events * (1 + settings.more_laps), count => EventId {
+    session,
+    index: count % events,
+    lap: count / events,
   })
 }
 

@@ -4,7 +4,8 @@ import pace { EventId, Plan, Release }
 import sim
 import tasks
 import pace/live
-import ./recordings { DrawnSessions, Few, Settings, recording }
+import ./interruptions { stop_after }
+import ./recordings { DrawnSessions, Few, Settings, ids_in_order, recording }
 
 // What a send does. Its times, and those of interruptions, are in milliseconds.
 data Fate { takes: Few?, panics: Bool }
@@ -56,12 +57,7 @@ fn play_once(fates: [Fate]) {
 fn play_until(interruption: Interruption, fates: [Fate]) {
   match interruption {
     :cancel(ms) => _ = tasks.within(ms * 1ms, () => play_once(fates))
-    :stop(ms) => tasks.isolated(
-      () => tasks.cancel_when(
-        () => play_once(fates),
-        () => if tasks.sleep(ms * 1ms) is :woke { panic("a bug beside the replay") },
-      )
-    ) catch _ {}
+    :stop(ms) => stop_after(ms * 1ms, () => play_once(fates))
   }
 }
 
@@ -82,12 +78,7 @@ test "no send begins after a panic, and playing again sends each of the rest onc
 
   expect Sends.after_panic() == []
   for session, events in sessions {
-    in_order = List.filled_by(events.size * (1 + settings.more_laps), count => EventId {
-      session,
-      index: count % events.size,
-      lap: count / events.size,
-    })
-
-    expect Sends.started().filter(id => id.session == session) == in_order
+    expect Sends.started().filter(id => id.session == session)
+      == ids_in_order(session, events.size, settings)
   }
 }
