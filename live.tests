@@ -1,7 +1,7 @@
 import sim
 import ./helpers { dependent, event, recorded }
 import ./pace { Event, Options }
-import ./tests/interruptions { stop_after }
+import ./tests/live/interruptions { stop_after }
 
 shared port Show = Player<Text>
 

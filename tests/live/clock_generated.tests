@@ -5,7 +5,7 @@ import sim
 import tasks
 import pace/live
 import ./interruptions { stop_when }
-import ./recordings { Few, speed_of }
+import ../recordings { Few, speed_of }
 
 type Pace = Int where 1 <= it <= 4
 type Step = wait(Few) | pause | resume | set_speed(Pace) | play_again

@@ -5,7 +5,7 @@ import sim
 import tasks
 import pace/live
 import ./interruptions { stop_after }
-import ./recordings { DrawnSessions, Few, Settings, ids_in_order, recording }
+import ../recordings { DrawnSessions, Few, Settings, ids_in_order, recording }
 
 // What a send does. Its times, and those of interruptions, are in milliseconds.
 data Fate { takes: Few?, panics: Bool }

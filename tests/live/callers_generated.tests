@@ -7,7 +7,7 @@ import sim
 import tasks
 import pace/live
 import ./interruptions { stop_after }
-import ./recordings { Cut, DrawnSessions, Few, Leap, Settings, ids_in_order, recording }
+import ../recordings { Cut, DrawnSessions, Few, Leap, Settings, ids_in_order, recording }
 
 // Its times are in milliseconds.
 data Caller { delay: Few, send_takes: Few?, ending: Ending }
