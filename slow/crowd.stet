@@ -1,28 +1,19 @@
 // Plays 10,000 sessions of 60 events at a speed of 1, so it takes some minutes. Its limits on time
 // are for an idle machine.
 
-import pace { Event, EventId, Plan }
+import pace { Event, Plan }
 import semaphore
 import tasks
 import pace/live
+import ../test/support/ledger { Ledger }
+import ../test/support/panics { catch_panic }
 
 const sessions = 10_000
 const events = 60
 
 shared port Show = live.Player<Int>
 shared port Gate = semaphore.Semaphore
-shared port Sends = Ledger { note_start, verify }
-
-type Ledger { counts: List<Int> = List.filled(sessions, 0) }
-
-fn Ledger.note_start(edit self, id: EventId) {
-  if id.index != @counts[id.session] { panic("an event was lost, repeated or out of order") }
-  @counts[id.session] += 1
-}
-
-fn Ledger.verify(self) {
-  if @counts.any(count => count != events) { panic("an event was lost") }
-}
+shared port Sends = Ledger
 
 fn crowd() -> Plan<Int> {
   Plan.new(List.filled_by(sessions, session => List.filled_by(events, index => Event {
@@ -32,12 +23,12 @@ fn crowd() -> Plan<Int> {
 }
 
 fn check_stop(after: Duration) {
-  with Show = live.Player.new(crowd()), Sends = Ledger {} {
+  with Show = live.Player.new(crowd()), Sends = Ledger(sessions, events) {
     began = Clock.monotonic()
     tasks.isolated(
       () => tasks.cancel_when(
         () => live.play(Show, release => {
-          Sends.note_start(release.id)
+          Sends.note(release.id)
           _ = tasks.sleep(30s)
         }),
         () => if tasks.sleep(after) is :woke { panic("a bug beside the replay") },
@@ -49,23 +40,25 @@ fn check_stop(after: Duration) {
     if took > 1.5s { panic("a stop froze the core") }
     if Show.status() is not :paused { panic("the clock didn't stand") }
 
-    live.play(Show, release => Sends.note_start(release.id))
-    Sends.verify()
+    live.play(Show, release => Sends.note(release.id))
+    Sends.check_complete(laps: 1)
   }
 }
 
 fn check_caught_panics() {
-  with Show = live.Player.new(crowd()), Sends = Ledger {}, Gate = semaphore.Semaphore.new(8) {
+  with Show = live.Player.new(crowd()),
+      Sends = Ledger(sessions, events),
+      Gate = semaphore.Semaphore.new(8) {
     live.play(Show, release => {
-      Sends.note_start(release.id)
+      Sends.note(release.id)
       if release.id.session % 10 == 0 {
-        tasks.isolated(() => semaphore.with_permit(Gate, () => panic("a bad reply"))) catch _ {}
+        catch_panic(Gate)
       } else if release.id.session != 1 {
         _ = tasks.sleep(30s)
       }
     })
 
-    Sends.verify()
+    Sends.check_complete(laps: 1)
     late = Show.report()[1].worst.original
     Console.print("beside caught panics, the quick session was at most {late} late")
     if late > 200ms { panic("slow responses delayed another session") }

@@ -6,6 +6,7 @@ import pace { Event, EventId, Plan }
 import semaphore
 import tasks
 import pace/live
+import ./support/panics { catch_panic }
 
 // What the send holds as it panics.
 type Holding = nothing | permit | many_wakes | slow_cleanup | child_task | caught_panic
@@ -39,10 +40,6 @@ fn with_permit(work: fn()) {
   semaphore.with_permit(Gate, () => work()) catch _ {}
 }
 
-fn catch_panic() {
-  tasks.isolated(() => with_permit(() => panic("a bad reply"))) catch _ {}
-}
-
 fn panic_holding(holding: Holding) {
   match holding {
     :nothing => {}
@@ -53,7 +50,7 @@ fn panic_holding(holding: Holding) {
       with_permit(hit_the_bug)
     }
     :child_task => tasks.each_index(1, _ => with_permit(hit_the_bug))
-    :caught_panic => catch_panic()
+    :caught_panic => catch_panic(Gate)
   }
 
   hit_the_bug()
@@ -75,10 +72,10 @@ fn meddle(meddling: Meddling) {
     :resume => Show.resume()
     :report => _ = Show.report()
     :own_wakes => flood()
-    :own_panics => catch_panic()
+    :own_panics => catch_panic(Gate)
     :wakes_and_panics => {
       flood()
-      catch_panic()
+      catch_panic(Gate)
     }
   }
 }

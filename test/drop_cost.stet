@@ -5,14 +5,12 @@
 import pace { Event, EventId, Options, Plan, Replay, Wait }
 import random
 import tasks
-import unix { Process }
 import pace/live
+import ./support/cpu { cpu_time }
 
 const start = MonotonicTime.distant_past() + 1h
 
 shared port Show = live.Player<Int>
-
-fn cpu_time() -> Duration { Process.read_clock(:thread) / 1000 * 1us }
 
 fn check_cost(what: Str, cost: Duration, allowance: Duration) {
   Console.print("{what} took {cost}, of the {allowance} allowed")

@@ -6,8 +6,9 @@ import cores
 import pace { Event, Plan, Wait }
 import semaphore
 import tasks
-import unix { Process }
 import pace/live
+import ./support/cpu { cpu_time }
+import ./support/panics { catch_panic }
 
 const crowd = 50_000
 const releases = 5000
@@ -44,13 +45,13 @@ shared port Inner = live.Player<Int>
 shared port Gate = semaphore.Semaphore
 shared port Meter = Readings { read, readings, cost }
 
-type Readings { times: List<Int> = [] }
+type Readings { times: List<Duration> = [] }
 
-fn Readings.read(edit self) { @times.push(Process.read_clock(:thread)) }
+fn Readings.read(edit self) { @times.push(cpu_time()) }
 
 fn Readings.readings(self) -> Size { @times.size }
 
-fn Readings.cost(self) -> Int { @times[1] - @times[0] }
+fn Readings.cost(self) -> Duration { @times[1] - @times[0] }
 
 // The payloads count up in the order of release, and the slow sends come first.
 fn recording(traffic: Traffic, layout: Layout, in_flight: Size) -> List<List<Event<Int>>> {
@@ -68,10 +69,6 @@ fn recording(traffic: Traffic, layout: Layout, in_flight: Size) -> List<List<Eve
     :apart => slow.map(event => copy [event, never_reached][..]) + [quick]
     :together => [slow + quick]
   }
-}
-
-fn catch_panic() {
-  tasks.isolated(() => semaphore.with_permit(Gate, () => panic("a bad reply"))) catch _ {}
 }
 
 fn play_inner() {
@@ -96,7 +93,7 @@ fn disturb(traffic: Traffic) {
   }
 
   while traffic is :beside and Meter.readings() < 2 and tasks.sleep(0s) is :woke {
-    if Meter.readings() == 1 { catch_panic() }
+    if Meter.readings() == 1 { catch_panic(Gate) }
   }
 }
 
@@ -129,7 +126,7 @@ fn measure(traffic: Traffic, layout: Layout, in_flight: Size) -> Int {
             ends[number - in_flight].wake_all()
             _ = ends[number].wait()
           }
-          :panicking | :flooded => catch_panic()
+          :panicking | :flooded => catch_panic(Gate)
           :nested => play_inner() catch _ {}
         }
       }) catch _ {
@@ -137,7 +134,7 @@ fn measure(traffic: Traffic, layout: Layout, in_flight: Size) -> Int {
       },
     )
 
-    Meter.cost() / releases
+    Meter.cost().micros() * 1000 / releases
   }
 }
 

@@ -2,10 +2,11 @@
 // time, which leaves out a busy machine's other work.
 // A test can't do this job, since work takes no time on its clock.
 
-import pace { Event, EventId, Plan, Wait }
+import pace { Event, Plan, Wait }
 import tasks
-import unix { Process }
 import pace/live
+import ./support/cpu { cpu_time }
+import ./support/ledger { Ledger }
 
 const crowd = 60_000
 
@@ -23,21 +24,14 @@ unique type Connection { closed: tasks.Notify } cleanup close(closed)
 fn close(closed: tasks.Notify) { closed.wake_all() }
 
 shared port Show = live.Player<Int>
-shared port Sends = Tally { note_start, begun, cpu_since_full }
+shared port Sends = Ledger
+shared port Cost = Meter { start, so_far }
 
-type Tally { count: Int = 0, full_at: Duration = 0s }
+type Meter { started_at: Duration = 0s }
 
-fn cpu_time() -> Duration { Process.read_clock(:thread) / 1000 * 1us }
+fn Meter.start(edit self) { @started_at = cpu_time() }
 
-fn Tally.note_start(edit self, id: EventId) {
-  if id.index != @count { panic("an event was lost, repeated or out of order") }
-  @count += 1
-  if @count == crowd { @full_at = cpu_time() }
-}
-
-fn Tally.begun(self) -> Int { @count }
-
-fn Tally.cpu_since_full(self) -> Duration { cpu_time() - @full_at }
+fn Meter.so_far(self) -> Duration { cpu_time() - @started_at }
 
 // The crowd's events are all due at once, and one more waits for the last of them.
 fn recording() -> List<Event<Int>> {
@@ -69,13 +63,17 @@ fn play_until_full(ending: Ending, holding: Holding) {
   (full, failed) = (tasks.Notify.new(), tasks.Notify.new())
   tasks.cancel_when(
     () => live.play(Show, release => {
-      Sends.note_start(release.id)
-      if Sends.begun() == crowd { full.wake_all() }
+      Sends.note(release.id)
+      if Sends.total() == crowd {
+        Cost.start()
+        full.wake_all()
+      }
+
       hold(holding, () => { _ = failed.wait(1h) })
       if ending is :every_send_panics { panic("a bug in the caller") }
     }),
     () => {
-      _ = full.wait_until(forever, () => Sends.begun() == crowd)
+      _ = full.wait_until(forever, () => Sends.total() == crowd)
       match ending {
         :stop => panic("a bug beside the replay")
         :cancel => {}
@@ -86,13 +84,15 @@ fn play_until_full(ending: Ending, holding: Holding) {
 }
 
 fn check_ending(ending: Ending, holding: Holding) {
-  with Show = live.Player.new(Plan.new([recording()])), Sends = Tally {} {
+  with Show = live.Player.new(Plan.new([recording()])),
+      Sends = Ledger(1, crowd + 1),
+      Cost = Meter {} {
     tasks.isolated(() => play_until_full(ending, holding)) catch _ {}
     if Show.status() is not :paused { panic("the clock didn't stand") }
-    live.play(Show, release => Sends.note_start(release.id))
-    if Sends.begun() != crowd + 1 { panic("the next play didn't send the rest") }
+    live.play(Show, release => Sends.note(release.id))
+    Sends.check_complete(laps: 1)
 
-    cost = Sends.cpu_since_full()
+    cost = Cost.so_far()
     Console.print("{ending}, holding {holding}: {cost} to end the play and finish the next")
     if cost > allowance * crowd { panic("ending a play froze the core") }
   }

@@ -1,24 +1,13 @@
 // Plays a large recording by hand, and a smaller one on the real clock, and checks that each
 // session's events all come out in order. It also skips and drops through the large one.
 
-import pace { Event, EventId, Options, Plan, Replay, Target, Wait }
+import pace { Event, Options, Plan, Replay, Target, Wait }
 import tasks
 import pace/live
+import ./support/ledger { Ledger }
 
 shared port Show = live.Player<Int>
-shared port Seen = Counts { add, verify }
-
-// How many events each session has released.
-type Counts { counts: List<Int>, per_lap: Int }
-
-fn Counts.add(edit self, id: EventId) {
-  if id.lap * @per_lap + id.index != @counts[id.session] { panic("an event is out of order") }
-  @counts[id.session] += 1
-}
-
-fn Counts.verify(self, laps: Int) {
-  if @counts.any(count => count != laps * @per_lap) { panic("an event was lost") }
-}
+shared port Sends = Ledger
 
 // The events come in pairs that share a time, and the first of each waits for the pair before.
 fn recording(sessions: Size, events: Size) -> List<List<Event<Int>>> {
@@ -33,11 +22,11 @@ fn play_by_hand(sessions: Size, events: Size) {
   began = Clock.monotonic()
   options = Options { max_silence: 1s, shortens_think_times: true, repeat: :times(2) }
   var replay = Replay.new(Plan.new(recording(sessions, events), options), began)
-  var seen = Counts { counts: List.filled(sessions, 0), per_lap: events }, released = 0
+  var ledger = Ledger(sessions, events), released = 0
   planned = Clock.monotonic()
   while replay.status() is :due(now) {
     release = replay.next(now) else panic("the status said that an event was due")
-    seen.add(release.id)
+    ledger.note(release.id)
     replay.respond(release.id, now)
     released += 1
     if released % 100 == 0 {
@@ -45,7 +34,7 @@ fn play_by_hand(sessions: Size, events: Size) {
     }
   }
 
-  seen.verify(2)
+  ledger.check_complete(laps: 2)
   Console.print(
     "planned in {planned - began}, and released {released} in {Clock.monotonic() - planned}"
   )
@@ -102,13 +91,13 @@ fn drop_when_stalled(sessions: Size, events: Size) {
 fn play_live(sessions: Size, events: Size) {
   began = Clock.monotonic()
   with Show = live.Player.new(Plan.new(recording(sessions, events)), speed: 200),
-      Seen = Counts { counts: List.filled(sessions, 0), per_lap: events } {
+      Sends = Ledger(sessions, events) {
     live.play(Show, release => {
-      Seen.add(release.id)
+      Sends.note(release.id)
       _ = tasks.sleep(20ms)
     })
 
-    Seen.verify(1)
+    Sends.check_complete(laps: 1)
     worst = Show.report().map(report => report.worst.slipped).max() else 0s
     Console.print("played {sessions * events} in {Clock.monotonic() - began}, at most {worst} late")
   }

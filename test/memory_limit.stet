@@ -7,6 +7,7 @@ import pace { Event, EventId, Options, Plan }
 import random
 import tasks
 import pace/live
+import ./support/ledger { Ledger }
 
 // Each session plays its events for some laps, `spacing` apart, and each send `takes` a time.
 pub data Load {
@@ -27,7 +28,8 @@ pub data Load {
 const limit = 64 << 20
 
 shared port Show = live.Player<Text>
-shared port Sends = Ledger { note_start, begun, total, note_stop, take_stops }
+shared port Sends = Ledger
+shared port Stops = StopList { note, take_all }
 locked port Flood = Tap { close, is_open }
 
 type Tap { is_closed: Bool = false }
@@ -36,30 +38,17 @@ fn Tap.close(edit self) { @is_closed = true }
 
 fn Tap.is_open(self) -> Bool { not @is_closed }
 
-// Its room is set aside in advance, so that a send needs no memory to say that it began.
-type Ledger { load: Load, counts: List<Int>, stops: List<EventId> = [] }
+// The sends that began and didn't return.
+type StopList { ids: List<EventId> = [] }
 
-fn Ledger.new(load: Load) -> Ledger { Ledger { load, counts: List.filled(load.sessions, 0) } }
+fn StopList.note(edit self, id: EventId) { @ids.push(id) }
 
-fn Ledger.place_of(self, id: EventId) -> Int { id.lap * @load.events + id.index }
+fn StopList.take_all(edit self) -> List<EventId> { replace(edit @ids, []) }
 
-fn Ledger.note_start(edit self, id: EventId) {
-  if @place_of(id) != @counts[id.session] { panic("an event was lost, repeated or out of order") }
-  @counts[id.session] += 1
-}
-
-fn Ledger.begun(self, session: Size) -> Int { @counts[session] }
-
-fn Ledger.total(self) -> Int { @counts.sum() }
-
-fn Ledger.note_stop(edit self, id: EventId) { @stops.push(id) }
-
-fn Ledger.take_stops(edit self) -> List<EventId> { replace(edit @stops, []) }
-
-unique type Unreturned { id: EventId } cleanup Sends.note_stop(id)
+unique type Unreturned { id: EventId } cleanup Stops.note(id)
 
 fn send(id: EventId, load: Load) {
-  Sends.note_start(id)
+  Sends.note(id)
   unreturned = Unreturned { id }
   _ = tasks.sleep(load.takes)
   if id.lap == load.bad_lap { panic("a bug in the caller") }
@@ -84,11 +73,11 @@ fn play_to_the_end(load: Load) {
       if failure is live.SendPanicked(panicked) { blamed = panicked.id }
     }
 
-    stops = Sends.take_stops()
+    stops = Stops.take_all()
     if blamed is some(id) and not stops.has(id) { panic("a send was wrongly blamed") }
     if not has_failed and not stops.is_empty() { panic("a send was stopped, and play didn't fail") }
     for session, row in Show.report() {
-      if row.released != Sends.begun(session) or row.skipped != 0 {
+      if row.released != Sends.count(session) or row.skipped != 0 {
         panic("the report counts an event that wasn't sent")
       }
     }
@@ -107,7 +96,9 @@ fn squeeze(bytes: Size) {
 
 pub fn check(load: Load) {
   Console.print("playing {load}")
-  with Show = live.Player.new(plan_for(load)), Sends = Ledger(load) {
+  with Show = live.Player.new(plan_for(load)),
+      Sends = Ledger(load.sessions, load.events),
+      Stops = StopList {} {
     tasks.cancel_when(() => play_to_the_end(load), () => squeeze(load.squeeze))
     if Show.report().any(row => row.released != load.laps * load.events) {
       panic("the replay finished early")
@@ -119,10 +110,10 @@ pub fn check(load: Load) {
 fn check_return_at_the_limit() {
   load = Load { payload_bytes: 1, laps: 1, spacing: 1ms, takes: 1h }
   (begun, full) = (tasks.Notify.new(), tasks.Notify.new())
-  with Show = live.Player.new(plan_for(load)), Sends = Ledger(load) {
+  with Show = live.Player.new(plan_for(load)), Sends = Ledger(load.sessions, load.events) {
     _ = tasks.all(
       () => live.play(Show, release => {
-        Sends.note_start(release.id)
+        Sends.note(release.id)
         begun.wake_all()
         _ = full.wait(load.takes)
       }) catch failure {

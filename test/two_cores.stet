@@ -2,55 +2,46 @@
 // sends begin in order, each once.
 
 import cores
-import pace { Event, Plan }
+import pace { Event, Plan, Release }
 import tasks
 import pace/live
+import ./support/ledger { Ledger }
 
 const event_count = 200_000
 const refused = tasks.Notify.new()
 
 locked port Show = live.Player<Int>
-locked port Sends = Tally { note_start, note_refusal, has_refusal, verify }
+locked port Sends = Ledger
+locked port Refusals = Counter { add, total }
 
-type Tally { begun: Int = 0, misplaced: Int = 0, refusals: Int = 0 }
+type Counter { count: Int = 0 }
 
-fn Tally.note_start(edit self, index: Int) {
-  if index != @begun { @misplaced += 1 }
-  @begun += 1
-}
-
-fn Tally.note_refusal(edit self) {
-  @refusals += 1
+fn Counter.add(edit self) {
+  @count += 1
   refused.wake_all()
 }
 
-fn Tally.has_refusal(self) -> Bool { @refusals > 0 }
+fn Counter.total(self) -> Int { @count }
 
-fn Tally.verify(self) {
-  Console.print("{@begun} sends began, {@misplaced} of them out of place")
-  if @begun != event_count or @misplaced > 0 { panic("the sends didn't begin in order, each once") }
-  if @refusals != 1 { panic("just one of the two calls should have been refused") }
-}
-
-fn send(index: Int) {
-  Sends.note_start(index)
+fn send(release: Release<Int>) {
+  Sends.note(release.id)
+  if release.payload != release.id.index { panic("a send has another event's payload") }
 
   // This keeps the first call running, however late a busy machine starts the other core.
-  if index == event_count - 1 { _ = refused.wait_until(30s, () => Sends.has_refusal()) }
+  if release.payload == event_count - 1 { _ = refused.wait_until(30s, () => Refusals.total() > 0) }
 }
 
 fn main() {
   events =
     List.filled_by(event_count, index => Event { at: Moment.epoch() + index * 1us, payload: index })
 
-  with Show = live.Player.new(Plan.new([events])), Sends = Tally {} {
-    cores.each(
-      2,
-      _ => live.play(Show, release => send(release.payload)) catch live.AlreadyPlaying(_) {
-        Sends.note_refusal()
-      },
-    )
+  with Show = live.Player.new(Plan.new([events])),
+      Sends = Ledger(1, event_count),
+      Refusals = Counter {} {
+    cores.each(2, _ => live.play(Show, send) catch live.AlreadyPlaying(_) { Refusals.add() })
 
-    Sends.verify()
+    Sends.check_complete(laps: 1)
+    if Refusals.total() != 1 { panic("just one of the two calls should have been refused") }
+    Console.print("{Sends.total()} sends began in order")
   }
 }
