@@ -1,4 +1,4 @@
-// Checks on the real clock that slow responses hold up no other session, however many there are.
+// Checks on the real clock that there's no limit on sends in flight, which slow ones could use up.
 // No slow call is answered until a quick session has finished, so this needs no exact timing.
 // A test can't do this job, since it passes even if a response doesn't wake `play`.
 

@@ -1,5 +1,8 @@
-// Plays 10,000 sessions of 60 events at a speed of 1, so it takes some minutes. Its limits on time
-// are for an idle machine.
+// Checks, with up to 290,000 sends in flight, that a stop from outside ends quickly, and that
+// panics which sends catch don't delay a quick session.
+//
+// It plays 10,000 sessions of 60 events at a speed of 1, so it takes some minutes. Its limits on
+// time are for an idle machine.
 
 import pace { Event, Plan }
 import semaphore
