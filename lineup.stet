@@ -137,6 +137,7 @@ pub fn Lineup.release(edit self, reached: Reached) -> (EventId, Turn)? {
         == if session.turn() is none { 0 } else { 1 }
   }
 
+  prove not @sessions[entry.session].is_finished() and @unfinished > 0  // So it can count down.
   edit session = @sessions[entry.session]
   id = EventId { session: entry.session, index: session.index(), lap: session.lap }
   turn = session.release()
