@@ -1,9 +1,10 @@
 # pace
-Releases recorded events on a live clock at any speed, shortening idle gaps and keeping replies and think times in a believable order. It's for demos and load tests. A slow response delays only its own session, and each event says how late it is against both the original plan and the slipped one.
-
-Add it to a project with `stet add PATH_TO_THIS_FOLDER local/pace`. To use `live`, as the first example does, also write `may use Clock, tasks` below the package's entry in your package.stet.
+This package plays recorded activity back with realistic timing, for demos and load tests. You give it timestamped events, and it releases each one when it's due, at any speed. It can also shorten silences, loop, pause and skip ahead. When a response is slow, only that session is delayed, and you're told how far it has slipped.
 
 ## Playing a recording
+A *recording* is a list of sessions, and a *session* is a list of events in time order, such as one user's requests. Each event has a time, and a payload of your own type. If it had to wait for a response, you *mark* it with its *think time*, which is how long after that response it came.
+
+Add the package with `stet add PATH_TO_THIS_FOLDER local/pace`, and write `may use Clock, tasks` below its entry in your package.stet. Then make a `Plan` of your recording, and give `live.play` a function that sends one event:
 ```stet
 import tasks
 import local/pace { Event, Options, Plan, Wait }
@@ -31,33 +32,60 @@ fn main() {
   }
 }
 ```
-The server was recorded answering in 1s, which is 100ms at this speed. It now takes 500ms, so Ann slips by about 400ms, and Bob stays on plan.
+It prints this, though your times will differ a little:
+```text
+search is 0.126ms late
+browse is 0.116ms late
+buy is 401.256ms late
+0 slipped 401.075ms
+1 slipped 0s
+```
+The server was recorded answering in 1s, which is 100ms at this speed. It now takes 500ms, so Ann *slips* by about 400ms. Bob stays on plan, and the hour of silence before his event is cut to 2s.
 
-While it plays, other tasks can call `Show.pause()`, `resume()`, `set_speed(0.5)`, `skip_to(target)`, `drop_next(session)`, `recorded_time()`, `status()` and `report()`. To stop early, cancel `play`, as with `tasks.within`. Each event gets a task, and only memory limits how many, so give your requests a timeout. The tasks share one core, so a `send` that computes or blocks for long holds up every session. demo/main.stet is a longer example.
+Each release says how late it is in two ways. `lateness.original` is against the *original plan*, in which no response was slow. `lateness.slipped` allows for the session's slip, so it shows that the sender itself is falling behind. Neither counts time spent paused.
 
-A player has one `play` at a time. Another call, from any task or core, fails at once with `AlreadyPlaying` and changes nothing. A `play` is running until it returns, fails or is stopped from outside, which includes its wait for its last sends. After that, the next one carries on with the rest.
+Each send has a task of its own, and `play` returns once the last is done. Meanwhile, any task can call `Show.pause()`, `resume()`, `set_speed(0.5)`, `skip_to(target)`, `drop_next(session)`, `recorded_time()`, `status()` and `report()`. To stop early, cancel `play`, as with `tasks.within`. demo/main.stet is a longer example.
 
-The player's clock runs only during `play`. It stands until the first call, and again from a cancel or a panic in a `send`, even while other sends are still to return. That time counts as a pause does: it's never lateness or slip, and `status` says `:paused` unless the replay is finished. Your own `pause` is separate, and lasts until your `resume`. There are two limits:
-- A `play` that's stopped from outside, as by a panic beside it, can't note the time. Its clock may stand from any time between the last send that it began and the stop, so `recorded_time` may then give an earlier time than it did just before. A skip or a drop is never undone.
-- While a `send` computes or blocks, `play` can't notice a cancel or another send's panic, so the clock stands only once that `send` waits or returns. A deadline, as from `tasks.within`, is known in advance, so the clock stands from it even then.
+## What's proved, and what's only tested
+The timing is worked out by `Plan` and `Replay`, and these things are proved of them:
+- **The plan is true to the recording.** It has every event, with its payload and its mark. Only silence beyond `max_silence` is cut, and never a recorded wait for a response. A recording is refused only for a fault that it has.
+- **Events keep their order.** Each release is the first event of its session that has been neither released nor skipped, and never one whose request was skipped. Each event is counted once, and the replay is finished just when none is left.
+- **Nothing is early.** No event is released during a pause, ahead of the original plan, or before its response plus its scaled think time.
+- **Nothing is held too long.** An event is due at the first time that the rules below allow, and `status` says when the next one is. Unless the replay is paused or is given an old time, `next` releases the one that has been due longest.
+- **A slow response delays only its own session.** Without skips or drops, a session never slips if each response comes by its time in the original plan. Live times are rounded up to a microsecond, which can make a response that much late.
+- **Time never runs backward.** What has been played keeps its live time. Only a change of speed, a pause, a resume or a skip moves the rest of the original plan. The replay has reached any time that `recorded_time` gives.
+- **Lateness is measured against both plans.** The two figures differ by the slip, and `report` gives each session's own state, counts, slip and worst lateness.
+- **Skips and drops take just the events described below.** They're refused just for the reasons given there, and then change nothing. They clear carried slip and make up no response, and a drop changes no other session.
+- **Calls end without a panic.** That holds for `Plan.new` and every call on a `Replay`, unless memory runs out or a count overflows. The counts are checked on every call. They should last for 2^55 events in a session, but that figure isn't proved.
 
-### At the memory limit
-Memory limits the sends in flight. Each holds a copy of its payload, about 6 KB for its tasks, and whatever `send` uses. The process's limit comes from `STET_MEMORY` or its container, and there the runtime holds up tasks or stops them:
+The proofs are checked for payloads of Int, and most of them for Text and a record too. The code never looks inside a payload. An event that's due beyond the clock's range may never be released.
 
-| If memory runs out | Then |
-|-|-|
-| Before `send` is called | The event isn't released yet. `play` waits for room, and every session waits with it, which shows as lateness. If room never comes, it waits until it's canceled. |
-| During `send` | That counts as a panic, so `play` fails with `SendPanicked`, which names the event. |
-| Just after `send` returns | `play` winds down as for a panic, but fails with `TaskStopped`, which names no event. |
+These things are only tested:
+- **All of the live player is only tested,** by examples, by simulation and on the real clock. That includes its punctuality, tens of thousands of sends in flight, calls from several cores, panics and the memory limit.
+- The order of tied events from different sessions is compared with a model that counts every microsecond, as are whole replays.
+- Tests show that `recorded_time` stops at a lap's last event, and is none just when there are no events.
+- Scripts check that a program which imports the package can be proved and released, and they run the examples on this page.
+- The figures for time and memory are measurements from one machine.
 
-After either failure, play again to send the rest. Each event that the report counts as released has had `send` called just once, and it isn't sent again.
+## When events are due
+A mark waits for the response to the event just before it. To wait for an earlier one, add `request: index` to its `Wait`. `Plan.new` fails, naming the event, if times go backward or a mark is impossible. Its options are in recorded time, so the speed scales them:
 
-`SendPanicked` only ever names a send that began and didn't return, though it names just one of them. While memory lasts, a panic is always named, whatever the send holds and whatever other cores do. Once memory has run out, `play` fails with `TaskStopped` wherever it can't be sure that the send didn't return, as when both kinds of stop come together, or another core has sent a flood of wakes.
+| Option | Default | Meaning |
+|-|-|-|
+| `max_silence` | none | A silence in all sessions at once is cut to this. A wait for a response isn't a silence. |
+| `shortens_think_times` | false | If this is true, thinking counts as silence. |
+| `repeat` | `:times(1)` | The recording is played for this many *laps*, or is `:endless`. |
+| `lap_gap` | 0s | This is the time from one lap's last event to the next lap's first. |
 
-In your tests, `simulate` stops sends as if memory had run out, so `play` may fail in either way. Play again, or pass it `except: [:task_panic]`.
+No event goes ahead of the original plan, or of the event before it in its session. Beyond that:
+- A marked event goes at its response plus its scaled think time.
+- An unmarked one keeps its distance from its session's last release, and so carries the slip on.
+- A session's first event in a new lap goes at least `lap_gap` after its last.
+
+Events that are due together go by lap, then by recorded time, and then by session number.
 
 ## Driving it yourself
-`live` is a thin layer over `Replay`, which never reads a clock or waits. Use that from your own event loop, or with a pretend clock:
+`live` is a layer over `Replay`, which never reads a clock or waits, and so needs no `may use` line. You can use it from your own event loop, or with a pretend clock:
 ```stet
 import local/pace { Event, EventId, Plan, Replay, Wait }
 
@@ -89,41 +117,19 @@ fn main() {
 
 | Call | What it does |
 |-|-|
-| `Replay.new(plan, start, speed)` | Starts a replay. A speed is any positive decimal with up to six places. |
-| `next(now)` | Releases one event that's due, with its `id`, `payload` and `lateness`, or returns none. |
-| `respond(id, now)` | Reports a response. Call it for a failed request too, or its session may wait forever. |
-| `status()` | Returns `:due(time)`, `:waiting` for responses, `:paused` or `:finished`. |
-| `set_speed(speed, now)`, `pause(now)`, `resume(now)` | Change the pace from now on. |
-| `skip_to(target, now)` | Skips ahead to a recorded time, as described below. |
-| `drop_next(session, now)` | Drops one session's next event, as described below. |
-| `recorded_time(now)` | Gives the lap and recorded time that the original plan has reached. |
-| `report(now)` | Gives each session's state, events released and skipped, slip and worst lateness. |
-| `live_time(recorded, lap)` | Maps a recorded time to live time, by the original plan. |
+| `Replay.new(plan, start, speed)` | It starts a replay. A speed is any positive decimal with up to six places. |
+| `next(now)` | It releases one event that's due, or returns none. |
+| `respond(id, now)` | It reports a response. Call it for a failed request too, or its session may wait forever. |
+| `status()` | It returns `:due(time)`, `:waiting` for responses, `:paused` or `:finished`. |
+| `set_speed(speed, now)`, `pause(now)`, `resume(now)` | They change the pace from now on. |
+| `recorded_time(now)` | It gives the latest lap and recorded time that the original plan has reached. |
+| `report(now)` | It gives each session's state, events released and skipped, slip and worst lateness. |
+| `live_time(recorded, lap)` | It maps a recorded time to live time, by the original plan. |
 
 A call that changes the replay moves its clock forward to `now`, so make it when the thing happens, and not in advance.
 
-## The plan
-A recording is a list of sessions, each a list of events in time order. `Wait { think }` marks an event that came `think` after the response to the event before it. To wait for an earlier one, add `request: index`. `Plan.new` fails, naming the event, if times go backward or a mark is impossible.
-
-| Option | Default | Meaning |
-|-|-|-|
-| `max_silence` | none | A silence in all sessions at once is cut to this. A wait for a response isn't a silence. |
-| `shortens_think_times` | false | Whether thinking counts as silence. |
-| `repeat` | `:times(1)` | How many laps to play, or `:endless`. |
-| `lap_gap` | 0s | The time from one lap's last event to the next lap's first. |
-
-These are recorded times, so the speed scales them. No event goes ahead of the original plan, or of the event before it in its session. Beyond that:
-- A marked event goes at its response plus its scaled think time.
-- An unmarked one keeps its distance from the event before it, and so carries the slip on.
-- A session's first event in a new lap goes at least `lap_gap` after its last.
-
-Events tie only if they're due together before rounding to a microsecond. Ties go by lap, then by recorded time, then by session number. Other events that share a live time go in the order in which they were due.
-
-`lateness.original` is measured against the plan in which no response was slow. `lateness.slipped` is against the time that those rules give, so it shows that the sender itself is falling behind. Neither counts time spent paused.
-
-A release takes about a microsecond with 10,000 to 100,000 sessions. A recording takes about 130 bytes an event while it's being planned, and a replay keeps a few dozen bytes for each pause, change of speed or skip.
-
 ## Skipping ahead
+`skip_to` jumps to where the original plan has a target. The replay goes on at the same speed, or stays paused.
 ```stet
 import local/pace { Event, Plan, Replay, Target }
 
@@ -138,32 +144,28 @@ fn main() {
   var replay = Replay.new(Plan.new([ann]), now)
   replay.skip_to(Target { at: noon + 2h }, now)
   if replay.recorded_time(now) is some(here) {
-    replay.skip_to(Target { at: here.at + 10m, lap: here.lap }, now)  // Ten minutes on
+    replay.skip_to(Target { at: here.at + 10m, lap: here.lap }, now)  // Ten minutes on, in this lap
   }
 
   Console.print("skipped {replay.report(now)[0].skipped}")  // 1
 }
 ```
-The replay jumps to where the original plan has the target, and goes on at the same speed, or stays paused. These events are skipped at once, and never released:
-- Each unreleased event of an earlier lap, or recorded before the target in its `lap`, which is 0 by default. An event exactly at the target is kept.
-- Each marked event whose request is skipped, and so on down the chain.
-- With `whole_sessions: true` in the target, all the rest of its lap, in any session that has a skipped event in that lap.
+**This "ten minutes on" doesn't cross a lap.** Take a recording of an hour, looped with a gap of 30m. At 55m it moves only 5m, to the lap's end. At 70m it's refused as `:behind`, since `recorded_time` stays at a lap's last event until the next begins. To reach another lap, name it in the target.
 
-All the time that's jumped over maps to the live time of the point that the replay jumped from. Carried slip is cleared, so each session's next event is due at its place in the original plan, and after that "the event before" is the session's last release. Skipped time isn't think time, though. A marked event that's kept still waits for its response and its whole think time, and any delay from that is slip. A response to a skipped event is ignored.
+These events are skipped at once, and never released:
+- Each unreleased event of an earlier lap is skipped, as is each that was recorded before the target in its `lap`, which is 0 by default. An event exactly at the target is kept.
+- Each marked event whose request is skipped goes with it, and so on down the chain.
+- With `whole_sessions: true`, any session that has a skipped event in the target's lap loses the rest of that lap.
 
-A session that a skip finishes reports a slip of 0s. One that had already finished keeps its figure.
+Carried slip is cleared, so each session's next event is due at its place in the original plan. Skipped time isn't think time, though. A marked event that's kept still waits for its response and its whole think time, and any delay from that is slip.
 
-A skip that's refused changes nothing. It fails with the first `SkipRefused` that applies:
+A skip that's refused fails with the first `SkipRefused` that applies:
 
 | Failure | When |
 |-|-|
 | `:no_such_lap` | The replay ends before the target's lap. |
 | `:behind` | The target's place in the plan is behind where the replay has got to. The same place is accepted. |
-| `:too_far` | The target is more than 2^100 microseconds into the plan, counting laps and their gaps. Or some session has more than 2^55 events from the start of the replay to the end of the target's lap. |
-
-`recorded_time` gives the latest lap and recorded time that the original plan has reached, rounded down to a microsecond. Between laps and after the end it stays at the lap's last event, and it's none if there are no events. So a skip to just that time may be refused as behind.
-
-With `live`, any task can skip or ask, whether or not anything is playing. A skip doesn't start the player's clock. Sends in flight go on, and `play` still waits for them.
+| `:too_far` | The target is more than 2^100 microseconds into the plan, or some session has more than 2^55 events up to the end of the target's lap. |
 
 A skip makes one pass over the recording, however many laps it jumps. That takes 10 to 50ms for a million events, during which a player releases nothing.
 
@@ -190,48 +192,37 @@ fn main() {
   }
 }
 ```
-It drops the session's next event, whether that's waiting, overdue or not yet due, and returns its `EventId`. From then on it's a skipped event: it's never released, the report counts it, a response to it is ignored, and a later skip with `whole_sessions` takes it as a skipped event of its lap. As with a skip, each marked event whose request is dropped is skipped too, and so on down the chain. So `skipped` may grow by more than one.
+It drops the session's next event, whether that's waiting, overdue or not yet due, and returns its `EventId`. From then on that's a skipped event in every way. So the chain that waits for it is skipped too, and the report's `skipped` may grow by more than one.
 
-Carried slip is cleared, and worst lateness is kept. The following event, in that lap or the next, is due at its place in the original plan, or at once if that has passed. If it's marked, it still waits for its response and its think time. Any delay is slip, and from there the rules under "The plan" go on. A session that a drop finishes reports a slip of 0s, and a paused replay stays paused.
+Carried slip is cleared. The following event, in that lap or the next, is due at its place in the original plan, or at once if that has passed. If it's marked, it still waits for its response and its think time, so two events that wait for one lost response take two drops. Any delay is slip.
 
-A drop that's refused changes nothing. It fails with a `DropRefused`, which is `:no_such_session`, or `:finished` if the session has no event left.
+A drop fails with a `DropRefused` if there's `:no_such_session`, or if the session is `:finished`. Over many drops, each event that they skip costs about as much as one to three releases, and memory doesn't grow.
 
-With `live`, any task can drop, whether or not anything is playing. A drop takes effect at once, but doesn't start the player's clock. Sends in flight go on, and `play` still waits for them.
+## Stopping and playing again
+A player has one `play` at a time. Until that has ended, which includes waiting for its last sends, another call fails at once with `AlreadyPlaying` and changes nothing.
 
-Over many drops, each event that's dropped or skipped with one costs about as much as one to three releases, however many sessions there are and however long the lap is. A drop in each of 100,000 sessions takes about 40ms in all. Memory doesn't grow with the number of drops.
+If a send panics, `play` begins no more, and fails with `SendPanicked` once the others have returned. However a play ends, the next one carries on with the rest. A send that began counts as answered, even if it panicked or was canceled or stopped, and it's never sent again.
 
-## What's proved
-The proofs cover `Plan` and `Replay`. The player in `live` is only tested.
+The player's clock runs only during `play`. It stands until the first call, and again from a cancel or a send's panic, even while other sends are still to return. That time counts as a pause does, and `status` says `:paused` unless the replay is finished. There are two limits:
+- A `play` that's stopped from outside, as by a panic beside it, can't note the time. Its clock may stand from any time between the last send that it began and the stop, so `recorded_time` may go back. A skip or a drop is never undone.
+- While a send computes or blocks, `play` can't notice a cancel or another send's panic, so the clock stands only once that send waits or returns. It always stands from a deadline, such as that of `tasks.within`.
 
-Of a `Plan`:
-- It has every event, with its payload and its mark. A recording is refused if its times go backward or a mark is impossible, and the failure names an event with that fault. The only other refusal is an endless loop that takes no time.
-- Only silence is shortened, and just what's beyond `max_silence` goes. A lap runs from the first event to the last.
-- A recorded wait for a response is never cut. A think time is cut only with `shortens_think_times`, and never to less than `max_silence`.
+## Sizing a load test
+The sends share one core, so one that computes or blocks for long holds up every session. With sends that only wait 20ms, our player kept time at 100,000 sends a second. It sometimes fell behind at 120,000, and always did at 160,000. Your sends' own work lowers that, so watch `lateness.slipped`. slow/send_rate.stet measures it on your machine.
 
-Of a `Replay`:
-- **Order.** It starts with nothing released. Each release is the first event of its session that has neither come out nor been skipped, with that event's payload, and never one whose request was skipped. Each event that's released or skipped is counted once, as the one or the other. The replay is `:finished` just when no lap has an event left.
-- **Never early.** Nothing is released during a pause, ahead of the original plan, or before its response plus its scaled think time.
-- **Never held too long.** An event is due at the first time that the rules under "The plan", "Skipping ahead" and "Dropping an event" allow. Whenever events are due, `next` returns the one that has been due longest, unless the replay is paused or `now` is older than an earlier call's. `status` says exactly when the next is due.
-- **Slip.** A response or a release changes no other session. Without skips or drops, a session never slips if each response comes by its time in the original plan. Live times are rounded up to a microsecond, which can make a response that much late. In recorded time, an event's slip is at most the larger of:
-  - the slip of the event before it or, after a drop, how far the replay was past this event's place in the plan when the drop came
-  - how late its own response came, counting any time that has been skipped since as more lateness.
-- **Time.** The first event is mapped to `start`. Apart from skips, the replay moves forward at its speed and stands still in a pause. It never goes back. `live_time` gives the time at which it gets to a recorded time, and never runs backward, within a lap or from one to the next. What has been played keeps its live time. Only a change of speed, a pause, a resume or a skip moves what's still to come.
-- **Lateness.** A release's lateness is the unpaused time since it was due in each plan. The two differ by its slip, and 0 ≤ `slipped` ≤ `original`. `report` gives each session's own state, counts, slip and worst lateness.
-- **Skips.** A skip is refused just for the three reasons under "Skipping ahead", in that order, and then changes nothing. Otherwise it lands on the target's place, skips just the events listed there, clears carried slip and leaves nothing overdue. It makes up no response, and adds nothing to the time that a session has been thinking. What's jumped over has the live time of the point that it jumped from.
-- **Drops.** A drop is refused just when there's no such session or it's finished, and then changes nothing. Otherwise it names the session's first event that had neither come out nor been skipped, and skips just that one and those that wait for it, directly or through others. So they're never released, and each is counted once. It clears carried slip, makes up no response, and leaves the session neither overdue nor waiting on a skipped request. It changes no other session, no worst lateness, no pause and no time in the original plan.
-- **Where it is.** When `recorded_time` answers, the original plan has reached that lap and time. It has reached no later lap and, short of the lap's end, no later time.
+Only memory limits how many sends are in flight, so give your requests a timeout. Each holds a copy of its payload, about 6 KB for its tasks, and whatever your function uses. A recording takes about 130 bytes an event while it's being planned, and a replay keeps a few dozen bytes for each pause, change of speed or skip.
 
-`Plan.new` and every call on a `Replay` come to an end without a panic, unless a count overflows or memory runs out.
+### At the memory limit
+The process's limit comes from `STET_MEMORY` or its container, and there the runtime holds up tasks or stops them:
 
-Where the proofs stop:
-- `next` and `drop_next` check a session's counts of laps and events on every call, and panic if one overflows. That should take at least 2^55 events released or dropped, even after the farthest skip, but the figure isn't proved.
-- `status` gives the distant future for an event that's due beyond the clock's range, and `next` may not release it even then.
-- The proofs are checked for payloads of Int, and most of them for Text and a record too. The code never looks inside a payload.
-- That `recorded_time` stops at a lap's last event, and is none just when there are no events, is only tested.
-- The order of different sessions' events that tie is only tested, and so are the time and memory that drops take.
+| If memory runs out | Then |
+|-|-|
+| Before a send begins | The event isn't released yet. Every session waits until there's room or `play` is canceled, which shows as lateness. |
+| During a send | That counts as a panic, so `play` fails with `SendPanicked`, which names the event. |
+| Just after a send returns | `play` winds down as for a panic, but fails with `TaskStopped`, which names no event. |
 
-`live` is tested by examples, by simulation with panics, cancels, skips and drops, and on the real clock. There one session has to finish, and keep to time, while 20,000 others wait for their responses, a release has to cost about as much CPU time with 50,000 sends in flight as with one, even beside panics that are caught, and events have to come as promptly as the machine's timer allows. A play with 60,000 sends in flight has to end quickly, however it's ended. Under a memory limit, each event has to be sent once, with no send wrongly blamed. A panic has to be named while another core steers the player, floods it with wakes or has panics of its own. slow/ has such loads at full size, which take a few minutes each: build one with `stet build`, and run it on an idle machine.
+After either failure, play again to send the rest. `SendPanicked` only ever names a send that began and didn't return. So once memory has run out, `play` fails with `TaskStopped` wherever it can't be sure of that. While memory lasts, a panic is always named.
 
-That a program which imports the package can be proved and released is tested from new projects. test/importers.sh does so for the examples above, and for one that steers a replay of records. slow/each_call.sh does so for each public call by itself, and for all of them with seven kinds of payload. Run it from this folder after changing a claim or a proof.
+**A canceled play can be slow to end** while other work holds the process over its memory limit. It takes about 5s more for every 32 sends in flight. With 320 of them, ours ended 57s late.
 
-A whole replay, with skips and drops, is also tested against a model that counts every microsecond. The claims are at the top of each function and below each type, with more in plan_rules.stet and pace_rules.stet. `stet prove --list-claims` prints them, and `stet doc pace.stet --code` prints the code without them.
+In your tests, `simulate` stops sends as if memory had run out, so `play` may fail in either way. Play again, or pass `except: [:task_panic]` to `simulate`.
