@@ -123,7 +123,7 @@ pub fn Lineup.release(edit self, reached: Reached) -> (EventId, Turn)? {
   if (try @soonest()) > reached { return none }
   entry = dequeue(edit @queue)
 
-  // The queue now lists every session but this one.
+  // The queue now has no current entry for this session.
   prove entry.session < @sessions.size and @sessions[entry.session].turn()?.due == entry.due
   prove count_of(@queue.items(), entry.session, entry.version) == 0
   prove every other in @queue.items() {
@@ -131,20 +131,27 @@ pub fn Lineup.release(edit self, reached: Reached) -> (EventId, Turn)? {
       and is_true_to(other, @sessions)
   }
 
+  // It still lists every other.
   prove every number, session in @sessions {
     number == entry.session
       or count_of(@queue.items(), number, version_of(session))
         == if session.turn() is none { 0 } else { 1 }
   }
 
-  prove not @sessions[entry.session].is_finished() and @unfinished > 0  // So it can count down.
+  // This session is counted as unfinished, so that count can go down.
+  prove not @sessions[entry.session].is_finished() and @unfinished > 0
+
   edit session = @sessions[entry.session]
   id = EventId { session: entry.session, index: session.index(), lap: session.lap }
   turn = session.release()
   if session.is_finished() { @unfinished -= 1 }
   enqueue(edit @queue, session, id.session)
+
+  // It lists this session again.
   prove count_of(@queue.items(), id.session, version_of(session))
     == if session.turn() is none { 0 } else { 1 }
+
+  // The others haven't changed, so their entries still hold.
   prove every number, other in @sessions {
     number == id.session or identical(other, (old @sessions)[number])
   }
